@@ -1,0 +1,17 @@
+# Notes
+
+## Open questions about the spec
+SPEC.md is a short brief. These are the answers that the program gives today.
+- **What if no calendar keeps every promise?** Every job is still scheduled. The least total shortfall comes first, and the least lost production second, so any amount of unpromised gas is given up to deliver one more promised unit.
+- **Who goes short?** On each day, commitments are served in the order that they're listed. That order doesn't affect the calendar, where every customer's unit counts the same.
+- **Is idle equipment "out"?** No. Equipment is out only while a job names it. A well's backup may be idled by a compressor's job while the well is serviced, and that counts as lost production.
+- **What is a crew?** Each job names its crew. A crew does a fixed number of jobs at once, every day of the week, except while it's away.
+
+## Rules that must always hold
+1. All the gas that enters a junction leaves it, in whole units.
+2. Nothing carries more than its capacity for the day, and equipment that's out carries nothing.
+3. Equipment and its backup are never out on the same day.
+4. Every job is done once, unbroken, inside its window, by a crew that's free to do it.
+5. Production lost to overlapping outages is counted only once.
+6. A day is short only if no routing of the gas could keep its promises, and the bottleneck that's named really does hold the gas back.
+7. Shifting jobs never gives up promised gas to save unpromised gas.
