@@ -1,0 +1,176 @@
+// Flow through a network of numbered nodes, from one source to one sink.
+//
+// The graph library's max_flow always starts from nothing. Here a flow can be widened and filled
+// again, which is how promised gas gets its room before any other.
+
+pub const source = 0
+pub const sink = 1
+
+pub type Volume = Int where it >= 0
+
+// A two-way link may carry a negative amount, which goes from `to` to `from`.
+pub data Link { from: Size, to: Size, is_two_way: Bool = false } where from != to
+
+fn Link.touches(self, node: Int) -> Bool { @from == node or @to == node }
+
+fn Link.other_end(self, node: Int) -> Size {
+  if node == @from { @to } else { @from }
+}
+
+pub type Network { pub readonly links: List<Link>, links_at: List<List<Size>> }
+  claim @links_at.size > sink
+  claim every link in @links { link.from < @links_at.size and link.to < @links_at.size }
+  claim every node, ids in @links_at {
+    every id in ids { id < @links.size and @links[id].touches(node) }
+  }
+
+pub fn Network.new(node_count: Size, take links: List<Link>) -> Network {
+  require node_count > sink
+  require links.all(link => link.from < node_count and link.to < node_count)
+
+  var links_at = List.filled(node_count, List<Size>())
+  for id, link in links {
+    links_at[link.from].push(id)
+    links_at[link.to].push(id)
+  }
+
+  Network { links, links_at }
+}
+
+// What the first `count` links bring to a node, less what they take from it.
+spec fn net_inflow(links: [Link], amounts: [Int], node: Int, count: Int) -> Int {
+  if count <= 0 or count > links.size or count > amounts.size { return 0 }
+  link = links[count - 1]
+  brought = if link.to == node { amounts[count - 1] } else { 0 }
+  taken = if link.from == node { amounts[count - 1] } else { 0 }
+  net_inflow(links, amounts, node, count - 1) + brought - taken
+}
+
+spec fn is_balanced(links: [Link], amounts: [Int]) -> Bool {
+  every node: Int {
+    if node != source and node != sink { net_inflow(links, amounts, node, links.size) == 0 }
+  }
+}
+
+spec fn is_within_capacity(links: [Link], capacities: [Volume], amounts: [Int]) -> Bool {
+  capacities.size == links.size and amounts.size == links.size and every id, link in links {
+    (if link.is_two_way { -capacities[id] } else { 0 }) <= amounts[id] <= capacities[id]
+  }
+}
+
+// A capacity and an amount for each of the network's links.
+pub type Flow {
+  pub readonly network: read Network,
+  pub readonly capacities: List<Volume>,
+  pub readonly amounts: List<Int>,
+}
+  claim is_within_capacity(@network.links, @capacities, @amounts)
+  claim is_balanced(@network.links, @amounts)
+
+// Returns the flow in which nothing moves yet.
+pub fn Flow.new(network: Network, take capacities: List<Volume>) -> Flow {
+  require capacities.size == network.links.size
+
+  Flow { network, capacities, amounts: List.filled(network.links.size, 0) }
+}
+
+pub fn Flow.widen(edit self, id: Size, capacity: Volume) {
+  require id < @capacities.size, capacity >= @capacities[id]
+
+  @capacities[id] = capacity
+}
+
+// How much reaches the sink.
+pub fn Flow.total(self) -> Int {
+  var total = 0
+  for id, link in @network.links {
+    if link.to == sink { total += @amounts[id] }
+    if link.from == sink { total -= @amounts[id] }
+  }
+
+  total
+}
+
+// Sends as much more as will go. That may reroute gas, but takes none from a link into the sink.
+//
+// Returns whether each node could still pass more to the sink. The links into those nodes from the
+// others are the bottleneck that's nearest to the sink.
+pub fn Flow.fill(edit self) -> List<Bool> {
+  loop {
+    routes = @find_routes()
+    var is_full = true
+
+    // A field has many wells and few junctions, so one search serves all of the source's links.
+    for id in @network.links_at[source] {
+      if @room(id, source) > 0 and routes[@network.links[id].other_end(source)] is not none {
+        @send(id, routes)
+        is_full = false
+      }
+    }
+
+    if is_full { return routes.map(route => route is not none) }
+  }
+}
+
+// How much more a link can carry away from one of its ends.
+fn Flow.room(self, id: Size, node: Size) -> Int {
+  link = @network.links[id]
+  if node == link.from { return @capacities[id] - @amounts[id] }
+  if link.is_two_way { @capacities[id] + @amounts[id] } else { @amounts[id] }
+}
+
+// A node's way to the sink, which is `length` links long. The sink's own has no first link.
+data Route { first_link: Size, length: Size }
+
+// Finds each node's shortest route to the sink over links with room, never through the source.
+fn Flow.find_routes(self) -> List<Route?> {
+  var routes = List<Route?>.filled(@network.links_at.size, none)
+  routes[sink] = Route { first_link: 0, length: 0 }
+  var queue: List<(Size, Size)> = [(sink, 0)], done = 0
+  while done < queue.size {
+    (node, length) = queue[done]
+    for id in @network.links_at[node] {
+      neighbor = @network.links[id].other_end(node)
+      if neighbor != source and routes[neighbor] is none and @room(id, neighbor) > 0 {
+        routes[neighbor] = Route { first_link: id, length: length + 1 }
+        queue.push((neighbor, length + 1))
+      }
+    }
+
+    done += 1
+  }
+
+  routes
+}
+
+// Sends all that fits through one of the source's links, and on by the route from its other end.
+fn Flow.send(edit self, inlet: Size, routes: [Route?]) {
+  start = @network.links[inlet].other_end(source)
+  amount = @room_on_route(start, routes, @room(inlet, source))
+  if amount == 0 { return }
+
+  carry(@network.links, edit @amounts, inlet, source, amount)
+  var node = start
+  while node != sink {
+    route = routes[node] else panic("a route leads to the sink")
+    carry(@network.links, edit @amounts, route.first_link, node, amount)
+    node = @network.links[route.first_link].other_end(node)
+  }
+}
+
+// How much of `wanted` fits through every link from `start` to the sink.
+fn Flow.room_on_route(self, start: Size, routes: [Route?], wanted: Volume) -> Volume {
+  var node = start, amount = wanted
+  while node != sink {
+    route = routes[node] else panic("a route leads to the sink")
+    amount = min(amount, @room(route.first_link, node))
+    node = @network.links[route.first_link].other_end(node)
+  }
+
+  amount
+}
+
+// Moves an amount across a link, away from `node`.
+fn carry(links: [Link], edit amounts: List<Int>, id: Size, node: Size, amount: Volume) {
+  amounts[id] += if node == links[id].from { amount } else { -amount }
+}
