@@ -3,6 +3,8 @@
 // The graph library's max_flow always starts from nothing. Here a flow can be widened and filled
 // again, which is how promised gas gets its room before any other.
 
+part proofs/flow
+
 pub const source = 0
 pub const sink = 1
 
@@ -15,6 +17,11 @@ fn Link.touches(self, node: Int) -> Bool { @from == node or @to == node }
 
 fn Link.other_end(self, node: Int) -> Size {
   if node == @from { @to } else { @from }
+}
+
+// How much more the link can carry away from one of its ends.
+fn Link.room(self, node: Int, capacity: Volume, amount: Int) -> Int {
+  if node == @from { capacity - amount } else if @is_two_way { capacity + amount } else { amount }
 }
 
 pub type Network { pub readonly links: List<Link>, links_at: List<List<Size>> }
@@ -71,6 +78,7 @@ pub type Flow {
 pub fn Flow.new(network: Network, take capacities: List<Volume>) -> Flow {
   require capacities.size == network.links.size
 
+  proof stillness_balances(network.links, List.filled(network.links.size, 0), network.links.size)
   Flow { network, capacities, amounts: List.filled(network.links.size, 0) }
 }
 
@@ -112,24 +120,45 @@ pub fn Flow.fill(edit self) -> List<Bool> {
   }
 }
 
-// How much more a link can carry away from one of its ends.
 fn Flow.room(self, id: Size, node: Size) -> Int {
-  link = @network.links[id]
-  if node == link.from { return @capacities[id] - @amounts[id] }
-  if link.is_two_way { @capacities[id] + @amounts[id] } else { @amounts[id] }
+  @network.links[id].room(node, @capacities[id], @amounts[id])
 }
 
 // A node's way to the sink, which is `length` links long. The sink's own has no first link.
 data Route { first_link: Size, length: Size }
 
+spec fn has_length(routes: [Route?], node: Int, length: Int) -> Bool {
+  0 <= node < routes.size and routes[node] is some(route) and route.length == length
+}
+
+// Each route's first link ends one step nearer to the sink, so no route uses a link twice.
+spec fn leads_to_sink(links: [Link], routes: [Route?]) -> Bool {
+  has_length(routes, sink, 0) and routes[source] is none and every node, found in routes {
+    if node != sink and found is some(route) {
+      route.first_link < links.size
+        and links[route.first_link].touches(node)
+        and has_length(routes, links[route.first_link].other_end(node), route.length - 1)
+    }
+  }
+}
+
 // Finds each node's shortest route to the sink over links with room, never through the source.
 fn Flow.find_routes(self) -> List<Route?> {
+  claim result.size == @network.links_at.size and leads_to_sink(@network.links, result)
+
   var routes = List<Route?>.filled(@network.links_at.size, none)
   routes[sink] = Route { first_link: 0, length: 0 }
   var queue: List<(Size, Size)> = [(sink, 0)], done = 0
   while done < queue.size {
+    invariant routes.size == @network.links_at.size and leads_to_sink(@network.links, routes)
+    invariant are_routed(queue, routes)
+
     (node, length) = queue[done]
     for id in @network.links_at[node] {
+      invariant routes.size == @network.links_at.size and leads_to_sink(@network.links, routes)
+      invariant are_routed(queue, routes)
+      invariant done < queue.size and queue[done] == (node, length)
+
       neighbor = @network.links[id].other_end(node)
       if neighbor != source and routes[neighbor] is none and @room(id, neighbor) > 0 {
         routes[neighbor] = Route { first_link: id, length: length + 1 }
@@ -145,6 +174,9 @@ fn Flow.find_routes(self) -> List<Route?> {
 
 // Sends all that fits through one of the source's links, and on by the route from its other end.
 fn Flow.send(edit self, inlet: Size, routes: [Route?]) {
+  proved require leads_to_sink(@network.links, routes)
+  proved require inlet < @network.links.size and @network.links[inlet].touches(source)
+
   start = @network.links[inlet].other_end(source)
   amount = @room_on_route(start, routes, @room(inlet, source))
   if amount == 0 { return }
@@ -152,6 +184,15 @@ fn Flow.send(edit self, inlet: Size, routes: [Route?]) {
   carry(@network.links, edit @amounts, inlet, source, amount)
   var node = start
   while node != sink {
+    invariant is_within_capacity(@network.links, @capacities, @amounts)
+    invariant is_waiting_at(@network.links, @amounts, node, amount)
+    invariant fits_route(@network.links, @capacities, old @amounts, routes, node, amount)
+    invariant every id, link in @network.links {
+      if is_ahead(routes, link.from, node) and is_ahead(routes, link.to, node) {
+        @amounts[id] == (old @amounts)[id]
+      }
+    }
+
     route = routes[node] else panic("a route leads to the sink")
     carry(@network.links, edit @amounts, route.first_link, node, amount)
     node = @network.links[route.first_link].other_end(node)
@@ -160,8 +201,19 @@ fn Flow.send(edit self, inlet: Size, routes: [Route?]) {
 
 // How much of `wanted` fits through every link from `start` to the sink.
 fn Flow.room_on_route(self, start: Size, routes: [Route?], wanted: Volume) -> Volume {
+  proved require leads_to_sink(@network.links, routes)
+  claim result <= wanted
+  claim fits_route(@network.links, @capacities, @amounts, routes, start, result)
+
   var node = start, amount = wanted
   while node != sink {
+    invariant amount <= wanted
+    invariant every less: Int {
+      if less <= amount and fits_route(@network.links, @capacities, @amounts, routes, node, less) {
+        fits_route(@network.links, @capacities, @amounts, routes, start, less)
+      }
+    }
+
     route = routes[node] else panic("a route leads to the sink")
     amount = min(amount, @room(route.first_link, node))
     node = @network.links[route.first_link].other_end(node)
@@ -172,5 +224,13 @@ fn Flow.room_on_route(self, start: Size, routes: [Route?], wanted: Volume) -> Vo
 
 // Moves an amount across a link, away from `node`.
 fn carry(links: [Link], edit amounts: List<Int>, id: Size, node: Size, amount: Volume) {
+  proved require id < links.size and amounts.size == links.size and links[id].touches(node)
+  claim amounts == (old amounts).with_item_at(id, amounts[id])
+  claim amounts[id] == (old amounts)[id] + if node == links[id].from { amount } else { -amount }
+  claim if is_waiting_at(links, old amounts, node, amount) {
+    is_waiting_at(links, amounts, links[id].other_end(node), amount)
+  }
+
   amounts[id] += if node == links[id].from { amount } else { -amount }
+  proof one_link_changes(links, old amounts, amounts, id, links.size)
 }
