@@ -27,6 +27,7 @@ fn Link.room(self, node: Int, capacity: Volume, amount: Int) -> Int {
 pub type Network { pub readonly links: List<Link>, links_at: List<List<Size>> }
   claim @links_at.size > sink
   claim every link in @links { link.from < @links_at.size and link.to < @links_at.size }
+  claim every id, link in @links { @links_at[link.from].has(id) and @links_at[link.to].has(id) }
   claim every node, ids in @links_at {
     every id in ids { id < @links.size and @links[id].touches(node) }
   }
@@ -37,6 +38,11 @@ pub fn Network.new(node_count: Size, take links: List<Link>) -> Network {
 
   var links_at = List.filled(node_count, List<Size>())
   for id, link in links {
+    invariant links_at.size == node_count
+    invariant every earlier in 0..id {
+      links_at[links[earlier].from].has(earlier) and links_at[links[earlier].to].has(earlier)
+    }
+
     links_at[link.from].push(id)
     links_at[link.to].push(id)
   }
@@ -59,10 +65,38 @@ spec fn is_balanced(links: [Link], amounts: [Int]) -> Bool {
   }
 }
 
+spec fn Link.least(self, capacity: Int) -> Int {
+  if @is_two_way { -capacity } else { 0 }
+}
+
 spec fn is_within_capacity(links: [Link], capacities: [Volume], amounts: [Int]) -> Bool {
-  capacities.size == links.size and amounts.size == links.size and every id, link in links {
-    (if link.is_two_way { -capacities[id] } else { 0 }) <= amounts[id] <= capacities[id]
-  }
+  capacities.size == links.size
+    and amounts.size == links.size
+    and every id, link in links { link.least(capacities[id]) <= amounts[id] <= capacities[id] }
+}
+
+spec fn delivered(links: [Link], amounts: [Int]) -> Int {
+  net_inflow(links, amounts, sink, links.size)
+}
+
+// The marked nodes include the sink and not the source, and no link can carry more into them.
+spec fn is_bottleneck(
+  links: [Link],
+  capacities: [Volume],
+  amounts: [Int],
+  is_downstream: [Bool],
+) -> Bool {
+  is_downstream.size > sink
+    and is_downstream[sink]
+    and not is_downstream[source]
+    and every id, link in links {
+      link.from < is_downstream.size
+        and link.to < is_downstream.size
+        and if is_downstream[link.from] != is_downstream[link.to] {
+          amounts[id]
+            == if is_downstream[link.to] { capacities[id] } else { link.least(capacities[id]) }
+        }
+    }
 }
 
 // A capacity and an amount for each of the network's links.
@@ -90,8 +124,12 @@ pub fn Flow.widen(edit self, id: Size, capacity: Volume) {
 
 // How much reaches the sink.
 pub fn Flow.total(self) -> Int {
+  claim result == delivered(@network.links, @amounts)
+
   var total = 0
   for id, link in @network.links {
+    invariant total == net_inflow(@network.links, @amounts, sink, id)
+
     if link.to == sink { total += @amounts[id] }
     if link.from == sink { total -= @amounts[id] }
   }
@@ -104,20 +142,33 @@ pub fn Flow.total(self) -> Int {
 // Returns whether each node could still pass more to the sink. The links into those nodes from the
 // others are the bottleneck that's nearest to the sink.
 pub fn Flow.fill(edit self) -> List<Bool> {
+  claim @capacities == old @capacities and @network.links == old @network.links
+  claim is_bottleneck(@network.links, @capacities, @amounts, result)
+
+  // No other way of routing the gas delivers more.
+  claim every other: [Int] {
+    if is_within_capacity(@network.links, @capacities, other)
+        and is_balanced(@network.links, other) {
+      delivered(@network.links, other) <= delivered(@network.links, @amounts)
+    }
+  } by {
+    nothing_beats_a_bottleneck(@network.links, @capacities, @amounts, other, result)
+  }
+
   loop {
     routes = @find_routes()
-    var is_full = true
+    inlets = @network.links_at[source]
+    if not inlets.any(id => @can_send(id, routes)) { return routes.map(route => route is not none) }
 
     // A field has many wells and few junctions, so one search serves all of the source's links.
-    for id in @network.links_at[source] {
-      if @room(id, source) > 0 and routes[@network.links[id].other_end(source)] is not none {
-        @send(id, routes)
-        is_full = false
-      }
+    for id in inlets {
+      if @can_send(id, routes) { @send(id, routes) }
     }
-
-    if is_full { return routes.map(route => route is not none) }
   }
+}
+
+fn Flow.can_send(self, inlet: Size, routes: [Route?]) -> Bool {
+  @room(inlet, source) > 0 and routes[@network.links[inlet].other_end(source)] is not none
 }
 
 fn Flow.room(self, id: Size, node: Size) -> Int {
@@ -142,9 +193,23 @@ spec fn leads_to_sink(links: [Link], routes: [Route?]) -> Bool {
   }
 }
 
+// If the link has room toward `node`, its other end has a route, or is the source.
+spec fn Flow.is_followed(self, id: Size, node: Int, routes: [Route?]) -> Bool {
+  link = @network.links.get(id) else return false
+  neighbor = if node == link.from { link.to } else { link.from }
+  neighbor == source
+    or (neighbor < routes.size and routes[neighbor] is not none)
+    or @amounts[id] == if node == link.to { @capacities[id] } else { link.least(@capacities[id]) }
+}
+
 // Finds each node's shortest route to the sink over links with room, never through the source.
 fn Flow.find_routes(self) -> List<Route?> {
   claim result.size == @network.links_at.size and leads_to_sink(@network.links, result)
+  claim every node, route in result {
+    if route is not none {
+      every id in @network.links_at[node] { @is_followed(id, node, result) }
+    }
+  }
 
   var routes = List<Route?>.filled(@network.links_at.size, none)
   routes[sink] = Route { first_link: 0, length: 0 }
@@ -152,12 +217,15 @@ fn Flow.find_routes(self) -> List<Route?> {
   while done < queue.size {
     invariant routes.size == @network.links_at.size and leads_to_sink(@network.links, routes)
     invariant are_routed(queue, routes)
+    invariant done <= queue.size and @are_searched(queue, done, routes)
 
     (node, length) = queue[done]
-    for id in @network.links_at[node] {
+    for at, id in @network.links_at[node] {
       invariant routes.size == @network.links_at.size and leads_to_sink(@network.links, routes)
       invariant are_routed(queue, routes)
       invariant done < queue.size and queue[done] == (node, length)
+      invariant @are_searched(queue, done, routes)
+      invariant every seen in @network.links_at[node][..at] { @is_followed(seen, node, routes) }
 
       neighbor = @network.links[id].other_end(node)
       if neighbor != source and routes[neighbor] is none and @room(id, neighbor) > 0 {

@@ -21,8 +21,21 @@ proof fn one_link_changes(links: [Link], before: [Int], after: [Int], id: Int, c
   if count > 0 { one_link_changes(links, before, after, id, count - 1) }
 }
 
+// The queue holds just the nodes that have routes, each with its route's length.
 spec fn are_routed(queue: [(Size, Size)], routes: [Route?]) -> Bool {
-  every entry in queue { has_length(routes, entry.0, entry.1) }
+  every entry in queue { has_length(routes, entry.0, entry.1) } and every node, route in routes {
+    if route is not none {
+      any entry in queue { entry.0 == node }
+    }
+  }
+}
+
+spec fn Flow.are_searched(self, queue: [(Size, Size)], done: Int, routes: [Route?]) -> Bool {
+  every at, entry in queue {
+    if at < done and entry.0 < @network.links_at.size {
+      every id in @network.links_at[entry.0] { @is_followed(id, entry.0, routes) }
+    }
+  }
 }
 
 // Every junction balances, except that an amount has reached `at` and hasn't yet left it.
@@ -74,4 +87,87 @@ spec fn fits_route(
     and amount <= exact_room(links[id], node, capacities[id], amounts[id])
     and has_length(routes, links[id].other_end(node), route.length - 1)
     and fits_route(links, capacities, amounts, routes, links[id].other_end(node), amount)
+}
+
+// What the first `count` links bring to the marked nodes among the first `nodes`.
+spec fn net_inflow_to_all(
+  links: [Link],
+  amounts: [Int],
+  is_marked: [Bool],
+  nodes: Int,
+  count: Int,
+) -> Int {
+  if nodes <= 0 or nodes > is_marked.size { return 0 }
+  last = if is_marked[nodes - 1] { net_inflow(links, amounts, nodes - 1, count) } else { 0 }
+  net_inflow_to_all(links, amounts, is_marked, nodes - 1, count) + last
+}
+
+// Counted by nodes, all that enters the sink's side of a cut ends up in the sink.
+proof fn only_the_sink_keeps_gas(links: [Link], amounts: [Int], is_marked: [Bool], nodes: Int) {
+  require is_balanced(links, amounts) and nodes <= is_marked.size
+  require is_marked.size > sink and is_marked[sink] and not is_marked[source]
+  claim net_inflow_to_all(links, amounts, is_marked, nodes, links.size)
+    == if nodes > sink { delivered(links, amounts) } else { 0 }
+
+  if nodes > 0 {
+    only_the_sink_keeps_gas(links, amounts, is_marked, nodes - 1)
+  }
+}
+
+// Counted by links, only those that cross the cut add anything.
+proof fn one_more_link(links: [Link], amounts: [Int], is_marked: [Bool], nodes: Int, id: Int) {
+  require amounts.size == links.size and 0 <= id < links.size and nodes <= is_marked.size
+
+  spec brought = if links[id].to < nodes and is_marked[links[id].to] { amounts[id] } else { 0 }
+  spec taken = if links[id].from < nodes and is_marked[links[id].from] { amounts[id] } else { 0 }
+  claim net_inflow_to_all(links, amounts, is_marked, nodes, id + 1)
+    == net_inflow_to_all(links, amounts, is_marked, nodes, id) + brought - taken
+
+  if nodes > 0 { one_more_link(links, amounts, is_marked, nodes - 1, id) }
+}
+
+proof fn no_links_bring_nothing(links: [Link], amounts: [Int], is_marked: [Bool], nodes: Int) {
+  claim net_inflow_to_all(links, amounts, is_marked, nodes, 0) == 0
+
+  if nodes > 0 { no_links_bring_nothing(links, amounts, is_marked, nodes - 1) }
+}
+
+proof fn full_links_bring_most(
+  links: [Link],
+  capacities: [Volume],
+  full: [Int],
+  other: [Int],
+  is_marked: [Bool],
+  count: Int,
+) {
+  require is_within_capacity(links, capacities, other) and full.size == links.size
+  require is_bottleneck(links, capacities, full, is_marked) and 0 <= count <= links.size
+  claim net_inflow_to_all(links, other, is_marked, is_marked.size, count)
+    <= net_inflow_to_all(links, full, is_marked, is_marked.size, count)
+
+  if count == 0 {
+    no_links_bring_nothing(links, full, is_marked, is_marked.size)
+    no_links_bring_nothing(links, other, is_marked, is_marked.size)
+  } else {
+    full_links_bring_most(links, capacities, full, other, is_marked, count - 1)
+    one_more_link(links, full, is_marked, is_marked.size, count - 1)
+    one_more_link(links, other, is_marked, is_marked.size, count - 1)
+  }
+}
+
+proof fn nothing_beats_a_bottleneck(
+  links: [Link],
+  capacities: [Volume],
+  full: [Int],
+  other: [Int],
+  is_marked: [Bool],
+) {
+  require is_within_capacity(links, capacities, full) and is_balanced(links, full)
+  require is_within_capacity(links, capacities, other) and is_balanced(links, other)
+  require is_bottleneck(links, capacities, full, is_marked)
+  claim delivered(links, other) <= delivered(links, full)
+
+  only_the_sink_keeps_gas(links, full, is_marked, is_marked.size)
+  only_the_sink_keeps_gas(links, other, is_marked, is_marked.size)
+  full_links_bring_most(links, capacities, full, other, is_marked, links.size)
 }
