@@ -1,0 +1,51 @@
+// A gas field and the work that's due on it, with every name resolved to a position in a list.
+import time
+import ./flow { Volume }
+import ./seasons { Rate }
+
+pub type JunctionId = Size
+pub type EquipmentId = Size
+
+// Days are numbered from the first of the plan, which is day 0. `end` is the first day left out.
+pub data Days { start: Int, end: Int }
+
+pub fn Days.has(self, day: Int) -> Bool { @start <= day < @end }
+
+// Gas enters the field at wells, and leaves it for customers at outlets.
+pub type Connection =
+  | well(to: JunctionId)
+  | pipe(from: JunctionId, to: JunctionId, is_two_way: Bool)
+  | compressor(from: JunctionId, to: JunctionId)
+  | outlet(from: JunctionId)
+
+pub data Equipment { name: Text, connection: Connection, capacity: Rate, backup: EquipmentId? }
+
+// A promise of so much gas at an outlet, on each of some days.
+pub data Commitment { name: Text, outlet: EquipmentId, volume: Rate, days: Days }
+
+pub data Field {
+  first_date: time.Date,
+  day_count: Size,
+  junction_names: List<Text>,
+  equipment: List<Equipment>,
+  commitments: List<Commitment>,  // The earlier ones are served first.
+}
+
+pub fn Field.date(self, day: Int) -> time.Date {
+  @first_date.plus_days(day) else panic("a day of the plan has a date")
+}
+
+// All that a day's date decides: each piece of equipment's capacity, and each commitment's volume.
+pub data Conditions { capacities: List<Volume>, promises: List<Volume> }
+
+pub fn Field.conditions(self, day: Int) -> Conditions {
+  date = @date(day)
+  Conditions {
+    capacities: @equipment.map(item => item.capacity.on(date)),
+    promises: @commitments.map(promise => if promise.days.has(day) {
+      promise.volume.on(date)
+    } else {
+      0
+    }),
+  }
+}

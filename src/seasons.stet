@@ -1,0 +1,54 @@
+// Volumes that change with the time of year.
+import time
+import ./flow { Volume }
+
+// A day of any year, written as 06-30.
+pub type MonthDay { month: Int, day: Int }
+
+MonthDay is Ordered
+
+pub MonthDay is Shown {
+  fn text(self) -> Text { "{@month.zero_pad(2)}-{@day.zero_pad(2)}" }
+}
+
+pub MonthDay is FromText {
+  misfit = "must be a month and a day, such as 06-30"
+
+  fn read(text: Str) -> MonthDay? {
+    month_day(try time.Date.parse("2000-{text}"))  // That was a leap year, so it has every day.
+  }
+}
+
+fn month_day(date: time.Date) -> MonthDay { MonthDay { month: date.month, day: date.day } }
+
+// A season comes every year and includes both ends. It spans the new year if `to` is the earlier.
+pub data Season { name: Text, from: MonthDay, to: MonthDay }
+
+fn Season.has(self, day: MonthDay) -> Bool {
+  if @from <= @to { @from <= day and day <= @to } else { @from <= day or day <= @to }
+}
+
+pub fn Season.overlaps(self, other: Season) -> Bool {
+  claim result == any day: MonthDay { @has(day) and other.has(day) }
+
+  @has(other.from) or other.has(@from)
+}
+
+// A daily volume. Its seasons don't overlap, and `usual` applies outside them.
+pub data Rate { usual: Volume, seasonal: List<(Season, Volume)> = [] }
+
+pub fn Rate.on(self, date: time.Date) -> Volume {
+  for (season, volume) in @seasonal {
+    if season.has(month_day(date)) { return volume }
+  }
+
+  @usual
+}
+
+pub fn Rate.peak(self) -> Volume {
+  claim every date: time.Date { @on(date) <= result }
+
+  var peak = @usual
+  for (_, volume) in @seasonal { peak = max(peak, volume) }
+  peak
+}
