@@ -1,0 +1,103 @@
+// What a field can deliver in one day, while some of its equipment is out.
+import ./field { Conditions, EquipmentId, Field, JunctionId }
+import ./flow { Flow, Link, Network, Volume, sink, source }
+
+// The field as a flow network. Each piece of equipment is the link with its own id, and an outlet
+// leads to a node of its own. From there to the sink run a link for each commitment, numbered after
+// the equipment, and last of all a link for each outlet's unpromised gas.
+pub type Piping { network: Network, outlets: List<EquipmentId> }
+
+fn node_of(junction: JunctionId) -> Size { sink + 1 + junction }
+
+pub fn Piping.new(field: Field) -> Piping {
+  var links = List<Link>(), outlet_nodes = Map<EquipmentId, Size>()
+  var node_count = node_of(field.junction_names.size)
+  for id, item in field.equipment {
+    match item.connection {
+      :well(to) => links.push(Link { from: source, to: node_of(to) })
+      :pipe(from, to, is_two_way) =>
+        links.push(Link { from: node_of(from), to: node_of(to), is_two_way })
+      :compressor(from, to) => links.push(Link { from: node_of(from), to: node_of(to) })
+      :outlet(from) => {
+        links.push(Link { from: node_of(from), to: node_count })
+        outlet_nodes[id] = node_count
+        node_count += 1
+      }
+    }
+  }
+
+  for commitment in field.commitments {
+    node = outlet_nodes.get(commitment.outlet) else panic("a commitment is at an outlet")
+    links.push(Link { from: node, to: sink })
+  }
+
+  for _, node in outlet_nodes { links.push(Link { from: node, to: sink }) }
+
+  Piping { network: Network(node_count, links), outlets: outlet_nodes.keys() }
+}
+
+pub data Delivery {
+  total: Int,
+  served: List<Int>,              // What each commitment gets.
+  carried: List<Int>,             // What each piece of equipment carries.
+  bottleneck: List<EquipmentId>,  // What holds back promised gas, nearest to those who go short.
+}
+
+// Serves each commitment in turn, and then sends all the unpromised gas that still fits.
+pub fn Piping.deliver(self, conditions: Conditions, out: [EquipmentId]) -> Delivery {
+  claim result.carried.size == conditions.capacities.size
+  claim every id, amount in result.carried {
+    -conditions.capacities[id] <= amount <= conditions.capacities[id]
+      and if out.has(id) { amount == 0 }
+  }
+
+  first_promise = conditions.capacities.size
+  var flow = @closed_flow(conditions, out), is_downstream = flow.fill()
+  for id, promise in conditions.promises {
+    flow.widen(first_promise + id, promise)
+    is_downstream = flow.fill()
+  }
+
+  @send_unpromised(edit flow, conditions)
+  Delivery {
+    total: flow.total(),
+    served: flow.amounts[first_promise..first_promise + conditions.promises.size],
+    carried: flow.amounts[..first_promise],
+    bottleneck: links_into(@network.links[..first_promise], is_downstream),
+  }
+}
+
+// Returns a flow with the day's capacities, in which every link to the sink is still closed.
+fn Piping.closed_flow(self, conditions: Conditions, out: [EquipmentId]) -> Flow {
+  var capacities = available(conditions.capacities, out)
+  capacities.grow_to(@network.links.size, 0)
+  Flow(@network, capacities)
+}
+
+// It only matters whether equipment is out, and not how many jobs have it out.
+fn available(capacities: [Volume], out: [EquipmentId]) -> List<Volume> {
+  claim result.size == capacities.size
+  claim every id, capacity in result {
+    capacity == if out.has(id) { 0 } else { capacities[id] }
+  }
+
+  var left = copy capacities
+  for id in out { left[id] = 0 }
+  left
+}
+
+fn Piping.send_unpromised(self, edit flow: Flow, conditions: Conditions) {
+  first_link = conditions.capacities.size + conditions.promises.size
+  for at, outlet in @outlets { flow.widen(first_link + at, conditions.capacities[outlet]) }
+  _ = flow.fill()
+}
+
+fn links_into(links: [Link], is_inside: [Bool]) -> List<Size> {
+  var entering = List<Size>()
+  for id, link in links {
+    crosses = is_inside[link.from] != is_inside[link.to]
+    if crosses and (is_inside[link.to] or link.is_two_way) { entering.push(id) }
+  }
+
+  entering
+}

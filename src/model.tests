@@ -1,0 +1,52 @@
+// A slow, plain model of the spec, which the tests compare the program with.
+import ./field { Conditions, EquipmentId, Field }
+
+// The most that can be delivered if each outlet takes no more than it wants. That's the capacity
+// of the narrowest cut between wells and customers, so this tries every cut and routes no gas.
+fn most_gas(
+  field: Field,
+  conditions: Conditions,
+  out: [EquipmentId],
+  wants: fn(Int) -> Int,
+) -> Int {
+  var narrowest = Int.max_value()
+  for bits in 0..1 << field.junction_names.size {
+    is_upstream = List.filled_by(field.junction_names.size, id => ((bits >> id) & 1) == 1)
+    var cut = 0
+    for id, item in field.equipment {
+      if out.has(id) { continue }
+      capacity = conditions.capacities[id]
+      match item.connection {
+        :well(to) => if not is_upstream[to] { cut += capacity }
+        :outlet(from) => if is_upstream[from] { cut += min(capacity, wants(id)) }
+        :pipe(from, to, true) => if is_upstream[from] != is_upstream[to] { cut += capacity }
+        :pipe(from, to, false) | :compressor(from, to) => {
+          if is_upstream[from] and not is_upstream[to] { cut += capacity }
+        }
+      }
+    }
+
+    narrowest = min(narrowest, cut)
+  }
+
+  narrowest
+}
+
+pub fn deliverable(field: Field, conditions: Conditions, out: [EquipmentId]) -> Int {
+  most_gas(field, conditions, out, _ => Int.max_value())
+}
+
+// The most that the first `count` commitments can get between them.
+pub fn most_promised_gas(
+  field: Field,
+  conditions: Conditions,
+  out: [EquipmentId],
+  count: Int,
+) -> Int {
+  var wanted = List.filled(field.equipment.size, 0)
+  for id in 0..count {
+    wanted[field.commitments[id].outlet] += conditions.promises[id]
+  }
+
+  most_gas(field, conditions, out, outlet => wanted[outlet])
+}
