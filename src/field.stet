@@ -5,11 +5,20 @@ import ./seasons { Rate }
 
 pub type JunctionId = Size
 pub type EquipmentId = Size
+pub type CrewId = Size
+pub type JobId = Size
+pub type Positive = Size where it >= 1
 
 // Days are numbered from the first of the plan, which is day 0. `end` is the first day left out.
 pub data Days { start: Int, end: Int }
 
 pub fn Days.has(self, day: Int) -> Bool { @start <= day < @end }
+
+pub fn Days.count(self) -> Int { max(@end - @start, 0) }
+
+pub fn Days.shared_with(self, other: Days) -> Days {
+  Days { start: max(@start, other.start), end: min(@end, other.end) }
+}
 
 // Gas enters the field at wells, and leaves it for customers at outlets.
 pub type Connection =
@@ -23,12 +32,34 @@ pub data Equipment { name: Text, connection: Connection, capacity: Rate, backup:
 // A promise of so much gas at an outlet, on each of some days.
 pub data Commitment { name: Text, outlet: EquipmentId, volume: Rate, days: Days }
 
+pub data Crew { name: Text, jobs_at_once: Positive, away: List<Days> }
+
+// How many jobs the crew can work on that day.
+pub fn Crew.capacity(self, day: Int) -> Size {
+  if @away.any(days => days.has(day)) { 0 } else { @jobs_at_once }
+}
+
+// A job takes all of its equipment out for all of its days.
+pub data Job {
+  name: Text,
+  equipment: List<EquipmentId>,
+  duration: Positive,
+  window: Days,
+  crew: CrewId,
+}
+
+pub fn Job.run_from(self, start: Int) -> Days { Days { start, end: start + @duration } }
+
+pub fn Job.last_start(self) -> Int { @window.end - @duration }
+
 pub data Field {
   first_date: time.Date,
   day_count: Size,
   junction_names: List<Text>,
   equipment: List<Equipment>,
   commitments: List<Commitment>,  // The earlier ones are served first.
+  crews: List<Crew> = [],
+  jobs: List<Job> = [],  // Their windows are inside the plan.
 }
 
 pub fn Field.date(self, day: Int) -> time.Date {

@@ -1,7 +1,7 @@
 // Reads the planners' JSON file, and refuses one that doesn't describe a field.
 import json { Json }
 import time
-import ./field { Commitment, Connection, Days, Equipment, Field }
+import ./field { Commitment, Connection, Crew, Days, Equipment, Field, Job, Positive }
 import ./flow { Volume }
 import ./seasons { Rate, Season }
 
@@ -18,6 +18,8 @@ data FieldFile {
   junctions: List<Name>,
   equipment: List<EquipmentEntry>,
   commitments: List<CommitmentEntry> = [],
+  crews: List<CrewEntry> = [],
+  jobs: List<JobEntry> = [],
 }
 
 FieldFile is Json
@@ -49,24 +51,40 @@ data CommitmentEntry {
   to: time.Date?,
 }
 
+data CrewEntry { name: Name, jobs_at_once: Positive = 1, away: List<Absence> = [] }
+data Absence { from: time.Date, to: time.Date }
+
+data JobEntry {
+  name: Name,
+  equipment: List<Name>,
+  days: Positive,
+  from: time.Date?,
+  to: time.Date?,
+  crew: Name,
+}
+
 pub fn parse(bytes: [u8]) -> Field {
   file = json.decode_strict<FieldFile>(bytes) catch e { fail misread(bytes, e) }
-  day_count = file.days("the plan", file.from, file.to).end
+  plan = file.days("the plan", file.from, file.to)
   junctions = Names("junction", file.junctions.map(name => "{name}"))
   names = FieldNames {
     seasons: Names("season", file.seasons.map(season => "{season.name}")),
     junctions,
     equipment: Names("equipment", file.equipment.map(entry => "{entry.name}")),
+    crews: Names("crew", file.crews.map(entry => "{entry.name}")),
   }
 
+  _ = Names("job", file.jobs.map(entry => "{entry.name}"))
   _ = Names("commitment", file.commitments.map(entry => "{entry.name}"))
 
   field = Field {
     first_date: file.from,
-    day_count,
+    day_count: plan.end,
     junction_names: junctions.ids.keys(),
     equipment: file.equipment.map(entry => entry.resolve(file, names)),
     commitments: file.commitments.map(entry => entry.resolve(file, names)),
+    crews: file.crews.map(entry => entry.resolve(file)),
+    jobs: file.jobs.map(entry => entry.resolve(file, names, plan)),
   }
 
   check_totals_fit(field)
@@ -84,7 +102,7 @@ fn invalid(subject: Str, problem: Str) -> InvalidField {
 
 // The position of each name in one of the file's lists.
 type Names { noun: Text, ids: Map<Text, Size> }
-data FieldNames { seasons: Names, junctions: Names, equipment: Names }
+data FieldNames { seasons: Names, junctions: Names, equipment: Names, crews: Names }
 
 // Fails if a name is repeated.
 fn Names.new(noun: Str, names: [Text]) -> Names {
@@ -176,6 +194,32 @@ fn CommitmentEntry.resolve(self, file: FieldFile, names: FieldNames) -> Commitme
     volume: file.rate(names, subject, @volume, @seasonal),
     days: file.days(subject, @from, @to),
   }
+}
+
+fn CrewEntry.resolve(self, file: FieldFile) -> Crew {
+  away = @away.map(absence => file.days("crew {json.quote(@name)}", absence.from, absence.to))
+  Crew { name: @name, jobs_at_once: @jobs_at_once, away }
+}
+
+fn JobEntry.resolve(self, file: FieldFile, names: FieldNames, plan: Days) -> Job {
+  subject = "job {json.quote(@name)}"
+  window = file.days(subject, @from, @to).shared_with(plan)
+  if window.count() < @days {
+    needed = @days.with_noun("day", "days")
+    fail invalid(subject, "it takes {needed}, but its window has {window.count()} inside the plan")
+  }
+
+  equipment = @equipment.map(name => names.equipment.find(subject, name))
+  for id in equipment {
+    if file.equipment[id].backup is some(backup) and @equipment.has(backup) {
+      fail invalid(
+        subject,
+        "it takes out both {json.quote(file.equipment[id].name)} and its backup",
+      )
+    }
+  }
+
+  Job { name: @name, equipment, duration: @days, window, crew: names.crews.find(subject, @crew) }
 }
 
 // No total over the plan exceeds this sum. Half an Int leaves room to add or subtract two totals.

@@ -11,7 +11,10 @@ const valid = """
       "seasonal": \{"summer": 70}, "backup": "P"},
      \{"name": "P", "kind": "pipe", "from": "hub", "to": "pad", "two_way": true, "capacity": 5},
      \{"name": "Gate", "kind": "outlet", "from": "hub", "capacity": 100}],
-   "commitments": [\{"name": "Town", "outlet": "Gate", "volume": 50, "to": "2027-06-01"}]}
+   "commitments": [\{"name": "Town", "outlet": "Gate", "volume": 50, "to": "2027-06-01"}],
+   "crews": [\{"name": "Fitters", "away": [\{"from": "2027-05-01", "to": "2027-05-30"}]}],
+   "jobs": [\{"name": "Overhaul", "equipment": ["C", "W"], "days": 2, "crew": "Fitters",
+             "from": "2027-05-31", "to": "2099-12-31"}]}
   """
 
 // Why the valid file is refused after one change.
@@ -29,6 +32,29 @@ test "names become positions, and dates become days" {
   expect field.conditions(1) == Conditions { capacities: [90, 80, 5, 100], promises: [50] }
   expect field.conditions(2) == Conditions { capacities: [90, 70, 5, 100], promises: [50] }
   expect field.conditions(3).promises == [0]
+}
+
+test "a job's window is cut to the plan, and has to hold the job" {
+  field = parse(valid)
+  expect field.jobs == [
+    Job {
+      name: "Overhaul",
+      equipment: [1, 0],
+      duration: 2,
+      window: Days { start: 1, end: 4 },
+      crew: 0,
+    },
+  ]
+  expect field.crews[0].capacity(0) == 0 and field.crews[0].capacity(1) == 1
+  expect refusal(`"days": 2`, `"days": 3`) == "accepted"
+  expect refusal(`"days": 2`, `"days": 4`)
+    == `job "Overhaul": it takes 4 days, but its window has 3 inside the plan`
+  expect refusal(`"days": 2`, `"days": 0`).contains("jobs[0].days")
+}
+
+test "one job can't take out equipment and its backup" {
+  expect refusal(`["C", "W"]`, `["P", "C"]`)
+    == `job "Overhaul": it takes out both "C" and its backup`
 }
 
 test "a name has to mean one thing" {

@@ -1,7 +1,9 @@
 // Small fields for the tests of other modules.
 import random
 import time
-import ./field { Commitment, Connection, Days, Equipment, EquipmentId, Field }
+import ./field {
+  Commitment, Connection, Crew, CrewId, Days, Equipment, EquipmentId, Field, Job, Positive,
+}
 import ./flow { Volume }
 import ./seasons { MonthDay, Rate, Season }
 
@@ -29,6 +31,7 @@ pub fn field_of(
       volume: Rate { usual: promises[id].1 },
       days: Days { start: 0, end: plan_days },
     }),
+    crews: List.filled_by(3, id => Crew { name: "Crew {id}", jobs_at_once: 1, away: [] }),
   }
 }
 
@@ -67,6 +70,60 @@ pub fn random_field(seed: Int) -> Field {
   var field = field_of(equipment, promises)
   for edit item in field.equipment {
     if rng.chance(0.3) { item.capacity.seasonal.push((summer, rng.below(20))) }
+  }
+
+  field
+}
+
+// Adds a job that's named for its position: Job 0, Job 1 and so on.
+pub fn add_job(
+  edit field: Field,
+  equipment: EquipmentId,
+  days: Positive,
+  crew: CrewId,
+  start: Int = 0,
+  end: Int = plan_days,
+) {
+  name = "Job {field.jobs.size}"
+  field.jobs.push(Job {
+    name,
+    equipment: [equipment],
+    duration: days,
+    window: Days { start, end },
+    crew,
+  })
+}
+
+// A random field with backups, busy crews and jobs. It may have no calendar.
+pub fn random_workload(seed: Int, job_count: Int) -> Field {
+  var field = random_field(seed), rng = random.stream(seed, 1)
+  count = field.equipment.size
+  for id in 0..count {
+    if rng.chance(0.6) {
+      field.equipment[id].backup = (id + rng.between(1, count - 1)) % count
+    }
+  }
+
+  for edit crew in field.crews {
+    crew.jobs_at_once = rng.between(1, 2)
+    start = rng.between(-1, 2 * plan_days)
+    crew.away.push(Days { start, end: start + 2 })
+  }
+
+  for id in 0..job_count {
+    add_job(
+      edit field,
+      rng.below(count),
+      rng.between(1, 4),
+      rng.below(3),
+      rng.below(4),
+      rng.between(7, plan_days),
+    )
+    other = rng.below(count)
+    first = field.jobs[id].equipment[0]
+    if field.equipment[first].backup != other and field.equipment[other].backup != first {
+      field.jobs[id].equipment.push(other)
+    }
   }
 
   field
