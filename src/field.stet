@@ -62,6 +62,8 @@ pub data Field {
   jobs: List<Job> = [],  // Their windows are inside the plan.
 }
 
+pub fn Field.job_ids(self) -> List<JobId> { List.filled_by(@jobs.size, id => JobId(id)) }
+
 pub fn Field.date(self, day: Int) -> time.Date {
   @first_date.plus_days(day) else panic("a day of the plan has a date")
 }

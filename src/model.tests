@@ -1,5 +1,6 @@
 // A slow, plain model of the spec, which the tests compare the program with.
-import ./field { Conditions, EquipmentId, Field }
+import ./calendar { Calendar }
+import ./field { Conditions, EquipmentId, Field, JobId }
 
 // The most that can be delivered if each outlet takes no more than it wants. That's the capacity
 // of the narrowest cut between wells and customers, so this tries every cut and routes no gas.
@@ -49,4 +50,23 @@ pub fn most_promised_gas(
   }
 
   most_gas(field, conditions, out, outlet => wanted[outlet])
+}
+
+// The start days of every calendar that keeps the rules.
+pub fn all_calendars(field: Field) -> List<List<Int>> {
+  var all: List<List<Int>> = [[]]
+  for job in field.jobs {
+    var longer = List<List<Int>>()
+    for starts in all {
+      for start in job.window.start..job.window.end { longer.push(starts + [start]) }
+    }
+
+    all = longer
+  }
+
+  all.filter(starts => Calendar.of(field, starts) is not none)
+}
+
+pub fn with_only(field: Field, jobs: [JobId]) -> Field {
+  Field { ..field, jobs: jobs.map(id => field.jobs[id]) }
 }

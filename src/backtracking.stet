@@ -1,0 +1,69 @@
+// A search that tries every arrangement of some jobs, and so can show that there's none.
+import ./draft { Draft }
+import ./field { JobId }
+
+// `impossible` holds jobs that can't all be placed, even without the rest.
+pub type Outcome = placed | impossible(List<JobId>) | gave_up
+
+// Places the jobs, or else leaves the draft as it was. It gives up after about `max_dead_ends`.
+pub fn place_all(edit draft: Draft, jobs: [JobId], max_dead_ends: Int) -> Outcome {
+  var search = Search {
+    choices: List.filled(draft.starts.size, 0),
+    blame: List.filled(draft.starts.size, 1),
+  }
+
+  for job in jobs { search.choices[job] = draft.open_starts(job).size }
+
+  // Each restart begins with the jobs that caused dead ends. Otherwise a few jobs that clash would
+  // be tried again for every arrangement of the unrelated ones that were placed before them.
+  var allowance = 10, spent = 0
+  while spent < max_dead_ends {
+    search.dead_ends_left = allowance
+    search.involved.clear()
+    if search.extend(edit draft, jobs) { return :placed }
+    if search.dead_ends_left > 0 { return :impossible(search.involved.keys().sorted()) }
+    spent += allowance
+    allowance += allowance / 4
+  }
+
+  :gave_up
+}
+
+type Search {
+  choices: List<Int>,  // How many open starts each unplaced job has.
+  blame: List<Int>,    // One more than the dead ends that each job has caused.
+  involved: Set<JobId> = Set(),
+  dead_ends_left: Int = 0,
+}
+
+// Places the rest of the jobs, or returns false with the draft as it was.
+fn Search.extend(edit self, edit draft: Draft, jobs: [JobId]) -> Bool {
+  job = @hardest(draft, jobs) else return true
+  _ = @involved.add(job)
+  if @choices[job] == 0 {
+    @blame[job] += 1
+    @dead_ends_left -= 1
+    return false
+  }
+
+  affected = jobs.filter(
+    other => other != job and draft.starts[other] is none and draft.can_obstruct(job, other)
+  )
+  choices_before = affected.map(other => @choices[other])
+  for start in draft.open_starts(job) {
+    draft.place(job, start)
+    for other in affected { @choices[other] = draft.open_starts(other).size }
+    if affected.any(other => @choices[other] == 0) { @blame[job] += 1 }
+    if @extend(edit draft, jobs) { return true }
+    draft.lift(job)
+    if @dead_ends_left == 0 { break }
+  }
+
+  for at, other in affected { @choices[other] = choices_before[at] }
+  false
+}
+
+// The unplaced job with the fewest choices for the trouble that it has caused.
+fn Search.hardest(self, draft: Draft, jobs: [JobId]) -> JobId? {
+  jobs.filter(job => draft.starts[job] is none).min_by(job => F64(@choices[job]) / F64(@blame[job]))
+}

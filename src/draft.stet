@@ -1,0 +1,84 @@
+// A calendar in the making, which jobs are placed on and lifted from.
+import ./calendar { Calendar }
+import ./field { Days, Field, Job, JobId }
+
+pub type Draft {
+  pub readonly field: read Field,
+  pub readonly starts: List<Int?>,
+  pub readonly running: List<List<JobId>>,  // Each day's jobs, in order of their ids.
+  rivals: List<List<JobId>>,  // For each job, those that a backup keeps it apart from.
+  spare: List<List<Int>>,  // For each crew and day, how many more jobs it could take.
+}
+
+// Returns a draft with no job placed.
+pub fn Draft.new(field: Field) -> Draft {
+  Draft {
+    field,
+    starts: List<Int?>.filled(field.jobs.size, none),
+    running: List.filled(field.day_count, List<JobId>()),
+    rivals: field.jobs.map(
+      job => field.job_ids().filter(id => are_rivals(field, job, field.jobs[id]))
+    ),
+    spare: field.crews.map(crew => List.filled_by(field.day_count, day => Int(crew.capacity(day)))),
+  }
+}
+
+fn are_rivals(field: Field, first: Job, second: Job) -> Bool {
+  takes_backup_of(field, first, second) or takes_backup_of(field, second, first)
+}
+
+fn takes_backup_of(field: Field, job: Job, other: Job) -> Bool {
+  other.equipment.any(
+    id => field.equipment[id].backup is some(backup) and job.equipment.has(backup)
+  )
+}
+
+// Whether placing one job could take a start away from the other.
+pub fn Draft.can_obstruct(self, job: JobId, other: JobId) -> Bool {
+  @field.jobs[job].crew == @field.jobs[other].crew or @rivals[job].has(other)
+}
+
+// The days on which a job that isn't placed could start, in order.
+pub fn Draft.open_starts(self, id: JobId) -> List<Int> {
+  require @starts[id] is none
+
+  job = @field.jobs[id]
+  spare = @spare[job.crew]
+  rival_runs = @rivals[id].filter_map(rival => @run(rival))
+  var starts = List<Int>(), free_days = 0
+  for day in job.window.start..job.window.end {
+    is_free = spare[day] > 0 and not rival_runs.any(run => run.has(day))
+    free_days = if is_free { free_days + 1 } else { 0 }
+    if free_days >= job.duration { starts.push(day + 1 - job.duration) }
+  }
+
+  starts
+}
+
+pub fn Draft.run(self, id: JobId) -> Days? { @field.jobs[id].run_from(try @starts[id]) }
+
+// `start` has to be one of the job's open starts.
+pub fn Draft.place(edit self, id: JobId, start: Int) {
+  require @starts[id] is none
+
+  @starts[id] = start
+  for day in start..start + @field.jobs[id].duration {
+    @spare[@field.jobs[id].crew][day] -= 1
+    at = @running[day].partition_point(other => other < id)
+    @running[day].insert(at, id)
+  }
+}
+
+pub fn Draft.lift(edit self, id: JobId) {
+  run = @run(id) else panic("only a placed job is lifted")
+  @starts[id] = none
+  for day in run.start..run.end {
+    @spare[@field.jobs[id].crew][day] += 1
+    @running[day].retain(other => other != id)
+  }
+}
+
+pub fn Draft.finish(self) -> Calendar {
+  starts = @starts.map(start => start else panic("every job has been placed"))
+  Calendar.of(@field, starts) else panic("jobs that are placed at open starts keep the rules")
+}
