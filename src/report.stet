@@ -1,0 +1,104 @@
+// The text that planners read.
+import unicode
+import ./calendar { Calendar }
+import ./field { EquipmentId, Field, JobId }
+import ./forecast { Forecast }
+
+pub fn render(calendar: Calendar) -> Text {
+  days = forecast.each_day(calendar)
+  sections: List<Text> = [
+    "CALENDAR\n{job_table(calendar)}",
+    "DAILY VOLUMES\n{volume_table(calendar.field, days)}",
+    "SHORT DAYS\n{short_days(calendar.field, days)}",
+  ]
+  sections.join("\n")
+}
+
+fn in_starting_order(calendar: Calendar) -> List<JobId> {
+  calendar.field.job_ids().sorted_by(id => calendar.starts[id])
+}
+
+fn equipment_names(field: Field, ids: [EquipmentId]) -> Text {
+  ids.map(id => field.equipment[id].name).join(", ")
+}
+
+fn job_table(calendar: Calendar) -> Text {
+  field = calendar.field
+  if field.jobs.is_empty() { return "There are no jobs.\n" }
+
+  var rows: List<List<Text>> = [["Job", "First day", "Last day", "Crew", "Out"]]
+  for id in in_starting_order(calendar) {
+    job = field.jobs[id]
+    run = calendar.run(id)
+    rows.push([
+      job.name,
+      "{field.date(run.start)}",
+      "{field.date(run.end - 1)}",
+      field.crews[job.crew].name,
+      equipment_names(field, job.equipment),
+    ])
+  }
+
+  unicode.format_table(rows, [])
+}
+
+fn volume_table(field: Field, days: [Forecast]) -> Text {
+  var rows: List<List<Text>> = [
+    ["Date", "Normal", "Deliverable", "Lost", "Promised", "Short", "Out"],
+  ]
+  for number, day in days {
+    var row = volume_row("{field.date(number)}", days[number..number + 1])
+    if not day.out.is_empty() { row.push(equipment_names(field, day.out)) }
+    rows.push(row)
+  }
+
+  rows.push(volume_row("Total", days))
+  unicode.format_table(rows, [:left, :right, :right, :right, :right, :right])
+}
+
+fn volume_row(label: Str, days: [Forecast]) -> List<Text> {
+  [
+    label,
+    days.sum(day => day.normal.total).with_commas(),
+    days.sum(day => day.planned.total).with_commas(),
+    days.sum(day => day.lost()).with_commas(),
+    days.sum(day => day.promised()).with_commas(),
+    days.sum(day => day.shortfall()).with_commas(),
+  ]
+}
+
+fn short_days(field: Field, days: [Forecast]) -> Text {
+  var text = ""
+  for number, day in days {
+    if day.shortfall() == 0 { continue }
+
+    text.add("{field.date(number)} is short by {day.shortfall().with_commas()}")
+    if day.normal_shortfall() > 0 {
+      text.add(" ({day.normal_shortfall().with_commas()} even with nothing out)")
+    }
+
+    text.add("\n")
+    for id, served in day.planned.served {
+      promised = day.conditions.promises[id]
+      if served == promised { continue }
+      name = field.commitments[id].name
+      text.add("  {name} gets {served.with_commas()} of {promised.with_commas()}\n")
+    }
+
+    text.add("  Bottleneck: {bottleneck(field, day)}\n")
+  }
+
+  if text.is_empty() { "None. Every promise is kept.\n" } else { text }
+}
+
+fn bottleneck(field: Field, day: Forecast) -> Text {
+  if day.planned.bottleneck.is_empty() { return "no route from any well" }
+
+  limits = day.planned.bottleneck.map(id => {
+    name = field.equipment[id].name
+    capacity = day.conditions.capacities[id].with_commas()
+    if day.out.has(id) { "{name} (out)" } else { "{name} (full at {capacity})" }
+  })
+
+  limits.join(", ")
+}

@@ -1,0 +1,26 @@
+import ./samples { field_of }
+
+fn without_jobs(field: Field) -> Text {
+  render(Calendar.of(field, []) else panic("no job breaks a rule"))
+}
+
+test "a field with nothing to do and nothing short says so" {
+  text = without_jobs(field_of([(:well(0), 5), (:outlet(0), 9)], [(1, 5)]))
+  expect text.starts_with("CALENDAR\nThere are no jobs.\n\nDAILY VOLUMES\n")
+  expect text.ends_with("SHORT DAYS\nNone. Every promise is kept.\n")
+}
+
+test "a shortfall that no job causes is marked" {
+  expect without_jobs(field_of([(:well(0), 5_000), (:outlet(0), 9_000)], [(1, 7_000)]))
+    .ends_with("""
+      2027-06-05 is short by 2,000 (2,000 even with nothing out)
+        Buyer 0 gets 5,000 of 7,000
+        Bottleneck: E0 (full at 5,000)
+
+      """)
+}
+
+test "an outlet that's joined to no well still has its bottleneck explained" {
+  expect without_jobs(field_of([(:well(0), 5), (:outlet(1), 9)], [(1, 5)]))
+    .ends_with("Bottleneck: no route from any well\n")
+}
