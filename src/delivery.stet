@@ -67,6 +67,18 @@ pub fn Piping.deliver(self, conditions: Conditions, out: [EquipmentId]) -> Deliv
   }
 }
 
+pub data Totals { served: Int, total: Int }
+
+// The totals of `deliver`, found sooner by serving all of the commitments at once.
+pub fn Piping.totals(self, conditions: Conditions, out: [EquipmentId]) -> Totals {
+  var flow = @closed_flow(conditions, out)
+  for id, promise in conditions.promises { flow.widen(conditions.capacities.size + id, promise) }
+  _ = flow.fill()
+  served = flow.total()
+  @send_unpromised(edit flow, conditions)
+  Totals { served, total: flow.total() }
+}
+
 // Returns a flow with the day's capacities, in which every link to the sink is still closed.
 fn Piping.closed_flow(self, conditions: Conditions, out: [EquipmentId]) -> Flow {
   var capacities = available(conditions.capacities, out)

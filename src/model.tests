@@ -70,3 +70,22 @@ pub fn all_calendars(field: Field) -> List<List<Int>> {
 pub fn with_only(field: Field, jobs: [JobId]) -> Field {
   Field { ..field, jobs: jobs.map(id => field.jobs[id]) }
 }
+
+// The promised gas that a calendar's jobs keep from being delivered, and then all the gas they do.
+pub fn cost(field: Field, starts: [Int]) -> (Int, Int) {
+  var shortfall = 0, lost = 0
+  for day in 0..field.day_count {
+    var out = List<EquipmentId>()
+    for id, job in field.jobs {
+      if starts[id] <= day < starts[id] + job.duration { out.extend(job.equipment) }
+    }
+
+    conditions = field.conditions(day)
+    count = field.commitments.size
+    shortfall += most_promised_gas(field, conditions, [], count)
+      - most_promised_gas(field, conditions, out, count)
+    lost += deliverable(field, conditions, []) - deliverable(field, conditions, out)
+  }
+
+  (shortfall, lost)
+}

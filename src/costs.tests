@@ -1,0 +1,22 @@
+import ./model
+import ./samples { random_workload }
+
+expect Cost { shortfall: 0, lost: 1_000_000 } < Cost { shortfall: 1, lost: 1 }
+
+test "what each job adds comes to the model's cost, and is never a gain" (seed: Int) {
+  field = random_workload(seed, 5)
+  starts = field.jobs.map(job => job.last_start())
+  var costs = Costs(field), running = List.filled(field.day_count, List<JobId>()), total = Cost {}
+  costs.remembered = each(0, max_remembered - 3)  // The second forgets its answers partway.
+  for id, job in field.jobs {
+    run = job.run_from(starts[id])
+    added = costs.added_by(id, run, running)
+    expect added.all(cost => cost.shortfall >= 0 and cost.lost >= 0)
+    total = total.plus(Cost.total(added))
+
+    for day in run.start..run.end { running[day].push(id) }
+    expect costs.added_by(id, run, running) == added
+  }
+
+  expect (total.shortfall, total.lost) == model.cost(field, starts)
+}
