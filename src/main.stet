@@ -5,12 +5,14 @@ import ./backtracking
 import ./draft { Draft }
 import ./field_file
 import ./report
+import ./shifting
 
 // Schedules a gas field's maintenance, and prints the calendar, each day's deliverable gas and the
 // bottleneck on every short day.
 data Options {
   // a JSON file that describes the field and its jobs, or - for standard input
   field: cli.FileOrDash,
+  effort: u16 = 1,  // search N times as long
 }
 
 Options is cli.Cli { field as "FIELD" }
@@ -39,6 +41,7 @@ fn main() -> u8 {
     return stop(:no_calendar, "found no calendar that fits every job")
   }
 
+  shifting.improve(edit draft, options.effort * (2_000 + 20 * field.jobs.size))
   io.with_stdout(add => add(report.render(draft.finish()))) catch e {
     return stop(:lost_output, "the output is incomplete: {e}")
   }

@@ -1,0 +1,76 @@
+import ./backtracking
+import ./calendar { Calendar }
+import ./field { Connection, Field }
+import ./flow { Volume }
+import ./model
+import ./samples { add_job, field_of, random_workload }
+
+fn shifted(field: Field, starts: [Int], rounds: Int = 300) -> List<Int> {
+  var draft = Draft(field)
+  for job, start in starts { draft.place(job, start) }
+  improve(edit draft, rounds)
+  draft.finish().starts
+}
+
+fn first_fit(field: Field) -> List<Int>? {
+  var draft = Draft(field)
+  if backtracking.place_all(edit draft, field.job_ids(), 100_000) is :impossible(_) { return none }
+  draft.finish().starts
+}
+
+test "six wells are serviced while their compressor is out" {
+  var equipment: List<(Connection, Volume)> = [(:compressor(0, 1), 99), (:outlet(1), 99)]
+  for _ in 0..6 { equipment.push((:well(0), 10)) }
+  var field = field_of(equipment)
+  add_job(edit field, 0, days: 6, crew: 0, start: 3)
+  for well in 2..8 { add_job(edit field, well, days: 1, crew: 1) }
+  expect model.cost(field, shifted(field, [4, 0, 1, 2, 3, 4, 5])) == (0, 6 * 60)
+}
+
+test "jobs that shelter each other move together" {
+  var field = field_of([(:well(0), 10), (:compressor(0, 1), 99), (:outlet(1), 99)], [(2, 5)])
+  field.commitments[0].days.end = 8
+  add_job(edit field, 0, days: 1, crew: 0)
+  add_job(edit field, 1, days: 1, crew: 1)
+  expect model.cost(field, shifted(field, [0, 0], rounds: 0)) == (5, 10)
+  expect model.cost(field, shifted(field, [0, 0])) == (0, 10)
+}
+
+test "a promise is kept even though overlapping would lose less gas" {
+  // While the big outlet is out, the first well's job loses only the 1 that it leaves the buyer
+  // short.
+  var field =
+    field_of([(:well(0), 100), (:well(0), 9), (:outlet(0), 200), (:outlet(0), 10)], [(3, 10)])
+  add_job(edit field, 2, days: 1, crew: 0)
+  add_job(edit field, 0, days: 1, crew: 1)
+  field.jobs[0].window.end = 1
+  field.commitments[0].days.end = 1
+  expect model.cost(field, [0, 0]) == (1, 100)
+  expect model.cost(field, shifted(field, [0, 0])) == (0, 199)
+}
+
+test "shifting never costs more, and leaves no job that's cheaper elsewhere" (seed: Int) {
+  field = random_workload(seed, 5)
+  before = first_fit(field) else return
+  after = shifted(field, before, rounds: 10)
+  cost = model.cost(field, after)
+  expect cost <= model.cost(field, before)
+  for job in 0..after.size {
+    for day in 0..field.day_count {
+      var moved = copy after
+      moved[job] = day
+      if Calendar.of(field, moved) is not none { expect cost <= model.cost(field, moved) }
+    }
+  }
+}
+
+// The search doesn't promise the best calendar, so this measures it on a fixed set of fields.
+test "finds the best calendar there is for 60 small fields" {
+  set_time_limit(120s)
+  for seed in 0..60 {
+    field = random_workload(seed, 4)
+    before = first_fit(field) else continue
+    best = model.all_calendars(field).map(starts => model.cost(field, starts)).min()
+    expect model.cost(field, shifted(field, before)) == best
+  }
+}
