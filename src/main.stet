@@ -1,18 +1,23 @@
 // The command: reads a field's file, schedules its jobs and prints the report.
 import cli
 import io
-import ./backtracking
-import ./draft { Draft }
 import ./field_file
+import ./fitting
 import ./report
 import ./shifting
+
+// The searches count steps and not time, so a file gives the same calendar on every machine.
+type Effort = Int where 1 <= it <= 1_000_000
+const max_dead_ends = 1_000_000
+
+fn shifting_rounds(job_count: Size) -> Int { 2_000 + 20 * job_count }
 
 // Schedules a gas field's maintenance, and prints the calendar, each day's deliverable gas and the
 // bottleneck on every short day.
 data Options {
   // a JSON file that describes the field and its jobs, or - for standard input
   field: cli.FileOrDash,
-  effort: u16 = 1,  // search N times as long
+  effort: Effort = 1,  // search N times as long
 }
 
 Options is cli.Cli { field as "FIELD" }
@@ -36,12 +41,11 @@ fn main() -> u8 {
 
   field = field_file.parse(input) catch e { return stop(:bad_input, e.message) }
 
-  var draft = Draft(field)
-  if backtracking.place_all(edit draft, field.job_ids(), 100_000) is not :placed {
-    return stop(:no_calendar, "found no calendar that fits every job")
+  var draft = fitting.first_draft(field, options.effort * max_dead_ends) catch reason {
+    return stop(:no_calendar, report.refusal(field, reason))
   }
 
-  shifting.improve(edit draft, options.effort * (2_000 + 20 * field.jobs.size))
+  shifting.improve(edit draft, options.effort * shifting_rounds(field.jobs.size))
   io.with_stdout(add => add(report.render(draft.finish()))) catch e {
     return stop(:lost_output, "the output is incomplete: {e}")
   }

@@ -44,8 +44,11 @@ test "prints the calendar, the volumes and the short days" with scenarios {
 
 test "exits with 1 if there's no calendar" with scenarios {
   with_tool(() => {
-    expect run_command("-", input: small.replace("05-02", "05-01"))
-      == CommandResult { exit_code: 1, stderr: "outages: found no calendar that fits every job\n" }
+    expect run_command("-", input: small.replace("05-02", "05-01")) == CommandResult {
+      exit_code: 1,
+      stderr: "outages: no calendar exists: their windows, crews and backups leave no room "
+        + "for all of \"Survey\", \"Choke\"\n",
+    }
   })
 }
 

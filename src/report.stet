@@ -1,7 +1,9 @@
 // The text that planners read.
+import json
 import unicode
 import ./calendar { Calendar }
 import ./field { EquipmentId, Field, JobId }
+import ./fitting { NoCalendar, Overbooking }
 import ./forecast { Forecast }
 
 pub fn render(calendar: Calendar) -> Text {
@@ -12,6 +14,25 @@ pub fn render(calendar: Calendar) -> Text {
     "SHORT DAYS\n{short_days(calendar.field, days)}",
   ]
   sections.join("\n")
+}
+
+pub fn refusal(field: Field, reason: NoCalendar) -> Text {
+  match reason {
+    :overbooked(Overbooking { crew, days, needed, available }) => {
+      name = json.quote(field.crews[crew].name)
+      work = needed.with_noun("day", "days")
+      span = "from {field.date(days.start)} to {field.date(days.end - 1)}"
+      "no calendar exists: crew {name} has {work} of work {span}, and can do {available}"
+    }
+    :clash([job]) => {
+      "no calendar exists: {json.quote(field.jobs[job].name)} doesn't fit around its crew's days away"
+    }
+    :clash(jobs) => {
+      names = jobs.map(id => json.quote(field.jobs[id].name)).join(", ")
+      "no calendar exists: their windows, crews and backups leave no room for all of {names}"
+    }
+    :gave_up => "found no calendar, though one may exist: raise --effort, or widen some windows"
+  }
 }
 
 fn in_starting_order(calendar: Calendar) -> List<JobId> {

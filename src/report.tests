@@ -1,4 +1,5 @@
-import ./samples { field_of }
+import ./field { Days }
+import ./samples { add_job, field_of }
 
 fn without_jobs(field: Field) -> Text {
   render(Calendar.of(field, []) else panic("no job breaks a rule"))
@@ -23,4 +24,15 @@ test "a shortfall that no job causes is marked" {
 test "an outlet that's joined to no well still has its bottleneck explained" {
   expect without_jobs(field_of([(:well(0), 5), (:outlet(1), 9)], [(1, 5)]))
     .ends_with("Bottleneck: no route from any well\n")
+}
+
+test "a refusal says what to change, and whether a calendar might exist" {
+  var field = field_of([(:well(0), 5)])
+  add_job(edit field, 0, days: 1, crew: 0)
+  overbooking = Overbooking { crew: 1, days: Days { start: 0, end: 3 }, needed: 4, available: 3 }
+  expect refusal(field, :overbooked(overbooking))
+    == `no calendar exists: crew "Crew 1" has 4 days of work from 2027-05-27 to 2027-05-29, and can do 3`
+  expect refusal(field, :clash([0]))
+    == `no calendar exists: "Job 0" doesn't fit around its crew's days away`
+  expect refusal(field, :gave_up).contains("one may exist")
 }

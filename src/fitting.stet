@@ -1,0 +1,64 @@
+// Finds a first calendar that keeps the rules, whatever it costs, or says why there's none.
+import ./backtracking
+import ./draft { Draft }
+import ./field { CrewId, Days, Field, JobId }
+
+pub type NoCalendar =
+  | overbooked(Overbooking)
+  | clash(List<JobId>)  // These jobs can't all be done, even without the rest.
+  | gave_up             // There may still be a calendar.
+
+// The jobs whose windows lie within `days` need more days of work than their crew has then.
+pub data Overbooking { crew: CrewId, days: Days, needed: Int, available: Int }
+
+pub fn first_draft(field: Field, max_dead_ends: Int) -> Draft {
+  // Backtracking would have to try every order of an overbooked crew's jobs.
+  for crew in 0..field.crews.size {
+    if find_overbooking(field, crew) is some(found) { fail NoCalendar.overbooked(found) }
+  }
+
+  var draft = Draft(field)
+  match backtracking.place_all(edit draft, field.job_ids(), max_dead_ends) {
+    :placed => draft
+    :impossible(jobs) => fail NoCalendar.clash(narrow_clash(field, jobs, max_dead_ends))
+    :gave_up => fail NoCalendar.gave_up
+  }
+}
+
+// Of the spans in which a crew is overbooked, finds the shortest that begins last.
+fn find_overbooking(field: Field, crew: CrewId) -> Overbooking? {
+  jobs = field.jobs.filter(job => job.crew == crew).sorted_by(job => job.window.end)
+  var starts = jobs.map(job => job.window.start).sorted()
+  starts.dedup()
+  for start in reverse starts {
+    var needed = 0, available = i128(0), end = start
+    for job in jobs {
+      if job.window.start < start { continue }
+      for day in end..job.window.end { available += field.crews[crew].capacity(day) }
+      end = job.window.end
+      needed += job.duration
+      if needed > available {
+        within = jobs.filter(other => start <= other.window.start and other.window.end <= end)
+        needed = within.sum(other => other.duration)  // More jobs may end on the same day.
+        return Overbooking { crew, days: Days { start, end }, needed, available: Int(available) }
+      }
+    }
+  }
+
+  none
+}
+
+// Leaves out each job without which the others can be shown to clash still.
+fn narrow_clash(field: Field, jobs: [JobId], max_dead_ends: Int) -> List<JobId> {
+  empty = Draft(field)
+  var clash = copy jobs
+  for job in jobs {
+    var draft = copy empty
+    others = clash.filter(other => other != job)
+    if backtracking.place_all(edit draft, others, max_dead_ends / jobs.size) is :impossible(_) {
+      clash = others
+    }
+  }
+
+  clash
+}
