@@ -2,6 +2,11 @@
 import ./backtracking
 import ./draft { Draft }
 import ./field { CrewId, Days, Field, JobId }
+import ./packing
+
+// How long each search goes on, at an effort of 1.
+const packing_tries = 1_000
+const dead_ends = 1_000_000
 
 pub type NoCalendar =
   | overbooked(Overbooking)
@@ -11,13 +16,16 @@ pub type NoCalendar =
 // The jobs whose windows lie within `days` need more days of work than their crew has then.
 pub data Overbooking { crew: CrewId, days: Days, needed: Int, available: Int }
 
-pub fn first_draft(field: Field, max_dead_ends: Int) -> Draft {
+pub fn first_draft(field: Field, effort: Int = 1) -> Draft {
   // Backtracking would have to try every order of an overbooked crew's jobs.
   for crew in 0..field.crews.size {
     if find_overbooking(field, crew) is some(found) { fail NoCalendar.overbooked(found) }
   }
 
+  if packing.pack(field, effort * packing_tries) is some(packed) { return packed }
+
   var draft = Draft(field)
+  max_dead_ends = effort * dead_ends
   match backtracking.place_all(edit draft, field.job_ids(), max_dead_ends) {
     :placed => draft
     :impossible(jobs) => fail NoCalendar.clash(narrow_clash(field, jobs, max_dead_ends))

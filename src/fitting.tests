@@ -9,7 +9,7 @@ test "a field is refused only if it has no calendar, and a clash needs each of i
   seed: Int,
 ) {
   field = random_workload(seed, 4)
-  _ = first_draft(field, 100_000) catch reason {
+  _ = first_draft(field) catch reason {
     expect reason is not :gave_up and not can_fit(field, field.job_ids())
     if reason is :clash(jobs) {
       expect not can_fit(field, jobs)
@@ -23,10 +23,10 @@ test "an overbooked crew is found by counting its days" {
   field.crews[1].jobs_at_once = 2
   add_job(edit field, 0, days: 1, crew: 1)
   for _ in 0..10 { add_job(edit field, 0, days: 1, crew: 1, start: 2, end: 7) }
-  expect first_draft(field, 100).finish().starts.size == 11
+  expect first_draft(field).finish().starts.size == 11
 
   field.crews[1].away.push(Days { start: 6, end: 8 })
-  expect first_draft(field, 100) fails :overbooked(Overbooking {
+  expect first_draft(field) fails :overbooked(Overbooking {
     crew: 1,
     days: Days { start: 2, end: 7 },
     needed: 10,

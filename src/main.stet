@@ -8,7 +8,6 @@ import ./shifting
 
 // The searches count steps and not time, so a file gives the same calendar on every machine.
 type Effort = Int where 1 <= it <= 1_000_000
-const max_dead_ends = 1_000_000
 
 fn shifting_rounds(job_count: Size) -> Int { 2_000 + 20 * job_count }
 
@@ -41,7 +40,7 @@ fn main() -> u8 {
 
   field = field_file.parse(input) catch e { return stop(:bad_input, e.message) }
 
-  var draft = fitting.first_draft(field, options.effort * max_dead_ends) catch reason {
+  var draft = fitting.first_draft(field, options.effort) catch reason {
     return stop(:no_calendar, report.refusal(field, reason))
   }
 
