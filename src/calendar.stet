@@ -67,6 +67,10 @@ pub fn Calendar.of(field: Field, take starts: List<Int>) -> Calendar? {
 
 pub fn Calendar.run(self, job: JobId) -> Days { @field.jobs[job].run_from(@starts[job]) }
 
+pub fn Calendar.starting_order(self) -> List<JobId> {
+  @field.job_ids().sorted_by(id => @starts[id])
+}
+
 // Equipment that several jobs have out is listed once for each.
 pub fn Calendar.out_on(self, day: Int) -> List<EquipmentId> { equipment_out(@field, @starts, day) }
 

@@ -1,7 +1,8 @@
 // What a calendar means for each day's gas.
 import ./calendar { Calendar }
+import ./costs { Cost, Costs }
 import ./delivery { Delivery, Piping }
-import ./field { Conditions, EquipmentId }
+import ./field { Conditions, EquipmentId, JobId }
 
 pub data Forecast {
   conditions: Conditions,
@@ -30,3 +31,19 @@ pub fn Forecast.promised(self) -> Int { @conditions.promises.sum() }
 pub fn Forecast.shortfall(self) -> Int { @promised() - @planned.served.sum() }
 
 pub fn Forecast.normal_shortfall(self) -> Int { @promised() - @normal.served.sum() }
+
+// `alone` is what a job would lose on its days if nothing else were out, and `extra` is what it
+// adds to the loss of the other jobs.
+pub data JobLoss { alone: Int, extra: Int }
+
+pub fn each_job(calendar: Calendar) -> List<JobLoss> {
+  field = calendar.field
+  jobs = field.job_ids()
+  running = List.filled_by(field.day_count, day => jobs.filter(id => calendar.run(id).has(day)))
+  nothing_running = List.filled(field.day_count, List<JobId>())
+  var costs = Costs(field)
+  jobs.map(id => JobLoss {
+    alone: Cost.total(costs.added_by(id, calendar.run(id), nothing_running)).lost,
+    extra: Cost.total(costs.added_by(id, calendar.run(id), running)).lost,
+  })
+}

@@ -11,4 +11,5 @@ test "gas that two outages idle is lost once" {
   expect days[..5].map(day => day.out) == [[2], [0, 2], [0], [0], []]
   expect days[..5].map(day => day.lost()) == [70, 70, 30, 30, 0]
   expect days[..5].map(day => day.shortfall()) == [35, 35, 0, 0, 0]
+  expect each_job(calendar).map(job => (job.alone, job.extra)) == [(140, 110), (60, 0), (60, 30)]
 }

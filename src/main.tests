@@ -19,9 +19,14 @@ fn with_tool(scene: fn()) {
 test "prints the calendar, the volumes and the short days" with scenarios {
   expected = """
     CALENDAR
-    Job     First day   Last day    Crew  Out
-    Choke   2027-05-01  2027-05-01  Rig   W1
-    Survey  2027-05-02  2027-05-02  Rig   W2
+    Job     First day   Last day    Crew  Loss alone  Extra loss  Out
+    Choke   2027-05-01  2027-05-01  Rig           50          50  W1
+    Survey  2027-05-02  2027-05-02  Rig           30          30  W2
+
+    2027-05     01 02 03
+    Choke       ##  .  .
+    Survey       . ##  .
+    Short days  !!  .  .
 
     DAILY VOLUMES
     Date        Normal  Deliverable  Lost  Promised  Short  Out

@@ -2,14 +2,15 @@
 import json
 import unicode
 import ./calendar { Calendar }
-import ./field { EquipmentId, Field, JobId }
+import ./chart
+import ./field { EquipmentId, Field }
 import ./fitting { NoCalendar, Overbooking }
 import ./forecast { Forecast }
 
 pub fn render(calendar: Calendar) -> Text {
   days = forecast.each_day(calendar)
   sections: List<Text> = [
-    "CALENDAR\n{job_table(calendar)}",
+    "CALENDAR\n{job_table(calendar)}{chart.draw(calendar, days)}",
     "DAILY VOLUMES\n{volume_table(calendar.field, days)}",
     "SHORT DAYS\n{short_days(calendar.field, days)}",
   ]
@@ -35,10 +36,6 @@ pub fn refusal(field: Field, reason: NoCalendar) -> Text {
   }
 }
 
-fn in_starting_order(calendar: Calendar) -> List<JobId> {
-  calendar.field.job_ids().sorted_by(id => calendar.starts[id])
-}
-
 fn equipment_names(field: Field, ids: [EquipmentId]) -> Text {
   ids.map(id => field.equipment[id].name).join(", ")
 }
@@ -47,8 +44,11 @@ fn job_table(calendar: Calendar) -> Text {
   field = calendar.field
   if field.jobs.is_empty() { return "There are no jobs.\n" }
 
-  var rows: List<List<Text>> = [["Job", "First day", "Last day", "Crew", "Out"]]
-  for id in in_starting_order(calendar) {
+  var rows: List<List<Text>> = [
+    ["Job", "First day", "Last day", "Crew", "Loss alone", "Extra loss", "Out"],
+  ]
+  losses = forecast.each_job(calendar)
+  for id in calendar.starting_order() {
     job = field.jobs[id]
     run = calendar.run(id)
     rows.push([
@@ -56,11 +56,13 @@ fn job_table(calendar: Calendar) -> Text {
       "{field.date(run.start)}",
       "{field.date(run.end - 1)}",
       field.crews[job.crew].name,
+      losses[id].alone.with_commas(),
+      losses[id].extra.with_commas(),
       equipment_names(field, job.equipment),
     ])
   }
 
-  unicode.format_table(rows, [])
+  unicode.format_table(rows, [:left, :left, :left, :left, :right, :right])
 }
 
 fn volume_table(field: Field, days: [Forecast]) -> Text {
