@@ -1,6 +1,7 @@
 // The command: reads a field's file, schedules its jobs and prints the report.
 import cli
 import io
+import time
 import ./field_file
 import ./fitting
 import ./report
@@ -16,10 +17,11 @@ fn shifting_rounds(job_count: Size) -> Int { 2_000 + 20 * job_count }
 data Options {
   // a JSON file that describes the field and its jobs, or - for standard input
   field: cli.FileOrDash,
-  effort: Effort = 1,  // search N times as long
+  effort: Effort = 1,      // search N times as long
+  flows: List<time.Date>,  // also print what each piece of equipment carries on DATE
 }
 
-Options is cli.Cli { field as "FIELD" }
+Options is cli.Cli { field as "FIELD", flows as "--flows DATE" }
 
 table Exit    | code: u8 {
   no_calendar | 1
@@ -40,12 +42,17 @@ fn main() -> u8 {
 
   field = field_file.parse(input) catch e { return stop(:bad_input, e.message) }
 
+  flow_days = options.flows.map(date => time.days_between(field.first_date, date))
+  if flow_days.find_where(day => not 0 <= day < field.day_count) is some(at) {
+    return stop(:bad_input, "--flows: {options.flows[at]} is outside the plan")
+  }
+
   var draft = fitting.first_draft(field, options.effort) catch reason {
     return stop(:no_calendar, report.refusal(field, reason))
   }
 
   shifting.improve(edit draft, options.effort * shifting_rounds(field.jobs.size))
-  io.with_stdout(add => add(report.render(draft.finish()))) catch e {
+  io.with_stdout(add => add(report.render(draft.finish(), flow_days))) catch e {
     return stop(:lost_output, "the output is incomplete: {e}")
   }
 

@@ -47,6 +47,23 @@ test "prints the calendar, the volumes and the short days" with scenarios {
   })
 }
 
+test "--flows takes any day of the plan, and no other" with scenarios {
+  with_tool(() => {
+    expect run_command("small.json --flows 2027-05-03 --flows 2027-05-01").stdout.ends_with("""
+      FLOWS ON 2027-05-01
+      Equipment  From  To   Flow  Capacity
+      W1               pad     0       out
+      W2               pad    40        40
+      Gate       pad          40        90
+
+      """)
+    for date in ["2027-04-30", "2027-05-04"] {
+      expect run_command("small.json --flows {date}")
+        == CommandResult { exit_code: 2, stderr: "outages: --flows: {date} is outside the plan\n" }
+    }
+  })
+}
+
 test "exits with 1 if there's no calendar" with scenarios {
   with_tool(() => {
     expect run_command("-", input: small.replace("05-02", "05-01")) == CommandResult {

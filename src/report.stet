@@ -7,13 +7,18 @@ import ./field { EquipmentId, Field }
 import ./fitting { NoCalendar, Overbooking }
 import ./forecast { Forecast }
 
-pub fn render(calendar: Calendar) -> Text {
+// For each of `flow_days`, the report also shows what every piece of equipment carries.
+pub fn render(calendar: Calendar, flow_days: List<Int> = []) -> Text {
   days = forecast.each_day(calendar)
-  sections: List<Text> = [
+  var sections: List<Text> = [
     "CALENDAR\n{job_table(calendar)}{chart.draw(calendar, days)}",
     "DAILY VOLUMES\n{volume_table(calendar.field, days)}",
     "SHORT DAYS\n{short_days(calendar.field, days)}",
   ]
+  for day in flow_days {
+    sections.push("FLOWS ON {calendar.field.date(day)}\n{flow_table(calendar.field, days[day])}")
+  }
+
   sections.join("\n")
 }
 
@@ -124,4 +129,28 @@ fn bottleneck(field: Field, day: Forecast) -> Text {
   })
 
   limits.join(", ")
+}
+
+fn flow_table(field: Field, day: Forecast) -> Text {
+  junctions = field.junction_names
+  var rows: List<List<Text>> = [["Equipment", "From", "To", "Flow", "Capacity"]]
+  for id, item in field.equipment {
+    amount = day.planned.carried[id]
+    var ends: List<Text> = match item.connection {
+      :well(to) => ["", junctions[to]]
+      :pipe(from, to, _) | :compressor(from, to) => [junctions[from], junctions[to]]
+      :outlet(from) => [junctions[from], ""]
+    }
+
+    if amount < 0 { ends.reverse() }
+    capacity: Text = if day.out.has(id) {
+      "out"
+    } else {
+      day.conditions.capacities[id].with_commas()
+    }
+
+    rows.push([item.name, ends[0], ends[1], amount.abs().with_commas(), capacity])
+  }
+
+  unicode.format_table(rows, [:left, :left, :left, :right, :right])
 }

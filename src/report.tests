@@ -36,3 +36,9 @@ test "a refusal says what to change, and whether a calendar might exist" {
     == `no calendar exists: "Job 0" doesn't fit around its crew's days away`
   expect refusal(field, :gave_up).contains("one may exist")
 }
+
+test "a two-way pipe is shown in the direction that the gas goes" {
+  field = field_of([(:well(0), 5), (:pipe(1, 0, true), 7), (:outlet(1), 9)])
+  calendar = Calendar.of(field, []) else panic("no job breaks a rule")
+  expect render(calendar, [0]).contains("E1         J0    J1     5         7\n")
+}
