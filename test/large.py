@@ -1,0 +1,93 @@
+#!/usr/bin/env python3
+"""Schedules a year's 210 jobs on 180 wells, and checks the printed report against the field."""
+import collections
+import datetime
+import json
+import os
+import random
+import subprocess
+
+PADS = 30
+HUBS = 6
+rng = random.Random(1)
+dates = [str(datetime.date(2027, 1, 1) + datetime.timedelta(day)) for day in range(365)]
+equipment, jobs = {}, {}
+
+
+def add_equipment(name, kind, start, end, capacity, **more):
+    equipment[name] = {"name": name, "kind": kind, "from": start, "to": end, "capacity": capacity}
+    equipment[name].update(more)
+
+
+def add_job(name, days, crew):
+    window = {"from": dates[rng.randrange(120)], "to": dates[rng.randrange(245, 365)]}
+    jobs[name] = {"name": name, "equipment": [name], "days": days, "crew": crew, **window}
+
+
+for pad in range(PADS):
+    hub = pad % HUBS
+    for well in range(6):
+        add_equipment(f"W{pad}-{well}", "well", None, f"pad{pad}", rng.randint(100, 130))
+        add_job(f"W{pad}-{well}", rng.randint(1, 2), f"wireline{hub}")
+    add_equipment(f"K{pad}", "compressor", f"pad{pad}", f"hub{hub}", 600,
+                  seasonal={"summer": 520}, backup=f"K{(pad + 1) % PADS}")
+    add_job(f"K{pad}", rng.randint(6, 8), f"mechanics{hub}")
+for hub in range(HUBS):
+    add_equipment(f"T{hub}", "pipe", f"hub{hub}", "plant", 3000)
+    add_equipment(f"X{hub}", "pipe", f"hub{hub}", f"hub{(hub + 1) % HUBS}", 600, two_way=True)
+add_equipment("Gate", "outlet", "plant", None, PADS * 600)
+
+field = {
+    "from": dates[0],
+    "to": dates[-1],
+    "seasons": [{"name": "summer", "from": "06-01", "to": "08-31"}],
+    "junctions": sorted({item["to"] for item in equipment.values()} - {None}),
+    "equipment": list(equipment.values()),
+    # This leaves room for two compressors to be out at once.
+    "commitments": [{"name": "Grid", "outlet": "Gate", "volume": (PADS - 2) * 600,
+                     "seasonal": {"summer": (PADS - 2) * 520}}],
+    "crews": [{"name": name, "jobs_at_once": 2}
+              for name in sorted({job["crew"] for job in jobs.values()})],
+    "jobs": list(jobs.values()),
+}
+command = [os.environ["PROGRAM"], "-"] + [f"--flows={date}" for date in dates]
+report = subprocess.check_output(command, input=json.dumps(field), text=True)
+
+
+def rows(title):
+    section = report.split(title + "\n")[1].split("\n\n")[0]
+    return [line.replace(",", "").split() for line in section.splitlines()[1:]]
+
+
+out = collections.defaultdict(set)
+assert sorted(row[0] for row in rows("CALENDAR")) == sorted(jobs)
+for name, first, last, *_ in rows("CALENDAR"):
+    days = dates[dates.index(first):dates.index(last) + 1]
+    assert len(days) == jobs[name]["days"], name
+    assert jobs[name]["from"] <= first and last <= jobs[name]["to"], name
+    for date in days:
+        out[date].add(name)
+
+*daily, total = rows("DAILY VOLUMES")
+assert [row[0] for row in daily] == dates
+for date, normal, deliverable, lost, *_ in daily:
+    assert not any(equipment[name].get("backup") in out[date] for name in out[date]), date
+    surplus = collections.Counter()
+    for name, *ends, flow, _ in rows(f"FLOWS ON {date}"):
+        item, flow = equipment[name], int(flow)
+        is_derated = "seasonal" in item and "06" <= date[5:7] <= "08"
+        capacity = item["seasonal"]["summer"] if is_derated else item["capacity"]
+        assert 0 <= flow <= (0 if name in out[date] else capacity), (date, name)
+        if item["kind"] != "well":
+            surplus[ends[0]] -= flow
+        if item["kind"] != "outlet":
+            surplus[ends[-1]] += flow
+        else:
+            assert flow == int(deliverable) == int(normal) - int(lost), date
+    assert not any(surplus.values()), date
+
+# No calendar loses less than the compressors' own days at their summer capacity.
+floor = sum(520 * jobs[f"K{pad}"]["days"] for pad in range(PADS))
+print(f"lost {total[3]}, against a floor of {floor}")
+assert floor <= int(total[3]) <= 1.05 * floor
+assert "Every promise is kept" in report
