@@ -91,9 +91,12 @@ pub fn parse(bytes: [u8]) -> Field {
   field
 }
 
+// Only some of the library's messages give a line, so it's added to the rest.
 fn misread(bytes: [u8], error: json.Error) -> InvalidField {
-  offset = error.offset else return InvalidField { message: "{error}" }
-  invalid("line {bytes[..offset].count(byte => byte == '\n') + 1}", "{error}")
+  message = "{error}"
+  offset = error.offset else return InvalidField { message }
+  line = "line {bytes[..offset].count(byte => byte == '\n') + 1}"
+  if message.contains(line) { InvalidField { message } } else { invalid(line, message) }
 }
 
 fn invalid(subject: Str, problem: Str) -> InvalidField {

@@ -88,7 +88,10 @@ test "a volume is a whole number that can be added up" {
     == "the plan: its volumes are too large to add up, so use a larger unit"
 }
 
-test "a misspelled member is refused" { expect refusal("backup", "back_up").contains("back_up") }
+test "a misspelled member is refused" {
+  expect refusal("backup", "back_up")
+    == `"equipment[1]": line 8: back_up isn't allowed here. Did you mean backup?`
+}
 
 test "a damaged file is read or refused, with no panic" (position: u16, new_byte: u8?) {
   var input = copy valid.bytes
