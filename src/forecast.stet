@@ -13,14 +13,26 @@ pub data Forecast {
 
 pub fn each_day(calendar: Calendar) -> List<Forecast> {
   piping = Piping(calendar.field)
-  List.filled_by(calendar.field.day_count, day => {
-    conditions = calendar.field.conditions(day)
-    var out = calendar.out_on(day).sorted()
-    out.dedup()
-    planned = piping.deliver(conditions, out)
-    normal = piping.deliver(conditions, [])
-    Forecast { conditions, out, planned, normal }
-  })
+  List.filled_by(calendar.field.day_count, day => one_day(calendar, piping, day))
+}
+
+fn one_day(calendar: Calendar, piping: Piping, day: Int) -> Forecast {
+  // No gas is sent through equipment that a crew is working on.
+  claim every id, job in calendar.field.jobs {
+    if calendar.starts[id] <= day < calendar.starts[id] + job.duration {
+      every item, amount in result.planned.carried {
+        if job.equipment.has(item) { amount == 0 }
+      }
+    }
+  }
+
+  conditions = calendar.field.conditions(day)
+  var out = calendar.out_on(day)
+  planned = piping.deliver(conditions, out)
+  normal = piping.deliver(conditions, [])
+  out.sort()
+  out.dedup()
+  Forecast { conditions, out, planned, normal }
 }
 
 // Loss belongs to the day and not to its jobs, so outages that idle the same gas count it once.
