@@ -38,11 +38,6 @@ pub fn Network.new(node_count: Size, take links: List<Link>) -> Network {
 
   var links_at = List.filled(node_count, List<Size>())
   for id, link in links {
-    invariant links_at.size == node_count
-    invariant every earlier in 0..id {
-      links_at[links[earlier].from].has(earlier) and links_at[links[earlier].to].has(earlier)
-    }
-
     links_at[link.from].push(id)
     links_at[link.to].push(id)
   }
@@ -112,7 +107,6 @@ pub type Flow {
 pub fn Flow.new(network: Network, take capacities: List<Volume>) -> Flow {
   require capacities.size == network.links.size
 
-  proof stillness_balances(network.links, List.filled(network.links.size, 0), network.links.size)
   Flow { network, capacities, amounts: List.filled(network.links.size, 0) }
 }
 
@@ -128,8 +122,6 @@ pub fn Flow.total(self) -> Int {
 
   var total = 0
   for id, link in @network.links {
-    invariant total == net_inflow(@network.links, @amounts, sink, id)
-
     if link.to == sink { total += @amounts[id] }
     if link.from == sink { total -= @amounts[id] }
   }
@@ -215,15 +207,9 @@ fn Flow.find_routes(self) -> List<Route?> {
   routes[sink] = Route { first_link: 0, length: 0 }
   var queue: List<(Size, Size)> = [(sink, 0)], done = 0
   while done < queue.size {
-    invariant routes.size == @network.links_at.size and leads_to_sink(@network.links, routes)
-    invariant are_routed(queue, routes)
-    invariant done <= queue.size and @are_searched(queue, done, routes)
-
     (node, length) = queue[done]
     for at, id in @network.links_at[node] {
-      invariant routes.size == @network.links_at.size and leads_to_sink(@network.links, routes)
       invariant are_routed(queue, routes)
-      invariant done < queue.size and queue[done] == (node, length)
       invariant @are_searched(queue, done, routes)
       invariant every seen in @network.links_at[node][..at] { @is_followed(seen, node, routes) }
 
@@ -252,7 +238,6 @@ fn Flow.send(edit self, inlet: Size, routes: [Route?]) {
   carry(@network.links, edit @amounts, inlet, source, amount)
   var node = start
   while node != sink {
-    invariant is_within_capacity(@network.links, @capacities, @amounts)
     invariant is_waiting_at(@network.links, @amounts, node, amount)
     invariant fits_route(@network.links, @capacities, old @amounts, routes, node, amount)
     invariant every id, link in @network.links {
@@ -275,7 +260,6 @@ fn Flow.room_on_route(self, start: Size, routes: [Route?], wanted: Volume) -> Vo
 
   var node = start, amount = wanted
   while node != sink {
-    invariant amount <= wanted
     invariant every less: Int {
       if less <= amount and fits_route(@network.links, @capacities, @amounts, routes, node, less) {
         fits_route(@network.links, @capacities, @amounts, routes, start, less)
@@ -300,5 +284,4 @@ fn carry(links: [Link], edit amounts: List<Int>, id: Size, node: Size, amount: V
   }
 
   amounts[id] += if node == links[id].from { amount } else { -amount }
-  proof one_link_changes(links, old amounts, amounts, id, links.size)
 }

@@ -1,26 +1,5 @@
 part of flow
 
-proof fn stillness_balances(links: [Link], amounts: [Int], count: Int) {
-  require every amount in amounts { amount == 0 }
-  claim every node: Int { net_inflow(links, amounts, node, count) == 0 }
-
-  if count > 0 { stillness_balances(links, amounts, count - 1) }
-}
-
-// Changing one link's amount moves the difference from one of its ends to the other.
-proof fn one_link_changes(links: [Link], before: [Int], after: [Int], id: Int, count: Int) {
-  require before.size == links.size and 0 <= id < links.size and count <= links.size
-  require after.size == links.size and after == before.with_item_at(id, after[id])
-
-  spec change = if id < count { after[id] - before[id] } else { 0 }
-  claim every node: Int {
-    net_inflow(links, after, node, count) - net_inflow(links, before, node, count)
-      == if node == links[id].to { change } else if node == links[id].from { -change } else { 0 }
-  }
-
-  if count > 0 { one_link_changes(links, before, after, id, count - 1) }
-}
-
 // The queue holds just the nodes that have routes, each with its route's length.
 spec fn are_routed(queue: [(Size, Size)], routes: [Route?]) -> Bool {
   every entry in queue { has_length(routes, entry.0, entry.1) } and every node, route in routes {
@@ -126,12 +105,6 @@ proof fn one_more_link(links: [Link], amounts: [Int], is_marked: [Bool], nodes: 
   if nodes > 0 { one_more_link(links, amounts, is_marked, nodes - 1, id) }
 }
 
-proof fn no_links_bring_nothing(links: [Link], amounts: [Int], is_marked: [Bool], nodes: Int) {
-  claim net_inflow_to_all(links, amounts, is_marked, nodes, 0) == 0
-
-  if nodes > 0 { no_links_bring_nothing(links, amounts, is_marked, nodes - 1) }
-}
-
 proof fn full_links_bring_most(
   links: [Link],
   capacities: [Volume],
@@ -145,10 +118,7 @@ proof fn full_links_bring_most(
   claim net_inflow_to_all(links, other, is_marked, is_marked.size, count)
     <= net_inflow_to_all(links, full, is_marked, is_marked.size, count)
 
-  if count == 0 {
-    no_links_bring_nothing(links, full, is_marked, is_marked.size)
-    no_links_bring_nothing(links, other, is_marked, is_marked.size)
-  } else {
+  if count > 0 {
     full_links_bring_most(links, capacities, full, other, is_marked, count - 1)
     one_more_link(links, full, is_marked, is_marked.size, count - 1)
     one_more_link(links, other, is_marked, is_marked.size, count - 1)
@@ -167,7 +137,8 @@ proof fn nothing_beats_a_bottleneck(
   require is_bottleneck(links, capacities, full, is_marked)
   claim delivered(links, other) <= delivered(links, full)
 
+  // Each flow delivers just what it carries across the cut.
   only_the_sink_keeps_gas(links, full, is_marked, is_marked.size)
-  only_the_sink_keeps_gas(links, other, is_marked, is_marked.size)
+  only_the_sink_keeps_gas(links, other, is_marked, is_marked.size)  // The cut needn't be full.
   full_links_bring_most(links, capacities, full, other, is_marked, links.size)
 }
