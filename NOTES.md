@@ -15,3 +15,16 @@ SPEC.md is a short brief. These are the answers that the program gives today.
 5. Production lost to overlapping outages is counted only once.
 6. A day is short only if no routing of the gas could keep its promises, and the bottleneck that's named really does hold the gas back.
 7. Shifting jobs never gives up promised gas to save unpromised gas.
+
+## Other rules
+- A window that reaches outside the plan is cut to the plan. If the job no longer fits, the file is refused, so no job is silently dropped.
+- A commitment's or an absence's days outside the plan are ignored.
+- Two jobs on the same equipment may run together. A job with no equipment only occupies its crew.
+- Naming a backup keeps the two apart whichever of them names the other, but doesn't reach the backup's own backup. A backup carries gas like any other equipment, even while neither is out.
+- One job can't take out both a piece of equipment and its backup.
+- Seasons may overlap, unless one piece of equipment or one commitment has volumes for both.
+- An outlet takes unpromised gas up to its capacity. Gas isn't stored, so one day can't make up for another.
+- Of the starts that cost the same, given the other jobs, a job gets the earliest.
+- `--flows` shows one of the best routings, and there may be others.
+- The chart leaves out months that have no job. Their short days are still listed.
+- A file is refused for an unknown member, a repeated name, or volumes whose sum over the plan could pass 2^62.
