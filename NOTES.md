@@ -13,7 +13,7 @@ SPEC.md is a short brief. These are the answers that the program gives today.
 3. Equipment and its backup are never out on the same day.
 4. Every job is done once, unbroken, inside its window, by a crew that's free to do it.
 5. Production lost to overlapping outages is counted only once.
-6. A day is short only if no routing of the gas could keep its promises, and the bottleneck that's named really does hold the gas back.
+6. A day is short only if no routing of the gas could keep its promises, and the bottleneck that's named really does hold the gas back, and wouldn't if any piece were left off it.
 7. Shifting jobs never gives up promised gas to save unpromised gas.
 
 ## Other rules
@@ -24,6 +24,7 @@ SPEC.md is a short brief. These are the answers that the program gives today.
 - One job can't take out both a piece of equipment and its backup.
 - Seasons may overlap, unless one piece of equipment or one commitment has volumes for both.
 - An outlet takes unpromised gas up to its capacity. Gas isn't stored, so one day can't make up for another.
+- A bottleneck leaves out equipment that no well's gas could get to, except through the rest of the bottleneck. It includes what supplies a customer who's served in full, if more from there would free gas for one who's short.
 - Of the starts that cost the same, given the other jobs, a job gets the earliest.
 - `--flows` shows one of the best routings, and there may be others.
 - The chart leaves out months that have no job. Their short days are still listed.

@@ -63,7 +63,7 @@ pub fn Piping.deliver(self, conditions: Conditions, out: [EquipmentId]) -> Deliv
     total: flow.total(),
     served: flow.amounts[first_promise..first_promise + conditions.promises.size],
     carried: flow.amounts[..first_promise],
-    bottleneck: links_into(@network.links[..first_promise], is_downstream),
+    bottleneck: @bottleneck(first_promise, is_downstream),
   }
 }
 
@@ -104,12 +104,14 @@ fn Piping.send_unpromised(self, edit flow: Flow, conditions: Conditions) {
   _ = flow.fill()
 }
 
-fn links_into(links: [Link], is_inside: [Bool]) -> List<Size> {
-  var entering = List<Size>()
-  for id, link in links {
-    crosses = is_inside[link.from] != is_inside[link.to]
-    if crosses and (is_inside[link.to] or link.is_two_way) { entering.push(id) }
+// The equipment by which the wells' gas would first enter the downstream nodes. Other equipment
+// that leads there holds nothing back, even if it's out, since no gas could get to it.
+fn Piping.bottleneck(self, equipment_count: Size, is_downstream: [Bool]) -> List<EquipmentId> {
+  is_upstream = @network.reach(is_downstream)
+  var named = List<EquipmentId>()
+  for id in 0..equipment_count {
+    if @network.links[id].can_leave(is_upstream) { named.push(id) }
   }
 
-  entering
+  named
 }

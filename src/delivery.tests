@@ -1,3 +1,4 @@
+import ./field { Connection }
 import ./model
 import ./samples { field_of, junction_count, random_field }
 
@@ -32,6 +33,28 @@ test "equipment that's full for somebody else isn't the bottleneck" {
     [(2, 25), (4, 7)],
   )
   expect first_day(field, []).bottleneck == [1]
+}
+
+test "a spur that's out is only part of the bottleneck if a well lies beyond it" {
+  var equipment: List<(Connection, Volume)> = [
+    (:well(0), 500),
+    (:pipe(0, 1, false), 160),
+    (:outlet(1), 500),
+    (:pipe(1, 2, true), 50),
+  ]
+  expect first_day(field_of(equipment, [(2, 200)]), [3]).bottleneck == [1]
+
+  equipment.push((:well(2), 30))
+  expect first_day(field_of(equipment, [(2, 200)]), [3]).bottleneck == [1, 3]
+  expect first_day(field_of(equipment, [(2, 200)]), [3, 4]).bottleneck == [1, 3]
+}
+
+test "a well is part of the bottleneck if more from it would free gas for those who go short" {
+  field = field_of(
+    [(:well(0), 10), (:well(1), 5), (:compressor(0, 1), 99), (:outlet(0), 99), (:outlet(1), 99)],
+    [(4, 8), (3, 10)],
+  )
+  expect first_day(field, []).served == [8, 7] and first_day(field, []).bottleneck == [0, 1]
 }
 
 type AnyEquipment = Int where 0 <= it < 11
@@ -83,4 +106,28 @@ test "enlarging everything but the bottleneck delivers no more promised gas" (
 
   expect model.most_promised_gas(field, enlarged, [], field.commitments.size)
     == delivery.served.sum()
+}
+
+test "the bottleneck holds the gas back, and wouldn't if any piece were left off it" (
+  seed: Int,
+  is_out: [Bool; 11],
+) {
+  field = random_field(seed)
+  out = List.filled_by(is_out.size, id => EquipmentId(id)).filter(id => is_out[id])
+  delivery = first_day(field, out)
+  expect promised_gas_past(field, out, delivery.bottleneck) == delivery.served.sum()
+  for piece in delivery.bottleneck {
+    others = delivery.bottleneck.filter(id => id != piece)
+    expect promised_gas_past(field, out, others) > delivery.served.sum()
+  }
+}
+
+// The most promised gas that could be delivered if only `kept` had limits, or could be out.
+fn promised_gas_past(field: Field, out: [EquipmentId], kept: [EquipmentId]) -> Int {
+  var enlarged = field.conditions(0)
+  for id in 0..field.equipment.size {
+    if not kept.has(id) { enlarged.capacities[id] = 1_000 }
+  }
+
+  model.most_promised_gas(field, enlarged, out.filter(id => kept.has(id)), field.commitments.size)
 }

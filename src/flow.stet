@@ -19,6 +19,10 @@ fn Link.other_end(self, node: Int) -> Size {
   if node == @from { @to } else { @from }
 }
 
+pub fn Link.can_leave(self, is_inside: [Bool]) -> Bool {
+  is_inside[@from] != is_inside[@to] and (is_inside[@from] or @is_two_way)
+}
+
 // How much more the link can carry away from one of its ends.
 fn Link.room(self, node: Int, capacity: Volume, amount: Int) -> Int {
   if node == @from { capacity - amount } else if @is_two_way { capacity + amount } else { amount }
@@ -43,6 +47,25 @@ pub fn Network.new(node_count: Size, take links: List<Link>) -> Network {
   }
 
   Network { links, links_at }
+}
+
+// Whether links lead from the source to each node, whatever their capacities, and without entering
+// any of the avoided nodes.
+pub fn Network.reach(self, is_avoided: [Bool]) -> List<Bool> {
+  var is_reached = List.filled(@links_at.size, false), pending: List<Size> = [source]
+  is_reached[source] = true
+  while pending.pop() is some(node) {
+    for id in @links_at[node] {
+      link = @links[id]
+      next = link.other_end(node)
+      if (node == link.from or link.is_two_way) and not is_avoided[next] and not is_reached[next] {
+        is_reached[next] = true
+        pending.push(next)
+      }
+    }
+  }
+
+  is_reached
 }
 
 // What the first `count` links bring to a node, less what they take from it.
