@@ -97,6 +97,13 @@ spec fn delivered(links: [Link], amounts: [Int]) -> Int {
   net_inflow(links, amounts, sink, links.size)
 }
 
+// No link into the sink carries less than it did.
+spec fn keeps_deliveries(links: [Link], before: [Int], after: [Int]) -> Bool {
+  before.size == links.size and after.size == links.size and every id, link in links {
+    if link.to == sink { after[id] >= before[id] }
+  }
+}
+
 // The marked nodes include the sink and not the source, and no link can carry more into them.
 spec fn is_bottleneck(
   links: [Link],
@@ -158,6 +165,7 @@ pub fn Flow.total(self) -> Int {
 // others are the bottleneck that's nearest to the sink.
 pub fn Flow.fill(edit self) -> List<Bool> {
   claim @capacities == old @capacities and @network.links == old @network.links
+  claim keeps_deliveries(@network.links, old @amounts, @amounts)
   claim is_bottleneck(@network.links, @capacities, @amounts, result)
 
   // No other way of routing the gas delivers more.
@@ -253,6 +261,7 @@ fn Flow.find_routes(self) -> List<Route?> {
 fn Flow.send(edit self, inlet: Size, routes: [Route?]) {
   proved require leads_to_sink(@network.links, routes)
   proved require inlet < @network.links.size and @network.links[inlet].touches(source)
+  claim keeps_deliveries(@network.links, old @amounts, @amounts)
 
   start = @network.links[inlet].other_end(source)
   amount = @room_on_route(start, routes, @room(inlet, source))
