@@ -1,39 +1,56 @@
 // What a field can deliver in one day, while some of its equipment is out.
 import ./field { Conditions, EquipmentId, Field, JunctionId }
-import ./flow { Flow, Link, Network, Volume, sink, source }
+import ./flow {
+  Flow, Link, Network, Volume, all_that_is_delivered_crosses, delivered, inflow_across, is_balanced,
+  net_inflow, sink, source,
+}
+import ./routing { Limits, Routing, brought_to }
+
+part proofs/delivery
 
 // The field as a flow network. Each piece of equipment is the link with its own id, and an outlet
 // leads to a node of its own. From there to the sink run a link for each commitment, numbered after
 // the equipment, and last of all a link for each outlet's unpromised gas.
-pub type Piping { network: Network, outlets: List<EquipmentId> }
+pub type Piping { pub readonly field: read Field, network: Network, outlets: List<EquipmentId> }
+  claim is_layout(@field, @network.links, @outlets)
 
-fn node_of(junction: JunctionId) -> Size { sink + 1 + junction }
+fn node_of(field: Field, junction: JunctionId) -> Size {
+  require junction < field.junction_names.size
+
+  sink + 1 + junction
+}
 
 pub fn Piping.new(field: Field) -> Piping {
-  var links = List<Link>(), outlet_nodes = Map<EquipmentId, Size>()
-  var node_count = node_of(field.junction_names.size)
+  claim result.field == field
+
+  var links = List<Link>(), outlets = List<EquipmentId>()
+  first_outlet_node = sink + 1 + field.junction_names.size
   for id, item in field.equipment {
+    invariant links.size == id and has_equipment_links(field, links, outlets, id)
+
     match item.connection {
-      :well(to) => links.push(Link { from: source, to: node_of(to) })
+      :well(to) => links.push(Link { from: source, to: node_of(field, to) })
       :pipe(from, to, is_two_way) =>
-        links.push(Link { from: node_of(from), to: node_of(to), is_two_way })
-      :compressor(from, to) => links.push(Link { from: node_of(from), to: node_of(to) })
+        links.push(Link { from: node_of(field, from), to: node_of(field, to), is_two_way })
+      :compressor(from, to) =>
+        links.push(Link { from: node_of(field, from), to: node_of(field, to) })
       :outlet(from) => {
-        links.push(Link { from: node_of(from), to: node_count })
-        outlet_nodes[id] = node_count
-        node_count += 1
+        links.push(Link { from: node_of(field, from), to: first_outlet_node + outlets.size })
+        outlets.push(id)
       }
     }
   }
 
-  for commitment in field.commitments {
-    node = outlet_nodes.get(commitment.outlet) else panic("a commitment is at an outlet")
-    links.push(Link { from: node, to: sink })
-  }
+  promised = field.commitments.map(commitment => link_to_sink(field, links, commitment.outlet))
+  unpromised = outlets.map(outlet => link_to_sink(field, links, outlet))
+  network = Network(first_outlet_node + outlets.size, links + promised + unpromised)
+  Piping { field, network, outlets }
+}
 
-  for _, node in outlet_nodes { links.push(Link { from: node, to: sink }) }
+fn link_to_sink(field: Field, links: [Link], outlet: EquipmentId) -> Link {
+  require outlet < field.equipment.size and field.equipment[outlet].connection is :outlet(_)
 
-  Piping { network: Network(node_count, links), outlets: outlet_nodes.keys() }
+  Link { from: links[outlet].to, to: sink }
 }
 
 pub data Delivery {
@@ -43,8 +60,16 @@ pub data Delivery {
   bottleneck: List<EquipmentId>,  // What holds back promised gas, nearest to those who go short.
 }
 
+pub spec fn Delivery.routing(self) -> Routing { Routing { carried: @carried, served: @served } }
+
 // Serves each commitment in turn, and then sends all the unpromised gas that still fits.
 pub fn Piping.deliver(self, conditions: Conditions, out: [EquipmentId]) -> Delivery {
+  require conditions.capacities.size == @field.equipment.size
+  require conditions.promises.size == @field.commitments.size
+
+  spec limits = Limits.of(conditions, out)
+  claim result.routing().is_possible(@field, limits)
+  claim result.total == result.routing().sold(@field)
   claim result.carried.size == conditions.capacities.size
   claim every id, amount in result.carried {
     -conditions.capacities[id] <= amount <= conditions.capacities[id]
@@ -54,11 +79,14 @@ pub fn Piping.deliver(self, conditions: Conditions, out: [EquipmentId]) -> Deliv
   first_promise = conditions.capacities.size
   var flow = @closed_flow(conditions, out), is_downstream = flow.fill()
   for id, promise in conditions.promises {
+    invariant @holds(flow, limits)
+
     flow.widen(first_promise + id, promise)
     is_downstream = flow.fill()
   }
 
   @send_unpromised(edit flow, conditions)
+  proof a_flow_is_a_routing(self, flow, limits)
   Delivery {
     total: flow.total(),
     served: flow.amounts[first_promise..first_promise + conditions.promises.size],
@@ -99,6 +127,13 @@ fn available(capacities: [Volume], out: [EquipmentId]) -> List<Volume> {
 }
 
 fn Piping.send_unpromised(self, edit flow: Flow, conditions: Conditions) {
+  claim flow.network.links == old flow.network.links
+  claim every id, capacity in flow.capacities {
+    if id < conditions.capacities.size + conditions.promises.size {
+      capacity == (old flow.capacities)[id]
+    }
+  }
+
   first_link = conditions.capacities.size + conditions.promises.size
   for at, outlet in @outlets { flow.widen(first_link + at, conditions.capacities[outlet]) }
   _ = flow.fill()

@@ -39,6 +39,7 @@ pub type Network { pub readonly links: List<Link>, links_at: List<List<Size>> }
 pub fn Network.new(node_count: Size, take links: List<Link>) -> Network {
   require node_count > sink
   require links.all(link => link.from < node_count and link.to < node_count)
+  claim result.links == old links
 
   var links_at = List.filled(node_count, List<Size>())
   for id, link in links {
@@ -69,7 +70,7 @@ pub fn Network.reach(self, is_avoided: [Bool]) -> List<Bool> {
 }
 
 // What the first `count` links bring to a node, less what they take from it.
-spec fn net_inflow(links: [Link], amounts: [Int], node: Int, count: Int) -> Int {
+pub spec fn net_inflow(links: [Link], amounts: [Int], node: Int, count: Int) -> Int {
   if count <= 0 or count > links.size or count > amounts.size { return 0 }
   link = links[count - 1]
   brought = if link.to == node { amounts[count - 1] } else { 0 }
@@ -77,7 +78,7 @@ spec fn net_inflow(links: [Link], amounts: [Int], node: Int, count: Int) -> Int 
   net_inflow(links, amounts, node, count - 1) + brought - taken
 }
 
-spec fn is_balanced(links: [Link], amounts: [Int]) -> Bool {
+pub spec fn is_balanced(links: [Link], amounts: [Int]) -> Bool {
   every node: Int {
     if node != source and node != sink { net_inflow(links, amounts, node, links.size) == 0 }
   }
@@ -87,13 +88,13 @@ spec fn Link.least(self, capacity: Int) -> Int {
   if @is_two_way { -capacity } else { 0 }
 }
 
-spec fn is_within_capacity(links: [Link], capacities: [Volume], amounts: [Int]) -> Bool {
+pub spec fn is_within_capacity(links: [Link], capacities: [Volume], amounts: [Int]) -> Bool {
   capacities.size == links.size
     and amounts.size == links.size
     and every id, link in links { link.least(capacities[id]) <= amounts[id] <= capacities[id] }
 }
 
-spec fn delivered(links: [Link], amounts: [Int]) -> Int {
+pub spec fn delivered(links: [Link], amounts: [Int]) -> Int {
   net_inflow(links, amounts, sink, links.size)
 }
 

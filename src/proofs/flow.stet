@@ -105,6 +105,35 @@ proof fn one_more_link(links: [Link], amounts: [Int], is_marked: [Bool], nodes: 
   if nodes > 0 { one_more_link(links, amounts, is_marked, nodes - 1, id) }
 }
 
+// What the first `count` links bring to the marked nodes from the others, less what they take back.
+pub spec fn inflow_across(links: [Link], amounts: [Int], is_marked: [Bool], count: Int) -> Int {
+  if count <= 0 or count > links.size or count > amounts.size { return 0 }
+  link = links[count - 1]
+  brought = if link.to < is_marked.size and is_marked[link.to] { amounts[count - 1] } else { 0 }
+  taken = if link.from < is_marked.size and is_marked[link.from] { amounts[count - 1] } else { 0 }
+  inflow_across(links, amounts, is_marked, count - 1) + brought - taken
+}
+
+proof fn both_counts_agree(links: [Link], amounts: [Int], is_marked: [Bool], count: Int) {
+  require amounts.size == links.size and 0 <= count <= links.size
+  claim net_inflow_to_all(links, amounts, is_marked, is_marked.size, count)
+    == inflow_across(links, amounts, is_marked, count)
+
+  if count > 0 {
+    both_counts_agree(links, amounts, is_marked, count - 1)
+    one_more_link(links, amounts, is_marked, is_marked.size, count - 1)
+  }
+}
+
+pub proof fn all_that_is_delivered_crosses(links: [Link], amounts: [Int], is_marked: [Bool]) {
+  require amounts.size == links.size and is_balanced(links, amounts)
+  require is_marked.size > sink and is_marked[sink] and not is_marked[source]
+  claim delivered(links, amounts) == inflow_across(links, amounts, is_marked, links.size)
+
+  only_the_sink_keeps_gas(links, amounts, is_marked, is_marked.size)
+  both_counts_agree(links, amounts, is_marked, links.size)
+}
+
 proof fn full_links_bring_most(
   links: [Link],
   capacities: [Volume],
@@ -115,13 +144,11 @@ proof fn full_links_bring_most(
 ) {
   require is_within_capacity(links, capacities, other) and full.size == links.size
   require is_bottleneck(links, capacities, full, is_marked) and 0 <= count <= links.size
-  claim net_inflow_to_all(links, other, is_marked, is_marked.size, count)
-    <= net_inflow_to_all(links, full, is_marked, is_marked.size, count)
+  claim inflow_across(links, other, is_marked, count)
+    <= inflow_across(links, full, is_marked, count)
 
   if count > 0 {
     full_links_bring_most(links, capacities, full, other, is_marked, count - 1)
-    one_more_link(links, full, is_marked, is_marked.size, count - 1)
-    one_more_link(links, other, is_marked, is_marked.size, count - 1)
   }
 }
 
@@ -138,7 +165,7 @@ proof fn nothing_beats_a_bottleneck(
   claim delivered(links, other) <= delivered(links, full)
 
   // Each flow delivers just what it carries across the cut.
-  only_the_sink_keeps_gas(links, full, is_marked, is_marked.size)
-  only_the_sink_keeps_gas(links, other, is_marked, is_marked.size)  // The cut needn't be full.
+  all_that_is_delivered_crosses(links, full, is_marked)
+  all_that_is_delivered_crosses(links, other, is_marked)  // The cut needn't be full.
   full_links_bring_most(links, capacities, full, other, is_marked, links.size)
 }

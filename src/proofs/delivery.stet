@@ -1,0 +1,250 @@
+part of delivery
+
+// The network is the field's, as the comment on Piping describes it.
+spec fn is_layout(field: Field, links: [Link], outlets: [EquipmentId]) -> Bool {
+  links.size == field.equipment.size + field.commitments.size + outlets.size
+    and has_equipment_links(field, links, outlets, field.equipment.size)
+    and (every id, commitment in field.commitments {
+      drains(field, links, field.equipment.size + id, commitment.outlet)
+    })
+    and every at, outlet in outlets {
+      drains(field, links, field.equipment.size + field.commitments.size + at, outlet)
+    }
+}
+
+spec fn junction_node(junction: Int) -> Int { sink + 1 + junction }
+
+spec fn outlet_node(field: Field, at: Int) -> Int { junction_node(field.junction_names.size) + at }
+
+spec fn is_outlet(field: Field, id: Int) -> Bool {
+  0 <= id < field.equipment.size and field.equipment[id].connection is :outlet(_)
+}
+
+spec fn has_equipment_links(
+  field: Field,
+  links: [Link],
+  outlets: [EquipmentId],
+  count: Int,
+) -> Bool {
+  count <= links.size
+    and count <= field.equipment.size
+    and (every id in 0..count { stands_for(field, links[id], id, outlets) })
+    and every at, id in outlets {
+      id < count and is_outlet(field, id) and links[id].to == outlet_node(field, at)
+    }
+}
+
+spec fn is_node_of(field: Field, node: Int, junction: Int) -> Bool {
+  junction < field.junction_names.size and node == junction_node(junction)
+}
+
+spec fn stands_for(field: Field, link: Link, id: Int, outlets: [EquipmentId]) -> Bool {
+  0 <= id < field.equipment.size and match field.equipment[id].connection {
+    :well(to) => link.from == source and is_node_of(field, link.to, to) and not link.is_two_way
+    :pipe(from, to, is_two_way) => is_node_of(field, link.from, from)
+      and is_node_of(field, link.to, to)
+      and link.is_two_way == is_two_way
+    :compressor(from, to) =>
+      is_node_of(field, link.from, from) and is_node_of(field, link.to, to) and not link.is_two_way
+    :outlet(from) => is_node_of(field, link.from, from)
+      and outlets.get(link.to - outlet_node(field, 0)) is some(outlet)
+      and outlet == id
+      and not link.is_two_way
+  }
+}
+
+// Whether a link runs from an outlet's node to the sink.
+spec fn drains(field: Field, links: [Link], id: Int, outlet: Int) -> Bool {
+  is_outlet(field, outlet)
+    and outlet < id < links.size
+    and links[id].from == links[outlet].to
+    and links[id].to == sink
+    and not links[id].is_two_way
+}
+
+// The network's amounts begin with the routing's.
+spec fn agrees(field: Field, routing: Routing, amounts: [Int]) -> Bool {
+  routing.carried.size == field.equipment.size
+    and routing.served.size == field.commitments.size
+    and amounts.size >= field.equipment.size + field.commitments.size
+    and (every id, amount in routing.carried { amounts[id] == amount })
+    and every id, amount in routing.served { amounts[field.equipment.size + id] == amount }
+}
+
+proof fn inflow_to_junction(
+  field: Field,
+  links: [Link],
+  outlets: [EquipmentId],
+  amounts: [Int],
+  routing: Routing,
+  junction: Int,
+  count: Int,
+) {
+  require is_layout(field, links, outlets) and agrees(field, routing, amounts)
+  require 0 <= junction < field.junction_names.size and 0 <= count <= links.size == amounts.size
+  claim net_inflow(links, amounts, junction_node(junction), count)
+    == range_list(0, min(count, field.equipment.size)).sum(
+      id => brought_to(junction, field.equipment[id].connection, routing.carried.get(id) else 0)
+    )
+
+  if count > 0 {
+    inflow_to_junction(field, links, outlets, amounts, routing, junction, count - 1)
+    if count > field.equipment.size { later_links_drain_outlets(field, links, outlets, count - 1) }
+  }
+}
+
+proof fn later_links_drain_outlets(field: Field, links: [Link], outlets: [EquipmentId], id: Int) {
+  require is_layout(field, links, outlets) and field.equipment.size <= id < links.size
+  claim links[id].to == sink and not links[id].is_two_way
+  claim outlet_node(field, 0) <= links[id].from < outlet_node(field, outlets.size)
+
+  spec at = id - field.equipment.size
+  if at < field.commitments.size {
+    prove drains(field, links, id, field.commitments[at].outlet)
+  } else {
+    prove drains(field, links, id, outlets[at - field.commitments.size])
+  }
+}
+
+proof fn inflow_to_outlet(
+  field: Field,
+  links: [Link],
+  outlets: [EquipmentId],
+  amounts: [Int],
+  routing: Routing,
+  at: Int,
+  count: Int,
+) {
+  require is_layout(field, links, outlets) and agrees(field, routing, amounts)
+  require 0 <= at < outlets.size and 0 <= count <= links.size == amounts.size
+
+  spec outlet = outlets[at]
+  spec first_unpromised = field.equipment.size + field.commitments.size
+  spec brought = if outlet < count { amounts[outlet] } else { 0 }
+  spec served = range_list(0, max(min(count, first_unpromised) - field.equipment.size, 0))
+    .sum(id => if field.commitments[id].outlet == outlet {
+      routing.served.get(id) else 0
+    } else {
+      0
+    })
+
+  spec unpromised = if first_unpromised + at < count { amounts[first_unpromised + at] } else { 0 }
+  claim net_inflow(links, amounts, outlet_node(field, at), count) == brought - served - unpromised
+
+  if count > 0 {
+    spec last = count - 1
+    inflow_to_outlet(field, links, outlets, amounts, routing, at, last)
+    if last < field.equipment.size {
+      prove stands_for(field, links[last], last, outlets)
+    } else if last < first_unpromised {
+      prove drains(field, links, last, field.commitments[last - field.equipment.size].outlet)
+      prove routing.served[last - field.equipment.size] == amounts[last]
+    } else {
+      prove drains(field, links, last, outlets[last - first_unpromised])
+    }
+  }
+}
+
+// No link's capacity is above the day's limit.
+spec fn obeys(capacities: [Volume], limits: Limits) -> Bool {
+  capacities.size >= limits.capacities.size + limits.promises.size
+    and (every id, limit in limits.capacities { capacities[id] == limit })
+    and every id, limit in limits.promises { capacities[limits.capacities.size + id] <= limit }
+}
+
+spec fn fits(field: Field, limits: Limits) -> Bool {
+  limits.capacities.size == field.equipment.size and limits.promises.size == field.commitments.size
+}
+
+spec fn Piping.holds(self, flow: Flow, limits: Limits) -> Bool {
+  flow.network.links == @network.links and fits(@field, limits) and obeys(flow.capacities, limits)
+}
+
+spec fn routing_of(field: Field, amounts: [Int]) -> Routing {
+  end = field.equipment.size + field.commitments.size
+  if amounts.size < end { return Routing { carried: [], served: [] } }
+  Routing { carried: amounts[..field.equipment.size], served: amounts[field.equipment.size..end] }
+}
+
+proof fn a_flow_is_a_routing(piping: Piping, flow: Flow, limits: Limits) {
+  require piping.holds(flow, limits)
+
+  spec field = piping.field
+  spec links = piping.network.links
+  spec routing = routing_of(field, flow.amounts)
+  claim routing.is_possible(field, limits)
+  claim routing.sold(field) == delivered(links, flow.amounts)
+
+  prove agrees(field, routing, flow.amounts)
+  prove every id in field.equipment.size..links.size { flow.amounts[id] >= 0 } by {
+    later_links_drain_outlets(field, links, piping.outlets, id)
+  }
+
+  prove routing.is_within(field, limits)
+  prove every junction in 0..field.junction_names.size {
+    routing.surplus(field, junction) == 0
+  } by {
+    inflow_to_junction(field, links, piping.outlets, flow.amounts, routing, junction, links.size)
+  }
+
+  prove every id in 0..field.equipment.size {
+    if is_outlet(field, id) { routing.served_at(field, id) <= routing.carried[id] }
+  } by {
+    prove stands_for(field, links[id], id, piping.outlets)
+    inflow_to_outlet(
+      field,
+      links,
+      piping.outlets,
+      flow.amounts,
+      routing,
+      links[id].to - outlet_node(field, 0),
+      links.size,
+    )
+  }
+
+  the_sink_gets_what_is_sold(piping, flow.amounts, routing)
+}
+
+// The outlets are a cut, with their own nodes and the sink beyond it.
+proof fn the_sink_gets_what_is_sold(piping: Piping, amounts: [Int], routing: Routing) {
+  spec field = piping.field
+  spec links = piping.network.links
+
+  require agrees(field, routing, amounts)
+    and amounts.size == links.size
+    and is_balanced(links, amounts)
+
+  claim routing.sold(field) == delivered(links, amounts)
+
+  spec is_beyond = range_list(0, outlet_node(field, piping.outlets.size))
+    .map(node => node == sink or node >= outlet_node(field, 0))
+  all_that_is_delivered_crosses(links, amounts, is_beyond)
+  only_outlets_cross(field, links, piping.outlets, amounts, routing, is_beyond, links.size)
+}
+
+proof fn only_outlets_cross(
+  field: Field,
+  links: [Link],
+  outlets: [EquipmentId],
+  amounts: [Int],
+  routing: Routing,
+  is_beyond: [Bool],
+  count: Int,
+) {
+  require is_layout(field, links, outlets) and agrees(field, routing, amounts)
+  require 0 <= count <= links.size == amounts.size
+    and is_beyond.size == outlet_node(field, outlets.size)
+  require every node, mark in is_beyond { mark == (node == sink or node >= outlet_node(field, 0)) }
+  claim inflow_across(links, amounts, is_beyond, count)
+    == range_list(0, min(count, field.equipment.size))
+      .sum(id => if field.equipment[id].connection is :outlet(_) {
+        routing.carried.get(id) else 0
+      } else {
+        0
+      })
+
+  if count > 0 {
+    only_outlets_cross(field, links, outlets, amounts, routing, is_beyond, count - 1)
+    if count > field.equipment.size { later_links_drain_outlets(field, links, outlets, count - 1) }
+  }
+}

@@ -1,0 +1,66 @@
+// The rules for a day's gas, in the field's own terms. Only claims use this module, and it knows
+// nothing of the flow network that the code works with.
+import ./field { Conditions, Connection, EquipmentId, Field }
+
+// The most that each piece of equipment can carry, and that each commitment can take.
+pub spec data Limits { capacities: List<Int>, promises: List<Int> }
+
+// It only matters whether equipment is out, and not how many jobs have it out.
+pub spec fn Limits.of(conditions: Conditions, out: [EquipmentId]) -> Limits {
+  Limits {
+    capacities: range_list(0, conditions.capacities.size)
+      .map(id => if out.has(id) { 0 } else { Int(conditions.capacities[id]) }),
+    promises: conditions.promises.map(promise => Int(promise)),
+  }
+}
+
+// What each piece of equipment carries, and what each commitment gets.
+pub spec data Routing { carried: List<Int>, served: List<Int> }
+
+pub spec fn Routing.is_possible(self, field: Field, limits: Limits) -> Bool {
+  @is_within(field, limits)
+    and (every junction in 0..field.junction_names.size { @surplus(field, junction) == 0 })
+    and every id, item in field.equipment {
+      if item.connection is :outlet(_) { @served_at(field, id) <= @carried[id] }
+    }
+}
+
+// Only a two-way pipe can carry a negative amount, which goes backward.
+pub spec fn Routing.is_within(self, field: Field, limits: Limits) -> Bool {
+  @carried.size == limits.capacities.size == field.equipment.size
+    and @served.size == limits.promises.size == field.commitments.size
+    and (every id, amount in @served { 0 <= amount <= limits.promises[id] })
+    and every id, amount in @carried {
+      -limits.capacities[id] <= amount <= limits.capacities[id]
+        and (amount >= 0 or field.equipment[id].connection is :pipe(_, _, true))
+    }
+}
+
+// What enters a junction, less what leaves it.
+pub spec fn Routing.surplus(self, field: Field, junction: Int) -> Int {
+  range_list(0, field.equipment.size)
+    .sum(id => brought_to(junction, field.equipment[id].connection, @carried.get(id) else 0))
+}
+
+pub spec fn brought_to(junction: Int, connection: Connection, amount: Int) -> Int {
+  match connection {
+    :well(to) => if junction == to { amount } else { 0 }
+    :outlet(from) => if junction == from { -amount } else { 0 }
+    :pipe(from, to, _) | :compressor(from, to) =>
+      (if junction == to { amount } else { 0 }) - (if junction == from { amount } else { 0 })
+  }
+}
+
+pub spec fn Routing.served_at(self, field: Field, outlet: Int) -> Int {
+  range_list(0, field.commitments.size)
+    .sum(id => if field.commitments[id].outlet == outlet { @served.get(id) else 0 } else { 0 })
+}
+
+// All that leaves the field by its outlets.
+pub spec fn Routing.sold(self, field: Field) -> Int {
+  range_list(0, field.equipment.size).sum(id => if field.equipment[id].connection is :outlet(_) {
+    @carried.get(id) else 0
+  } else {
+    0
+  })
+}
