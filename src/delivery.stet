@@ -2,9 +2,10 @@
 import ./field { Conditions, EquipmentId, Field, JunctionId }
 import ./flow {
   Flow, Link, Network, Volume, all_that_is_delivered_crosses, delivered, inflow_across, is_balanced,
-  net_inflow, sink, source,
+  net_inflow, sink, source, is_bottleneck, is_within_capacity, keeps_deliveries,
+  nothing_beats_a_bottleneck,
 }
-import ./routing { Limits, Routing, brought_to }
+import ./routing { Limits, Routing, brought_to, most_gas }
 
 part proofs/delivery
 
@@ -68,42 +69,91 @@ pub fn Piping.deliver(self, conditions: Conditions, out: [EquipmentId]) -> Deliv
   require conditions.promises.size == @field.commitments.size
 
   spec limits = Limits.of(conditions, out)
+
+  // The gas balances at every junction, and keeps to each piece's capacity and direction.
   claim result.routing().is_possible(@field, limits)
-  claim result.total == result.routing().sold(@field)
   claim result.carried.size == conditions.capacities.size
   claim every id, amount in result.carried {
     -conditions.capacities[id] <= amount <= conditions.capacities[id]
       and if out.has(id) { amount == 0 }
   }
 
-  first_promise = conditions.capacities.size
-  var flow = @closed_flow(conditions, out), is_downstream = flow.fill()
-  for id, promise in conditions.promises {
-    invariant @holds(flow, limits)
+  // The total is what the outlets carry, and no routing delivers more.
+  claim result.total == result.routing().sold(@field) == most_gas(@field, limits, :all_gas)
 
-    flow.widen(first_promise + id, promise)
-    is_downstream = flow.fill()
+  // No routing gives more to the first commitment, to the first two together, and so on.
+  claim every count in 0..=result.served.size {
+    result.routing().gas_for(@field, :first_promises(count))
+      == most_gas(@field, limits, :first_promises(count))
   }
 
-  @send_unpromised(edit flow, conditions)
+  first_promise = conditions.capacities.size
+  var flow = @closed_flow(conditions, out)
+  is_downstream = @serve_in_order(edit flow, conditions.promises, proof_only(limits))
+  spec promised = flow.amounts
+  @send_unpromised(edit flow, proof_only(limits))
+  proof filling_keeps_the_order(self, limits, promised, flow.amounts, conditions.promises.size)
   proof a_flow_is_a_routing(self, flow, limits)
   Delivery {
     total: flow.total(),
     served: flow.amounts[first_promise..first_promise + conditions.promises.size],
     carried: flow.amounts[..first_promise],
-    bottleneck: @bottleneck(first_promise, is_downstream),
+    bottleneck: @bottleneck(is_downstream),
   }
+}
+
+// Returns whether each node could still pass more gas to someone who's short.
+fn Piping.serve_in_order(
+  self,
+  edit flow: Flow,
+  promises: [Volume],
+  limits: ProofOnly<Limits>,
+) -> List<Bool> {
+  proved require @holds(flow, limits) and serves_first(flow.capacities, limits, 0)
+  proved require limits.promises == promises.map(promise => Int(promise))
+  claim @holds(flow, limits) and serves_first(flow.capacities, limits, promises.size)
+  claim serves_in_order(@field, limits, flow.amounts, promises.size)
+  claim is_bottleneck(@network.links, flow.capacities, flow.amounts, result)
+
+  var is_downstream = flow.fill()
+  proof a_full_flow_serves_most(self, flow, limits, is_downstream, 0)
+  for id, promise in promises {
+    invariant @holds(flow, limits) and serves_first(flow.capacities, limits, id)
+    invariant serves_in_order(@field, limits, flow.amounts, id)
+    invariant is_bottleneck(@network.links, flow.capacities, flow.amounts, is_downstream)
+
+    spec before = flow.amounts
+    flow.widen(@field.equipment.size + id, promise)
+    is_downstream = flow.fill()
+    proof filling_keeps_the_order(self, limits, before, flow.amounts, id)
+    proof a_full_flow_serves_most(self, flow, limits, is_downstream, id + 1)
+  }
+
+  is_downstream
 }
 
 pub data Totals { served: Int, total: Int }
 
 // The totals of `deliver`, found sooner by serving all of the commitments at once.
 pub fn Piping.totals(self, conditions: Conditions, out: [EquipmentId]) -> Totals {
+  require conditions.capacities.size == @field.equipment.size
+  require conditions.promises.size == @field.commitments.size
+
+  spec limits = Limits.of(conditions, out)
+  claim result.served == most_gas(@field, limits, :first_promises(@field.commitments.size))
+  claim result.total == most_gas(@field, limits, :all_gas)
+
   var flow = @closed_flow(conditions, out)
-  for id, promise in conditions.promises { flow.widen(conditions.capacities.size + id, promise) }
-  _ = flow.fill()
+  for id, promise in conditions.promises {
+    invariant @holds(flow, limits) and serves_first(flow.capacities, limits, id)
+
+    flow.widen(conditions.capacities.size + id, promise)
+  }
+
+  is_downstream = flow.fill()
+  proof a_full_flow_serves_most(self, flow, limits, is_downstream, conditions.promises.size)
   served = flow.total()
-  @send_unpromised(edit flow, conditions)
+  @send_unpromised(edit flow, proof_only(limits))
   Totals { served, total: flow.total() }
 }
 
@@ -126,25 +176,23 @@ fn available(capacities: [Volume], out: [EquipmentId]) -> List<Volume> {
   left
 }
 
-fn Piping.send_unpromised(self, edit flow: Flow, conditions: Conditions) {
-  claim flow.network.links == old flow.network.links
-  claim every id, capacity in flow.capacities {
-    if id < conditions.capacities.size + conditions.promises.size {
-      capacity == (old flow.capacities)[id]
-    }
-  }
+fn Piping.send_unpromised(self, edit flow: Flow, limits: ProofOnly<Limits>) {
+  proved require @holds(flow, limits)
+  claim @holds(flow, limits) and keeps_deliveries(@network.links, old flow.amounts, flow.amounts)
+  claim delivered(@network.links, flow.amounts) == most_gas(@field, limits, :all_gas)
 
-  first_link = conditions.capacities.size + conditions.promises.size
-  for at, outlet in @outlets { flow.widen(first_link + at, conditions.capacities[outlet]) }
-  _ = flow.fill()
+  first_link = @field.equipment.size + @field.commitments.size
+  for at, outlet in @outlets { flow.widen(first_link + at, flow.capacities[outlet]) }
+  is_downstream = flow.fill()
+  proof a_full_flow_sells_most(self, flow, limits, is_downstream)
 }
 
 // The equipment by which the wells' gas would first enter the downstream nodes. Other equipment
 // that leads there holds nothing back, even if it's out, since no gas could get to it.
-fn Piping.bottleneck(self, equipment_count: Size, is_downstream: [Bool]) -> List<EquipmentId> {
+fn Piping.bottleneck(self, is_downstream: [Bool]) -> List<EquipmentId> {
   is_upstream = @network.reach(is_downstream)
   var named = List<EquipmentId>()
-  for id in 0..equipment_count {
+  for id in 0..@field.equipment.size {
     if @network.links[id].can_leave(is_upstream) { named.push(id) }
   }
 

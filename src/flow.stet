@@ -99,14 +99,14 @@ pub spec fn delivered(links: [Link], amounts: [Int]) -> Int {
 }
 
 // No link into the sink carries less than it did.
-spec fn keeps_deliveries(links: [Link], before: [Int], after: [Int]) -> Bool {
+pub spec fn keeps_deliveries(links: [Link], before: [Int], after: [Int]) -> Bool {
   before.size == links.size and after.size == links.size and every id, link in links {
     if link.to == sink { after[id] >= before[id] }
   }
 }
 
 // The marked nodes include the sink and not the source, and no link can carry more into them.
-spec fn is_bottleneck(
+pub spec fn is_bottleneck(
   links: [Link],
   capacities: [Volume],
   amounts: [Int],

@@ -2,6 +2,8 @@
 // nothing of the flow network that the code works with.
 import ./field { Conditions, Connection, EquipmentId, Field }
 
+part proofs/routing
+
 // The most that each piece of equipment can carry, and that each commitment can take.
 pub spec data Limits { capacities: List<Int>, promises: List<Int> }
 
@@ -63,4 +65,35 @@ pub spec fn Routing.sold(self, field: Field) -> Int {
   } else {
     0
   })
+}
+
+// What a routing is judged by: all that it sells, or what the first few commitments get in all.
+pub spec type Goal = all_gas | first_promises(count: Int)
+
+pub spec fn Routing.gas_for(self, field: Field, goal: Goal) -> Int {
+  match goal {
+    :all_gas => @sold(field)
+    :first_promises(count) => range_list(0, count).sum(id => @served.get(id) else 0)
+  }
+}
+
+// The most gas that any possible routing has for the goal.
+pub spec fn most_gas(field: Field, limits: Limits, goal: Goal) -> Int {
+  opaque
+
+  claim result >= 0
+  claim result == 0 or can_deliver(field, limits, goal, result)
+  claim every routing: Routing {
+    if routing.is_possible(field, limits) { routing.gas_for(field, goal) <= result }
+  } by {
+    limits_are_a_ceiling(field, limits, goal, routing)
+  }
+
+  most_gas_up_to(field, limits, goal, limits.all_full().gas_for(field, goal))
+}
+
+pub spec fn can_deliver(field: Field, limits: Limits, goal: Goal, amount: Int) -> Bool {
+  any routing: Routing {
+    routing.is_possible(field, limits) and routing.gas_for(field, goal) == amount
+  }
 }

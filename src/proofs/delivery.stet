@@ -248,3 +248,313 @@ proof fn only_outlets_cross(
     if count > field.equipment.size { later_links_drain_outlets(field, links, outlets, count - 1) }
   }
 }
+
+// The links of the first `count` commitments are fully open, and the later links are closed.
+spec fn serves_first(capacities: [Volume], limits: Limits, count: Int) -> Bool {
+  0 <= count <= limits.promises.size
+    and limits.capacities.size + count <= capacities.size
+    and (every id in 0..count {
+      capacities[limits.capacities.size + id] == limits.promises[id]
+    })
+    and every id in limits.capacities.size + count..capacities.size { capacities[id] == 0 }
+}
+
+// A routing as the network's amounts, with each outlet's spare gas sold, or else left at its node.
+spec fn amounts_of(
+  field: Field,
+  outlets: [EquipmentId],
+  routing: Routing,
+  sells_spare: Bool,
+) -> [Int] {
+  routing.carried + routing.served + outlets.map(outlet => if sells_spare {
+    (routing.carried.get(outlet) else 0) - routing.served_at(field, outlet)
+  } else {
+    0
+  })
+}
+
+proof fn a_routing_balances(
+  piping: Piping,
+  limits: Limits,
+  routing: Routing,
+  sells_spare: Bool,
+  node: Int,
+) {
+  spec field = piping.field
+  spec links = piping.network.links
+  spec amounts = amounts_of(field, piping.outlets, routing, sells_spare)
+
+  require routing.is_possible(field, limits) and node != source and node != sink
+
+  claim net_inflow(links, amounts, node, links.size) >= 0
+  claim if sells_spare { net_inflow(links, amounts, node, links.size) == 0 }
+
+  prove agrees(field, routing, amounts)
+  if node < 0 or node >= outlet_node(field, piping.outlets.size) {
+    no_inflow_elsewhere(field, links, piping.outlets, amounts, node, links.size)
+  } else if node < outlet_node(field, 0) {
+    inflow_to_junction(
+      field,
+      links,
+      piping.outlets,
+      amounts,
+      routing,
+      node - junction_node(0),
+      links.size,
+    )
+  } else {
+    inflow_to_outlet(
+      field,
+      links,
+      piping.outlets,
+      amounts,
+      routing,
+      node - outlet_node(field, 0),
+      links.size,
+    )
+  }
+}
+
+proof fn no_inflow_elsewhere(
+  field: Field,
+  links: [Link],
+  outlets: [EquipmentId],
+  amounts: [Int],
+  node: Int,
+  count: Int,
+) {
+  require is_layout(field, links, outlets) and count <= links.size
+  require node < 0 or node >= outlet_node(field, outlets.size)
+  claim net_inflow(links, amounts, node, count) == 0
+
+  if count > 0 {
+    no_inflow_elsewhere(field, links, outlets, amounts, node, count - 1)
+    if count > field.equipment.size { later_links_drain_outlets(field, links, outlets, count - 1) }
+  }
+}
+
+proof fn a_routing_fits(
+  piping: Piping,
+  flow: Flow,
+  limits: Limits,
+  routing: Routing,
+  amounts: [Int],
+) {
+  spec field = piping.field
+  spec links = piping.network.links
+
+  require piping.holds(flow, limits) and routing.is_within(field, limits)
+  require agrees(field, routing, amounts) and amounts.size == links.size
+  require every id in field.equipment.size..links.size { 0 <= amounts[id] <= flow.capacities[id] }
+
+  claim is_within_capacity(links, flow.capacities, amounts)
+
+  prove every id in 0..field.equipment.size {
+    stands_for(field, links[id], id, piping.outlets)
+      and amounts[id] == routing.carried[id]
+      and flow.capacities[id] == limits.capacities[id]
+  }
+}
+
+// If only the first `promises` commitments get any gas, that's all that the sink gets.
+proof fn inflow_to_sink(
+  piping: Piping,
+  amounts: [Int],
+  routing: Routing,
+  promises: Int,
+  count: Int,
+) {
+  spec field = piping.field
+  spec links = piping.network.links
+
+  require agrees(field, routing, amounts) and 0 <= count <= links.size == amounts.size
+  require 0 <= promises <= field.commitments.size
+  require every id in field.equipment.size + promises..amounts.size { amounts[id] == 0 }
+
+  claim net_inflow(links, amounts, sink, count)
+    == routing.gas_for(field, :first_promises(max(min(count - field.equipment.size, promises), 0)))
+
+  if count > 0 {
+    inflow_to_sink(piping, amounts, routing, promises, count - 1)
+    if count > field.equipment.size {
+      later_links_drain_outlets(field, links, piping.outlets, count - 1)
+    }
+  }
+}
+
+spec fn serving_only(routing: Routing, count: Int) -> Routing {
+  Routing {
+    carried: routing.carried,
+    served: range_list(0, routing.served.size)
+      .map(id => if id < count { routing.served[id] } else { 0 }),
+  }
+}
+
+proof fn later_promises_can_be_dropped(field: Field, limits: Limits, routing: Routing, count: Int) {
+  spec fewer = serving_only(routing, count)
+
+  require routing.is_possible(field, limits)
+
+  claim fewer.is_possible(field, limits)
+  claim fewer.gas_for(field, :first_promises(count))
+    == routing.gas_for(field, :first_promises(count))
+
+  prove every id in 0..field.equipment.size {
+    fewer.served_at(field, id) <= routing.served_at(field, id)
+  }
+
+  prove every junction in 0..field.junction_names.size {
+    fewer.surplus(field, junction) == routing.surplus(field, junction)
+  }
+}
+
+proof fn no_routing_serves_more(
+  piping: Piping,
+  flow: Flow,
+  limits: Limits,
+  is_downstream: [Bool],
+  count: Int,
+  other: Routing,
+) {
+  spec field = piping.field
+  spec links = piping.network.links
+
+  require piping.holds(flow, limits) and serves_first(flow.capacities, limits, count)
+  require is_bottleneck(links, flow.capacities, flow.amounts, is_downstream)
+  require other.is_possible(field, limits)
+
+  claim other.gas_for(field, :first_promises(count)) <= delivered(links, flow.amounts)
+
+  spec fewer = serving_only(other, count)
+  spec amounts = amounts_of(field, piping.outlets, fewer, false)
+  later_promises_can_be_dropped(field, limits, other, count)
+  prove agrees(field, fewer, amounts)
+  a_routing_fits(piping, flow, limits, fewer, amounts)
+  prove every node: Int {
+    if node != source and node != sink { net_inflow(links, amounts, node, links.size) >= 0 }
+  } by {
+    a_routing_balances(piping, limits, fewer, false, node)
+  }
+
+  nothing_beats_a_bottleneck(links, flow.capacities, flow.amounts, amounts, is_downstream)
+  inflow_to_sink(piping, amounts, fewer, count, links.size)
+}
+
+proof fn a_full_flow_serves_most(
+  piping: Piping,
+  flow: Flow,
+  limits: Limits,
+  is_downstream: [Bool],
+  count: Int,
+) {
+  spec field = piping.field
+  spec links = piping.network.links
+  spec routing = routing_of(field, flow.amounts)
+
+  require piping.holds(flow, limits) and serves_first(flow.capacities, limits, count)
+  require is_bottleneck(links, flow.capacities, flow.amounts, is_downstream)
+
+  claim delivered(links, flow.amounts) == most_gas(field, limits, :first_promises(count))
+  claim delivered(links, flow.amounts) == routing.gas_for(field, :first_promises(count))
+
+  a_flow_is_a_routing(piping, flow, limits)
+  inflow_to_sink(piping, flow.amounts, routing, count, links.size)
+  prove every other: Routing {
+    if other.is_possible(field, limits) {
+      other.gas_for(field, :first_promises(count)) <= delivered(links, flow.amounts)
+    }
+  } by {
+    no_routing_serves_more(piping, flow, limits, is_downstream, count, other)
+  }
+}
+
+// Each outlet's link for unpromised gas is as wide as the outlet.
+spec fn Piping.sells_spare(self, capacities: [Volume], limits: Limits) -> Bool {
+  every at, outlet in @outlets {
+    capacities.get(limits.capacities.size + limits.promises.size + at) is some(capacity)
+      and outlet < limits.capacities.size
+      and capacity == limits.capacities[outlet]
+  }
+}
+
+proof fn no_routing_sells_more(
+  piping: Piping,
+  flow: Flow,
+  limits: Limits,
+  is_downstream: [Bool],
+  other: Routing,
+) {
+  spec field = piping.field
+  spec links = piping.network.links
+
+  require piping.holds(flow, limits) and piping.sells_spare(flow.capacities, limits)
+  require is_bottleneck(links, flow.capacities, flow.amounts, is_downstream)
+  require other.is_possible(field, limits)
+
+  claim other.sold(field) <= delivered(links, flow.amounts)
+
+  spec unpromised = serving_only(other, 0)
+  spec amounts = amounts_of(field, piping.outlets, unpromised, true)
+  later_promises_can_be_dropped(field, limits, other, 0)
+  prove agrees(field, unpromised, amounts)
+  prove every outlet in piping.outlets { unpromised.served_at(field, outlet) == 0 }
+  a_routing_fits(piping, flow, limits, unpromised, amounts)
+  prove every node: Int {
+    if node != source and node != sink { net_inflow(links, amounts, node, links.size) == 0 }
+  } by {
+    a_routing_balances(piping, limits, unpromised, true, node)
+  }
+
+  nothing_beats_a_bottleneck(links, flow.capacities, flow.amounts, amounts, is_downstream)
+  the_sink_gets_what_is_sold(piping, amounts, unpromised)
+}
+
+proof fn a_full_flow_sells_most(piping: Piping, flow: Flow, limits: Limits, is_downstream: [Bool]) {
+  spec field = piping.field
+  spec links = piping.network.links
+
+  require piping.holds(flow, limits) and piping.sells_spare(flow.capacities, limits)
+  require is_bottleneck(links, flow.capacities, flow.amounts, is_downstream)
+
+  claim delivered(links, flow.amounts) == most_gas(field, limits, :all_gas)
+
+  a_flow_is_a_routing(piping, flow, limits)
+  prove every other: Routing {
+    if other.is_possible(field, limits) { other.sold(field) <= delivered(links, flow.amounts) }
+  } by {
+    no_routing_sells_more(piping, flow, limits, is_downstream, other)
+  }
+}
+
+// Each of the first `done` commitments gets all that it can without taking from an earlier one.
+spec fn serves_in_order(field: Field, limits: Limits, amounts: [Int], done: Int) -> Bool {
+  every count in 0..=done {
+    routing_of(field, amounts).gas_for(field, :first_promises(count))
+      >= most_gas(field, limits, :first_promises(count))
+  }
+}
+
+proof fn filling_keeps_the_order(
+  piping: Piping,
+  limits: Limits,
+  before: [Int],
+  after: [Int],
+  done: Int,
+) {
+  spec field = piping.field
+  spec links = piping.network.links
+
+  require keeps_deliveries(links, before, after) and serves_in_order(field, limits, before, done)
+
+  claim serves_in_order(field, limits, after, done)
+
+  spec was = routing_of(field, before)
+  spec now = routing_of(field, after)
+  prove every id in 0..field.commitments.size { was.served[id] <= now.served[id] } by {
+    later_links_drain_outlets(field, links, piping.outlets, field.equipment.size + id)
+  }
+
+  prove every count in 0..=done {
+    was.gas_for(field, :first_promises(count)) <= now.gas_for(field, :first_promises(count))
+  }
+}

@@ -93,6 +93,22 @@ proof fn only_the_sink_keeps_gas(links: [Link], amounts: [Int], is_marked: [Bool
   }
 }
 
+// Gas may be left at a node, but it only comes from the source.
+pub spec fn makes_no_gas(links: [Link], amounts: [Int]) -> Bool {
+  every node: Int {
+    if node != source and node != sink { net_inflow(links, amounts, node, links.size) >= 0 }
+  }
+}
+
+proof fn the_sink_gets_no_more(links: [Link], amounts: [Int], is_marked: [Bool], nodes: Int) {
+  require makes_no_gas(links, amounts) and nodes <= is_marked.size
+  require is_marked.size > sink and is_marked[sink] and not is_marked[source]
+  claim net_inflow_to_all(links, amounts, is_marked, nodes, links.size)
+    >= if nodes > sink { delivered(links, amounts) } else { 0 }
+
+  if nodes > 0 { the_sink_gets_no_more(links, amounts, is_marked, nodes - 1) }
+}
+
 // Counted by links, only those that cross the cut add anything.
 proof fn one_more_link(links: [Link], amounts: [Int], is_marked: [Bool], nodes: Int, id: Int) {
   require amounts.size == links.size and 0 <= id < links.size and nodes <= is_marked.size
@@ -152,7 +168,7 @@ proof fn full_links_bring_most(
   }
 }
 
-proof fn nothing_beats_a_bottleneck(
+pub proof fn nothing_beats_a_bottleneck(
   links: [Link],
   capacities: [Volume],
   full: [Int],
@@ -160,12 +176,13 @@ proof fn nothing_beats_a_bottleneck(
   is_marked: [Bool],
 ) {
   require is_within_capacity(links, capacities, full) and is_balanced(links, full)
-  require is_within_capacity(links, capacities, other) and is_balanced(links, other)
+  require is_within_capacity(links, capacities, other) and makes_no_gas(links, other)
   require is_bottleneck(links, capacities, full, is_marked)
   claim delivered(links, other) <= delivered(links, full)
 
-  // Each flow delivers just what it carries across the cut.
+  // The full flow delivers all that it carries across the cut, and the other no more than that.
   all_that_is_delivered_crosses(links, full, is_marked)
-  all_that_is_delivered_crosses(links, other, is_marked)  // The cut needn't be full.
+  the_sink_gets_no_more(links, other, is_marked, is_marked.size)
+  both_counts_agree(links, other, is_marked, links.size)
   full_links_bring_most(links, capacities, full, other, is_marked, links.size)
 }
