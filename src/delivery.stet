@@ -2,12 +2,15 @@
 import ./field { Conditions, EquipmentId, Field, JunctionId }
 import ./flow {
   Flow, Link, Network, Volume, all_that_is_delivered_crosses, delivered, inflow_across, is_balanced,
-  net_inflow, sink, source, is_bottleneck, is_within_capacity, keeps_deliveries,
-  nothing_beats_a_bottleneck,
+  net_inflow, sink, source, Nodes, is_all_reached, only_the_exits_matter, stops_only_at,
+  is_bottleneck, is_within_capacity, keeps_deliveries, nothing_beats_a_bottleneck,
 }
-import ./routing { Limits, Routing, brought_to, most_gas }
+import ./routing {
+  Limits, Routing, brought_to, most_gas, most_promised_gas, holds_gas_back, gas_can_get_to_each,
+  confines_gas, draws_on,
+}
 
-part proofs/delivery
+part proofs/bottleneck, proofs/delivery
 
 // The field as a flow network. Each piece of equipment is the link with its own id, and an outlet
 // leads to a node of its own. From there to the sink run a link for each commitment, numbered after
@@ -87,9 +90,13 @@ pub fn Piping.deliver(self, conditions: Conditions, out: [EquipmentId]) -> Deliv
       == most_gas(@field, limits, :first_promises(count))
   }
 
+  claim holds_gas_back(@field, limits, result.bottleneck)
+  claim gas_can_get_to_each(@field, result.bottleneck)
+
   first_promise = conditions.capacities.size
   var flow = @closed_flow(conditions, out)
   is_downstream = @serve_in_order(edit flow, conditions.promises, proof_only(limits))
+  bottleneck = @bottleneck(flow, is_downstream, proof_only(limits))
   spec promised = flow.amounts
   @send_unpromised(edit flow, proof_only(limits))
   proof filling_keeps_the_order(self, limits, promised, flow.amounts, conditions.promises.size)
@@ -98,7 +105,7 @@ pub fn Piping.deliver(self, conditions: Conditions, out: [EquipmentId]) -> Deliv
     total: flow.total(),
     served: flow.amounts[first_promise..first_promise + conditions.promises.size],
     carried: flow.amounts[..first_promise],
-    bottleneck: @bottleneck(is_downstream),
+    bottleneck,
   }
 }
 
@@ -189,12 +196,24 @@ fn Piping.send_unpromised(self, edit flow: Flow, limits: ProofOnly<Limits>) {
 
 // The equipment by which the wells' gas would first enter the downstream nodes. Other equipment
 // that leads there holds nothing back, even if it's out, since no gas could get to it.
-fn Piping.bottleneck(self, is_downstream: [Bool]) -> List<EquipmentId> {
-  is_upstream = @network.reach(is_downstream)
+fn Piping.bottleneck(
+  self,
+  flow: Flow,
+  is_downstream: [Bool],
+  limits: ProofOnly<Limits>,
+) -> List<EquipmentId> {
+  proved require @holds(flow, limits)
+    and serves_first(flow.capacities, limits, @field.commitments.size)
+  proved require is_bottleneck(@network.links, flow.capacities, flow.amounts, is_downstream)
+  claim holds_gas_back(@field, limits, result) and gas_can_get_to_each(@field, result)
+
+  is_upstream = flow.network.reach(is_downstream)
   var named = List<EquipmentId>()
   for id in 0..@field.equipment.size {
     if @network.links[id].can_leave(is_upstream) { named.push(id) }
   }
 
+  proof the_exits_hold_gas_back(self, flow, limits, is_upstream, is_downstream, named)
+  proof gas_can_get_to_the_exits(self, is_upstream, named)
   named
 }

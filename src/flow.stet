@@ -19,7 +19,18 @@ fn Link.other_end(self, node: Int) -> Size {
   if node == @from { @to } else { @from }
 }
 
+spec fn is_in(is_inside: [Bool], node: Size) -> Bool { node < is_inside.size and is_inside[node] }
+
+// The outside node that the link could take gas to, from one that's inside.
+pub spec fn Link.exit_from(self, is_inside: [Bool]) -> Size? {
+  if is_in(is_inside, @from) and not is_in(is_inside, @to) { return @to }
+  if @is_two_way and is_in(is_inside, @to) and not is_in(is_inside, @from) { return @from }
+  none
+}
+
 pub fn Link.can_leave(self, is_inside: [Bool]) -> Bool {
+  claim result == (@exit_from(is_inside) is not none)
+
   is_inside[@from] != is_inside[@to] and (is_inside[@from] or @is_two_way)
 }
 
@@ -50,13 +61,67 @@ pub fn Network.new(node_count: Size, take links: List<Link>) -> Network {
   Network { links, links_at }
 }
 
+// The reached nodes include the source, and all that leads out of them leads to an avoided node.
+pub spec fn stops_only_at(links: [Link], is_reached: [Bool], is_avoided: [Bool]) -> Bool {
+  is_reached.size == is_avoided.size
+    and is_in(is_reached, source)
+    and (every node, mark in is_reached { not (mark and is_avoided[node]) })
+    and every link in links {
+      if link.exit_from(is_reached) is some(node) { is_in(is_avoided, node) }
+    }
+}
+
+pub spec data Nodes { is_inside: List<Bool> }
+
+pub spec fn Nodes.has_all(self, is_marked: [Bool]) -> Bool {
+  every node, mark in is_marked {
+    if mark { node < @is_inside.size and @is_inside[node] }
+  }
+}
+
+pub spec fn Link.is_among(self, is_inside: [Bool]) -> Bool {
+  is_in(is_inside, @from) and is_in(is_inside, @to)
+}
+
+// Following just the links between the marked nodes leads from the source to all of them.
+pub spec fn is_all_reached(links: [Link], is_marked: [Bool]) -> Bool {
+  every nodes: Nodes {
+    if is_in(nodes.is_inside, source) and every link in links {
+      if link.is_among(is_marked) { link.exit_from(nodes.is_inside) is none }
+    } {
+      nodes.has_all(is_marked)
+    }
+  }
+}
+
 // Whether links lead from the source to each node, whatever their capacities, and without entering
 // any of the avoided nodes.
 pub fn Network.reach(self, is_avoided: [Bool]) -> List<Bool> {
+  require is_avoided.size == @links_at.size and not is_avoided[source]
+  claim stops_only_at(@links, result, is_avoided) and is_all_reached(@links, result)
+
   var is_reached = List.filled(@links_at.size, false), pending: List<Size> = [source]
   is_reached[source] = true
   while pending.pop() is some(node) {
-    for id in @links_at[node] {
+    invariant is_all_reached(@links, is_reached)
+    invariant every waiting in pending { is_in(is_reached, waiting) }
+    invariant every link in @links {
+      if link.exit_from(is_reached) is some(end) {
+        is_in(is_avoided, end) or pending.has(link.other_end(end))
+      }
+    }
+
+    for at, id in @links_at[node] {
+      invariant is_all_reached(@links, is_reached) and is_in(is_reached, node)
+      invariant every waiting in pending { is_in(is_reached, waiting) }
+      invariant every other, exit in @links {
+        if exit.exit_from(is_reached) is some(end) {
+          is_in(is_avoided, end)
+            or pending.has(exit.other_end(end))
+            or (exit.other_end(end) == node and @links_at[node][at..].has(other))
+        }
+      }
+
       link = @links[id]
       next = link.other_end(node)
       if (node == link.from or link.is_two_way) and not is_avoided[next] and not is_reached[next] {

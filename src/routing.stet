@@ -1,6 +1,6 @@
 // The rules for a day's gas, in the field's own terms. Only claims use this module, and it knows
 // nothing of the flow network that the code works with.
-import ./field { Conditions, Connection, EquipmentId, Field }
+import ./field { Conditions, Connection, EquipmentId, Field, JunctionId }
 
 part proofs/routing
 
@@ -95,5 +95,54 @@ pub spec fn most_gas(field: Field, limits: Limits, goal: Goal) -> Int {
 pub spec fn can_deliver(field: Field, limits: Limits, goal: Goal, amount: Int) -> Bool {
   any routing: Routing {
     routing.is_possible(field, limits) and routing.gas_for(field, goal) == amount
+  }
+}
+
+pub spec fn most_promised_gas(field: Field, limits: Limits) -> Int {
+  most_gas(field, limits, :first_promises(field.commitments.size))
+}
+
+// However large the other equipment was, and even if none of it was out, these pieces would let no
+// more promised gas through.
+pub spec fn holds_gas_back(field: Field, limits: Limits, pieces: [EquipmentId]) -> Bool {
+  every larger: Limits {
+    if larger.promises == limits.promises
+        and every id in pieces { larger.capacities.get(id) == limits.capacities.get(id) } {
+      most_promised_gas(field, larger) <= most_promised_gas(field, limits)
+    }
+  }
+}
+
+// A well's gas has a way to each piece that passes none of the others. That is, each piece draws on
+// any area that the rest of the equipment would keep all of the gas in.
+pub spec fn gas_can_get_to_each(field: Field, pieces: [EquipmentId]) -> Bool {
+  every area: [JunctionId] {
+    if confines_gas(field, pieces, area) {
+      every id in pieces {
+        id < field.equipment.size and draws_on(area, field.equipment[id].connection)
+      }
+    }
+  }
+}
+
+pub spec fn confines_gas(field: Field, shut: [EquipmentId], area: [JunctionId]) -> Bool {
+  every id, item in field.equipment {
+    if not shut.has(id) and draws_on(area, item.connection) { lies_in(area, item.connection) }
+  }
+}
+
+// Whether equipment could get gas, if the junctions in an area had some. A well has its own.
+pub spec fn draws_on(area: [JunctionId], connection: Connection) -> Bool {
+  match connection {
+    :well(_) => true
+    :pipe(from, to, is_two_way) => area.has(from) or (is_two_way and area.has(to))
+    :compressor(from, _) | :outlet(from) => area.has(from)
+  }
+}
+
+spec fn lies_in(area: [JunctionId], connection: Connection) -> Bool {
+  match connection {
+    :well(junction) | :outlet(junction) => area.has(junction)
+    :pipe(from, to, _) | :compressor(from, to) => area.has(from) and area.has(to)
   }
 }

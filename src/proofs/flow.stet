@@ -186,3 +186,60 @@ pub proof fn nothing_beats_a_bottleneck(
   both_counts_agree(links, other, is_marked, links.size)
   full_links_bring_most(links, capacities, full, other, is_marked, links.size)
 }
+
+// The amounts keep to every link's direction, but only to the capacities of the links that leave.
+pub spec fn fits_exits(
+  links: [Link],
+  capacities: [Volume],
+  amounts: [Int],
+  is_inside: [Bool],
+) -> Bool {
+  capacities.size == links.size and amounts.size == links.size and every id, link in links {
+    (link.is_two_way or amounts[id] >= 0)
+      and if link.exit_from(is_inside) is not none {
+        -capacities[id] <= amounts[id] <= capacities[id]
+      }
+  }
+}
+
+proof fn exits_bring_no_more(
+  links: [Link],
+  capacities: [Volume],
+  full: [Int],
+  other: [Int],
+  is_upstream: [Bool],
+  is_downstream: [Bool],
+  count: Int,
+) {
+  require full.size == links.size and is_bottleneck(links, capacities, full, is_downstream)
+  require stops_only_at(links, is_upstream, is_downstream)
+  require fits_exits(links, capacities, other, is_upstream) and 0 <= count <= links.size
+  claim inflow_across(links, other, is_upstream.map(mark => not mark), count)
+    <= inflow_across(links, full, is_downstream, count)
+
+  if count > 0 {
+    exits_bring_no_more(links, capacities, full, other, is_upstream, is_downstream, count - 1)
+  }
+}
+
+// The links of a bottleneck that the source can't reach make no difference.
+pub proof fn only_the_exits_matter(
+  links: [Link],
+  capacities: [Volume],
+  full: [Int],
+  other: [Int],
+  is_upstream: [Bool],
+  is_downstream: [Bool],
+) {
+  require full.size == links.size and is_balanced(links, full)
+  require is_bottleneck(links, capacities, full, is_downstream)
+  require stops_only_at(links, is_upstream, is_downstream)
+  require fits_exits(links, capacities, other, is_upstream) and makes_no_gas(links, other)
+  claim delivered(links, other) <= delivered(links, full)
+
+  spec is_beyond = is_upstream.map(mark => not mark)
+  all_that_is_delivered_crosses(links, full, is_downstream)
+  the_sink_gets_no_more(links, other, is_beyond, is_beyond.size)
+  both_counts_agree(links, other, is_beyond, links.size)
+  exits_bring_no_more(links, capacities, full, other, is_upstream, is_downstream, links.size)
+}
