@@ -67,6 +67,11 @@ pub fn Calendar.of(field: Field, take starts: List<Int>) -> Calendar? {
 
 pub fn Calendar.run(self, job: JobId) -> Days { @field.jobs[job].run_from(@starts[job]) }
 
+// Whether each job is running that day.
+pub spec fn Calendar.running_on(self, day: Int) -> [Bool] {
+  range_list(0, @field.jobs.size).map(id => is_running(@field, @starts, id, day))
+}
+
 pub fn Calendar.starting_order(self) -> List<JobId> {
   @field.job_ids().sorted_by(id => @starts[id])
 }

@@ -66,32 +66,30 @@ pub data Delivery {
 
 pub spec fn Delivery.routing(self) -> Routing { Routing { carried: @carried, served: @served } }
 
+// The gas balances at every junction, and keeps to each piece's capacity and direction. No routing
+// sells more, or gives more to the first commitment, to the first two together, and so on.
+pub spec fn Delivery.is_best(self, field: Field, limits: Limits) -> Bool {
+  @routing().is_possible(field, limits)
+    and @total == @routing().sold(field) == most_gas(field, limits, :all_gas)
+    and (every count in 0..=@served.size {
+      @served[..count].sum() == most_gas(field, limits, :first_promises(count))
+    })
+    and holds_gas_back(field, limits, @bottleneck)
+    and gas_can_get_to_each(field, @bottleneck)
+}
+
 // Serves each commitment in turn, and then sends all the unpromised gas that still fits.
 pub fn Piping.deliver(self, conditions: Conditions, out: [EquipmentId]) -> Delivery {
   require conditions.capacities.size == @field.equipment.size
   require conditions.promises.size == @field.commitments.size
 
   spec limits = Limits.of(conditions, out)
-
-  // The gas balances at every junction, and keeps to each piece's capacity and direction.
-  claim result.routing().is_possible(@field, limits)
+  claim result.is_best(@field, limits)
   claim result.carried.size == conditions.capacities.size
   claim every id, amount in result.carried {
     -conditions.capacities[id] <= amount <= conditions.capacities[id]
       and if out.has(id) { amount == 0 }
   }
-
-  // The total is what the outlets carry, and no routing delivers more.
-  claim result.total == result.routing().sold(@field) == most_gas(@field, limits, :all_gas)
-
-  // No routing gives more to the first commitment, to the first two together, and so on.
-  claim every count in 0..=result.served.size {
-    result.routing().gas_for(@field, :first_promises(count))
-      == most_gas(@field, limits, :first_promises(count))
-  }
-
-  claim holds_gas_back(@field, limits, result.bottleneck)
-  claim gas_can_get_to_each(@field, result.bottleneck)
 
   first_promise = conditions.capacities.size
   var flow = @closed_flow(conditions, out)

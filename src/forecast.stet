@@ -3,6 +3,7 @@ import ./calendar { Calendar }
 import ./costs { Cost, Costs }
 import ./delivery { Delivery, Piping }
 import ./field { Conditions, EquipmentId, JobId }
+import ./losses { deliverable, limits_on, loss, takes_out, taking_equipment_out }
 
 pub data Forecast {
   conditions: Conditions,
@@ -11,12 +12,48 @@ pub data Forecast {
   normal: Delivery,  // The same day with nothing out.
 }
 
+pub spec fn Forecast.is_right_for(self, calendar: Calendar, day: Int) -> Bool {
+  field = calendar.field
+  is_running = calendar.running_on(day)
+  losses.describes(field, day, @conditions)
+    and @planned.is_best(field, limits_on(field, day, is_running))
+    and @normal.is_best(field, limits_on(field, day, []))
+    and every id: EquipmentId { @out.has(id) == takes_out(field, is_running, id) }
+}
+
 pub fn each_day(calendar: Calendar) -> List<Forecast> {
+  spec field = calendar.field
+  claim result.size == field.day_count
+  claim every day, forecast in result { forecast.is_right_for(calendar, day) }
+
+  // Gas that's lost to overlapping outages is counted once.
+  claim every day, forecast in result {
+    forecast.lost() == loss(field, day, calendar.running_on(day), :all)
+  }
+
+  // A day is short by just what no routing could deliver.
+  claim every day, forecast in result {
+    forecast.shortfall()
+      == forecast.promised() - deliverable(field, day, calendar.running_on(day), :promised)
+  }
+
   piping = Piping(calendar.field)
   List.filled_by(calendar.field.day_count, day => one_day(calendar, piping, day))
 }
 
 fn one_day(calendar: Calendar, piping: Piping, day: Int) -> Forecast {
+  proved require piping.field == calendar.field and 0 <= day < calendar.field.day_count
+  claim result.is_right_for(calendar, day)
+
+  claim result.planned.served.sum()
+      == deliverable(calendar.field, day, calendar.running_on(day), :promised) by {
+    delivery.the_best_serves_most(
+      result.planned,
+      calendar.field,
+      limits_on(calendar.field, day, calendar.running_on(day)),
+    )
+  }
+
   // No gas is sent through equipment that a crew is working on.
   claim every id, job in calendar.field.jobs {
     if calendar.starts[id] <= day < calendar.starts[id] + job.duration {
@@ -28,6 +65,7 @@ fn one_day(calendar: Calendar, piping: Piping, day: Int) -> Forecast {
 
   conditions = calendar.field.conditions(day)
   var out = calendar.out_on(day)
+  proof taking_equipment_out(calendar.field, day, calendar.running_on(day), conditions, out)
   planned = piping.deliver(conditions, out)
   normal = piping.deliver(conditions, [])
   out.sort()

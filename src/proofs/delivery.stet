@@ -558,3 +558,10 @@ proof fn filling_keeps_the_order(
     was.gas_for(field, :first_promises(count)) <= now.gas_for(field, :first_promises(count))
   }
 }
+
+pub proof fn the_best_serves_most(delivery: Delivery, field: Field, limits: Limits) {
+  require delivery.is_best(field, limits)
+  claim delivery.served.sum() == most_promised_gas(field, limits)
+
+  prove delivery.served[..field.commitments.size].sum() == most_promised_gas(field, limits)
+}

@@ -1,0 +1,107 @@
+// What jobs cost, for claims. A day's loss comes from the best routing with all of its jobs'
+// equipment out together, and never from adding up the jobs, so no gas is counted twice.
+import ./field { Conditions, EquipmentId, Field, JobId }
+import ./routing { Goal, Limits, Routing, most_gas }
+
+// For each of the field's jobs, whether it's one of these.
+pub spec fn marked(field: Field, jobs: [JobId]) -> [Bool] {
+  range_list(0, field.jobs.size).map(id => jobs.has(id))
+}
+
+pub spec fn takes_out(field: Field, is_running: [Bool], equipment: EquipmentId) -> Bool {
+  any id, job in field.jobs {
+    id < is_running.size and is_running[id] and job.equipment.has(equipment)
+  }
+}
+
+// A day's seasonal capacities and promises, with no capacity left in what its jobs take out.
+pub spec fn limits_on(field: Field, day: Int, is_running: [Bool]) -> Limits {
+  if not 0 <= day < field.day_count { return Limits { capacities: [], promises: [] } }
+  date = field.first_date.plus_days(day) else return Limits { capacities: [], promises: [] }
+  Limits {
+    capacities: range_list(0, field.equipment.size).map(id => if takes_out(field, is_running, id) {
+      0
+    } else {
+      Int(field.equipment[id].capacity.on(date))
+    }),
+    promises: field.commitments.map(promise => if promise.days.start <= day < promise.days.end {
+      Int(promise.volume.on(date))
+    } else {
+      0
+    }),
+  }
+}
+
+pub spec type Gas = promised | all
+
+pub spec fn Gas.goal(self, field: Field) -> Goal {
+  match self {
+    :promised => :first_promises(field.commitments.size)
+    :all => :all_gas
+  }
+}
+
+pub spec fn deliverable(field: Field, day: Int, is_running: [Bool], gas: Gas) -> Int {
+  most_gas(field, limits_on(field, day, is_running), gas.goal(field))
+}
+
+pub spec fn loss(field: Field, day: Int, is_running: [Bool], gas: Gas) -> Int {
+  deliverable(field, day, [], gas) - deliverable(field, day, is_running, gas)
+}
+
+// However many jobs overlap, a day loses no more than it had, and gains nothing.
+pub proof fn a_day_loses_no_more_than_it_had(field: Field, day: Int, is_running: [Bool], gas: Gas) {
+  claim 0 <= loss(field, day, is_running, gas) <= deliverable(field, day, [], gas)
+
+  spec left = limits_on(field, day, is_running)
+  spec normal = limits_on(field, day, [])
+  prove every routing: Routing {
+    if routing.is_possible(field, left) { routing.is_possible(field, normal) }
+  }
+}
+
+// A job adds no loss if its equipment is already out, or if the other jobs leave it idle.
+pub proof fn idle_equipment_costs_nothing(
+  field: Field,
+  day: Int,
+  is_running: [Bool],
+  gas: Gas,
+  job: JobId,
+  best: Routing,
+) {
+  require job < is_running.size == field.jobs.size
+  require best.is_possible(field, limits_on(field, day, is_running))
+  require best.gas_for(field, gas.goal(field)) == deliverable(field, day, is_running, gas)
+  require every id in field.jobs[job].equipment { best.carried.get(id) == 0 }
+  claim loss(field, day, is_running.with_item_at(job, true), gas)
+    == loss(field, day, is_running, gas)
+
+  spec before = limits_on(field, day, is_running)
+  spec after = limits_on(field, day, is_running.with_item_at(job, true))
+  prove every id in 0..field.equipment.size {
+    takes_out(field, is_running.with_item_at(job, true), id)
+      == (takes_out(field, is_running, id) or field.jobs[job].equipment.has(id))
+  }
+
+  prove best.is_possible(field, after)
+  prove every routing: Routing {
+    if routing.is_possible(field, after) { routing.is_possible(field, before) }
+  }
+}
+
+// The conditions are the day's own.
+pub spec fn describes(field: Field, day: Int, conditions: Conditions) -> Bool {
+  Limits.of(conditions, []) == limits_on(field, day, [])
+}
+
+pub proof fn taking_equipment_out(
+  field: Field,
+  day: Int,
+  is_running: [Bool],
+  conditions: Conditions,
+  out: [EquipmentId],
+) {
+  require describes(field, day, conditions)
+  require every id in 0..field.equipment.size { out.has(id) == takes_out(field, is_running, id) }
+  claim Limits.of(conditions, out) == limits_on(field, day, is_running)
+}
