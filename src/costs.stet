@@ -1,12 +1,26 @@
 // What each combination of jobs costs on each day. A search asks about the same ones many times, so
 // the answers are remembered.
 import ./delivery { Piping, Totals }
-import ./field { Conditions, Days, Field, JobId }
+import ./field { Conditions, Days, EquipmentId, Field, JobId }
+import ./losses { Gas, added_loss, deliverable, describes, like_days_lose_alike, loss, marked }
+import ./routing { Limits }
 
 // Costs compare by shortfall first, so no amount of lost gas outweighs a broken promise.
 pub data Cost { shortfall: Int = 0, lost: Int = 0 }
 
 pub Cost is Ordered
+
+pub spec fn Cost.of(self, gas: Gas) -> Int {
+  match gas {
+    :promised => @shortfall
+    :all => @lost
+  }
+}
+
+spec fn Cost.is_loss(self, field: Field, day: Int, jobs: [JobId]) -> Bool {
+  @shortfall == loss(field, day, marked(field, jobs), :promised)
+    and @lost == loss(field, day, marked(field, jobs), :all)
+}
 
 pub fn Cost.plus(self, other: Cost) -> Cost {
   Cost { shortfall: @shortfall + other.shortfall, lost: @lost + other.lost }
@@ -26,18 +40,39 @@ const max_remembered = 500_000
 // All the days that have the same conditions. `normal` is what they deliver with nothing out.
 data Period { conditions: Conditions, normal: Totals, known: Map<List<JobId>, Cost> = Map() }
 
+spec fn Period.is_right_for(self, field: Field, day: Int) -> Bool {
+  describes(field, day, @conditions)
+    and @normal.served == deliverable(field, day, [], :promised)
+    and @normal.total == deliverable(field, day, [], :all)
+    and every jobs, cost in @known { cost.is_loss(field, day, jobs) }
+}
+
 pub type Costs {
-  field: read Field,
+  pub readonly field: read Field,
   piping: Piping,
   periods: List<Period>,
   period_of_day: List<Size>,
   remembered: Int = 0,
 }
+  claim @piping.field == @field
+  // Nothing that's remembered is wrong for any day that shares it.
+  claim every day, id in @period_of_day {
+    id < @periods.size and @periods[id].is_right_for(@field, day)
+  }
 
 pub fn Costs.new(field: Field) -> Costs {
+  claim result.field == field
+
   piping = Piping(field)
   var ids = Map<Conditions, Size>(), period_of_day = List<Size>()
   for day in 0..field.day_count {
+    invariant period_of_day.size == day
+    invariant every earlier, id in period_of_day {
+      id < ids.size and describes(field, earlier, ids.entry_list()[id].key)
+    }
+
+    invariant every id, entry in ids.entry_list() { entry.value == id }
+
     next_id = ids.size
     period_of_day.push(ids.get_or_insert(field.conditions(day), next_id))
   }
@@ -48,29 +83,75 @@ pub fn Costs.new(field: Field) -> Costs {
 
 // What a day loses to these jobs together.
 pub fn Costs.of_day(edit self, day: Int, jobs: [JobId]) -> Cost {
+  claim result.is_loss(@field, day, jobs)
+  claim @field == old @field and @period_of_day == old @period_of_day
+
   if @remembered == max_remembered {
     for edit period in @periods { period.known = Map() }
     @remembered = 0
   }
 
-  edit period = @periods[@period_of_day[day]]
-  if period.known.get(jobs) is some(cost) { return cost }
+  id = @period_of_day[day]
+  if @periods[id].known.get(jobs) is some(cost) { return cost }
 
-  left = @piping.totals(period.conditions, jobs.flat_map(job => @field.jobs[job].equipment))
-  cost = Cost {
-    shortfall: period.normal.served - left.served,
-    lost: period.normal.total - left.total,
-  }
-
-  period.known[jobs] = cost
+  cost = @periods[id].price(@piping, jobs)
+  @periods[id].known[jobs] = cost
   @remembered += 1
   cost
 }
 
+fn Period.price(self, piping: Piping, jobs: [JobId]) -> Cost {
+  spec field = piping.field
+  claim every day: Int {
+    if @is_right_for(field, day) { result.is_loss(field, day, jobs) }
+  }
+
+  out = jobs.flat_map(job => piping.field.jobs[job].equipment)
+  prove every id: EquipmentId {
+    out.has(id) == losses.takes_out(field, marked(field, jobs), id)
+  }
+
+  prove every day: Int {
+    if describes(field, day, @conditions) {
+      Limits.of(@conditions, out) == losses.limits_on(field, day, marked(field, jobs))
+    }
+  } by {
+    losses.taking_equipment_out(field, day, marked(field, jobs), @conditions, out)
+  }
+
+  left = piping.totals(@conditions, out)
+  Cost { shortfall: @normal.served - left.served, lost: @normal.total - left.total }
+}
+
+pub spec fn Cost.is_added_by(
+  self,
+  field: Field,
+  job: JobId,
+  day: Int,
+  running: [List<JobId>],
+) -> Bool {
+  jobs = running.get(day) else return false
+  @shortfall == added_loss(field, day, marked(field, jobs), job, :promised)
+    and @lost == added_loss(field, day, marked(field, jobs), job, :all)
+}
+
 // What a job adds, on each of some days, to the cost of the other jobs that are `running` then.
 pub fn Costs.added_by(edit self, job: JobId, days: Days, running: [List<JobId>]) -> List<Cost> {
+  require job < @field.jobs.size
+  claim @field == old @field and result.size == max(days.end - days.start, 0)
+  claim every at, cost in result { cost.is_added_by(@field, job, days.start + at, running) }
+
   var added = List<Cost>(), cost = Cost {}, jobs = List<JobId>()
   for day in days.start..days.end {
+    invariant @field == old @field and added.size == day - days.start
+    invariant every at, earlier in added {
+      earlier.is_added_by(@field, job, days.start + at, running)
+    }
+
+    invariant day == days.start or cost.is_added_by(@field, job, day - 1, running)
+
+    spec with_job = marked(@field, running.get(day) else []).with_item_at(job, true)
+    spec without_job = marked(@field, running.get(day) else []).with_item_at(job, false)
     is_like_yesterday = day > days.start
       and @period_of_day[day] == @period_of_day[day - 1]
       and running[day] == running[day - 1]
@@ -78,13 +159,30 @@ pub fn Costs.added_by(edit self, job: JobId, days: Days, running: [List<JobId>])
       jobs.clear()
       jobs.extend(running[day])
       jobs.retain(other => other != job)
+      prove marked(@field, jobs) == without_job
       without = @of_day(day, jobs)
       jobs.insert(jobs.partition_point(other => other < job), job)
+      prove marked(@field, jobs) == with_job
       cost = @of_day(day, jobs).minus(without)
+    } else {
+      spec conditions = @periods[@period_of_day[day]].conditions
+      proof like_days_lose_alike(@field, day, day - 1, conditions, with_job)
+      proof like_days_lose_alike(@field, day, day - 1, conditions, without_job)
     }
 
     added.push(cost)
   }
 
   added
+}
+
+// The same, for all of the days together.
+pub fn Costs.of_run(edit self, job: JobId, days: Days, running: [List<JobId>]) -> Cost {
+  claim @field == old @field
+  claim every gas: Gas {
+    result.of(gas) == range_list(days.start, days.end)
+      .sum(day => added_loss(@field, day, marked(@field, running.get(day) else []), job, gas))
+  }
+
+  Cost.total(@added_by(job, days, running))
 }

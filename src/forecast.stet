@@ -1,9 +1,11 @@
 // What a calendar means for each day's gas.
 import ./calendar { Calendar }
-import ./costs { Cost, Costs }
+import ./costs { Costs }
 import ./delivery { Delivery, Piping }
 import ./field { Conditions, EquipmentId, JobId }
-import ./losses { deliverable, limits_on, loss, takes_out, taking_equipment_out }
+import ./losses {
+  added_loss, marked, deliverable, limits_on, loss, takes_out, taking_equipment_out,
+}
 
 pub data Forecast {
   conditions: Conditions,
@@ -86,14 +88,50 @@ pub fn Forecast.normal_shortfall(self) -> Int { @promised() - @normal.served.sum
 // adds to the loss of the other jobs.
 pub data JobLoss { alone: Int, extra: Int }
 
+spec fn JobLoss.is_right_for(self, calendar: Calendar, id: JobId) -> Bool {
+  field = calendar.field
+  if id >= field.jobs.size or id >= calendar.starts.size { return false }
+  days = range_list(calendar.starts[id], calendar.starts[id] + field.jobs[id].duration)
+  @alone == days.sum(day => added_loss(field, day, marked(field, []), id, :all))
+    and @extra == days.sum(day => added_loss(field, day, calendar.running_on(day), id, :all))
+}
+
 pub fn each_job(calendar: Calendar) -> List<JobLoss> {
+  claim result.size == calendar.field.jobs.size
+  claim every id, job in result { job.is_right_for(calendar, id) }
+
   field = calendar.field
   jobs = field.job_ids()
   running = List.filled_by(field.day_count, day => jobs.filter(id => calendar.run(id).has(day)))
-  nothing_running = List.filled(field.day_count, List<JobId>())
-  var costs = Costs(field)
-  jobs.map(id => JobLoss {
-    alone: Cost.total(costs.added_by(id, calendar.run(id), nothing_running)).lost,
-    extra: Cost.total(costs.added_by(id, calendar.run(id), running)).lost,
-  })
+  prove every day, ids in running { marked(field, ids) == calendar.running_on(day) }
+
+  var costs = Costs(field), priced = List<JobLoss>()
+  for id in 0..jobs.size {
+    invariant costs.field == field and priced.size == id
+    invariant every earlier, job in priced { job.is_right_for(calendar, earlier) }
+
+    priced.push(one_job(calendar, edit costs, running, id))
+  }
+
+  priced
+}
+
+fn one_job(calendar: Calendar, edit costs: Costs, running: [List<JobId>], id: JobId) -> JobLoss {
+  spec field = calendar.field
+  proved require costs.field == field and running.size == field.day_count
+  proved require every day, ids in running { marked(field, ids) == calendar.running_on(day) }
+  claim costs.field == field and result.is_right_for(calendar, id)
+
+  run = calendar.run(id)
+  nothing_running = List.filled(running.size, List<JobId>())
+  prove 0 <= run.start and run.end <= field.day_count
+  prove every day in run.start..run.end {
+    marked(field, running.get(day) else []) == calendar.running_on(day)
+      and marked(field, nothing_running.get(day) else []) == marked(field, [])
+  }
+
+  JobLoss {
+    alone: costs.of_run(id, run, nothing_running).lost,
+    extra: costs.of_run(id, run, running).lost,
+  }
 }

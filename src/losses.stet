@@ -3,6 +3,8 @@
 import ./field { Conditions, EquipmentId, Field, JobId }
 import ./routing { Goal, Limits, Routing, most_gas }
 
+part proofs/losses
+
 // For each of the field's jobs, whether it's one of these.
 pub spec fn marked(field: Field, jobs: [JobId]) -> [Bool] {
   range_list(0, field.jobs.size).map(id => jobs.has(id))
@@ -49,6 +51,13 @@ pub spec fn loss(field: Field, day: Int, is_running: [Bool], gas: Gas) -> Int {
   deliverable(field, day, [], gas) - deliverable(field, day, is_running, gas)
 }
 
+// How much more a day loses with a job than without it.
+pub spec fn added_loss(field: Field, day: Int, is_running: [Bool], job: JobId, gas: Gas) -> Int {
+  if job >= is_running.size { return 0 }
+  loss(field, day, is_running.with_item_at(job, true), gas)
+    - loss(field, day, is_running.with_item_at(job, false), gas)
+}
+
 // However many jobs overlap, a day loses no more than it had, and gains nothing.
 pub proof fn a_day_loses_no_more_than_it_had(field: Field, day: Int, is_running: [Bool], gas: Gas) {
   claim 0 <= loss(field, day, is_running, gas) <= deliverable(field, day, [], gas)
@@ -87,21 +96,4 @@ pub proof fn idle_equipment_costs_nothing(
   prove every routing: Routing {
     if routing.is_possible(field, after) { routing.is_possible(field, before) }
   }
-}
-
-// The conditions are the day's own.
-pub spec fn describes(field: Field, day: Int, conditions: Conditions) -> Bool {
-  Limits.of(conditions, []) == limits_on(field, day, [])
-}
-
-pub proof fn taking_equipment_out(
-  field: Field,
-  day: Int,
-  is_running: [Bool],
-  conditions: Conditions,
-  out: [EquipmentId],
-) {
-  require describes(field, day, conditions)
-  require every id in 0..field.equipment.size { out.has(id) == takes_out(field, is_running, id) }
-  claim Limits.of(conditions, out) == limits_on(field, day, is_running)
 }

@@ -127,7 +127,7 @@ fn Search.cheapest_starts(edit self, draft: Draft, id: JobId) -> List<Int> {
 }
 
 fn Search.cost_in_place(edit self, draft: Draft, job: JobId) -> Cost {
-  Cost.total(@costs.added_by(job, placed_run(draft, job), draft.running))
+  @costs.of_run(job, placed_run(draft, job), draft.running)
 }
 
 fn placed_run(draft: Draft, job: JobId) -> Days { draft.run(job) else panic("the job is placed") }
