@@ -51,7 +51,7 @@ spec fn keeps_crews(field: Field, starts: [Int], day: Int) -> Bool {
 // Returns none if starting each job on its day would break a rule.
 pub fn Calendar.of(field: Field, take starts: List<Int>) -> Calendar? {
   claim (result is not none) == keeps_rules(field, old starts)
-  claim if result is some(calendar) { calendar.starts == old starts }
+  claim if result is some(calendar) { calendar.field == field and calendar.starts == old starts }
 
   if starts.size != field.jobs.size { return none }
   for id, job in field.jobs {

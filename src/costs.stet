@@ -179,10 +179,14 @@ pub fn Costs.added_by(edit self, job: JobId, days: Days, running: [List<JobId>])
 // The same, for all of the days together.
 pub fn Costs.of_run(edit self, job: JobId, days: Days, running: [List<JobId>]) -> Cost {
   claim @field == old @field
+  claim days.end <= days.start or (0 <= days.start and days.end <= running.size)
   claim every gas: Gas {
     result.of(gas) == range_list(days.start, days.end)
       .sum(day => added_loss(@field, day, marked(@field, running.get(day) else []), job, gas))
   }
 
-  Cost.total(@added_by(job, days, running))
+  daily = @added_by(job, days, running)
+  prove if daily.first() is some(cost) { cost.is_added_by(@field, job, days.start, running) }
+  prove if daily.last() is some(cost) { cost.is_added_by(@field, job, days.end - 1, running) }
+  Cost.total(daily)
 }

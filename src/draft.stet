@@ -1,6 +1,7 @@
 // A calendar in the making, which jobs are placed on and lifted from.
 import ./calendar { Calendar }
 import ./field { Days, Field, Job, JobId }
+import ./losses { running_on, runs_on }
 
 pub type Draft {
   pub readonly field: read Field,
@@ -9,6 +10,10 @@ pub type Draft {
   rivals: List<List<JobId>>,  // For each job, those that a backup keeps it apart from.
   spare: List<List<Int>>,  // For each crew and day, how many more jobs it could take.
 }
+  claim @starts.size == @field.jobs.size and @running.size == @field.day_count
+  claim every day, jobs in @running {
+    every id: JobId { jobs.has(id) == runs_on(@field, @starts, id, day) }
+  }
 
 // Returns a draft with no job placed.
 pub fn Draft.new(field: Field) -> Draft {
@@ -41,12 +46,17 @@ pub fn Draft.can_obstruct(self, job: JobId, other: JobId) -> Bool {
 // The days on which a job that isn't placed could start, in order.
 pub fn Draft.open_starts(self, id: JobId) -> List<Int> {
   require @starts[id] is none
+  claim every start in result { start >= @field.jobs[id].window.start }
+  claim every at in 1..result.size { result[at - 1] < result[at] }
 
   job = @field.jobs[id]
   spare = @spare[job.crew]
   rival_runs = @rivals[id].filter_map(rival => @run(rival))
   var starts = List<Int>(), free_days = 0
   for day in job.window.start..job.window.end {
+    invariant free_days <= day - job.window.start
+    invariant every start in starts { job.window.start <= start <= day - job.duration }
+
     is_free = spare[day] > 0 and not rival_runs.any(run => run.has(day))
     free_days = if is_free { free_days + 1 } else { 0 }
     if free_days >= job.duration { starts.push(day + 1 - job.duration) }
@@ -60,6 +70,7 @@ pub fn Draft.run(self, id: JobId) -> Days? { @field.jobs[id].run_from(try @start
 // `start` has to be one of the job's open starts.
 pub fn Draft.place(edit self, id: JobId, start: Int) {
   require @starts[id] is none
+  claim @field == old @field and @starts == (old @starts).with_item_at(id, start)
 
   @starts[id] = start
   for day in start..start + @field.jobs[id].duration {
@@ -70,6 +81,8 @@ pub fn Draft.place(edit self, id: JobId, start: Int) {
 }
 
 pub fn Draft.lift(edit self, id: JobId) {
+  claim @field == old @field and @starts == (old @starts).with_item_at(id, none)
+
   run = @run(id) else panic("only a placed job is lifted")
   @starts[id] = none
   for day in run.start..run.end {
@@ -79,6 +92,9 @@ pub fn Draft.lift(edit self, id: JobId) {
 }
 
 pub fn Draft.finish(self) -> Calendar {
+  claim result.field == @field
+  claim every day: Int { result.running_on(day) == running_on(@field, @starts, day) }
+
   starts = @starts.map(start => start else panic("every job has been placed"))
   Calendar.of(@field, starts) else panic("jobs that are placed at open starts keep the rules")
 }

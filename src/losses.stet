@@ -58,6 +58,37 @@ pub spec fn added_loss(field: Field, day: Int, is_running: [Bool], job: JobId, g
     - loss(field, day, is_running.with_item_at(job, false), gas)
 }
 
+// A job that has no start never runs.
+pub spec fn runs_on(field: Field, starts: [Int?], job: Int, day: Int) -> Bool {
+  0 <= job < starts.size
+    and job < field.jobs.size
+    and starts[job] is some(start)
+    and start <= day < start + field.jobs[job].duration
+}
+
+pub spec fn running_on(field: Field, starts: [Int?], day: Int) -> [Bool] {
+  range_list(0, field.jobs.size).map(job => runs_on(field, starts, job, day))
+}
+
+pub spec fn loss_before(field: Field, starts: [Int?], end: Int, gas: Gas) -> Int {
+  opaque
+
+  if end <= 0 { return 0 }
+  loss_before(field, starts, end - 1, gas)
+    + loss(field, end - 1, running_on(field, starts, end - 1), gas)
+}
+
+pub spec fn plan_loss(field: Field, starts: [Int?], gas: Gas) -> Int {
+  loss_before(field, starts, field.day_count, gas)
+}
+
+// Promised gas decides which plan is better, and other gas only breaks a tie.
+pub spec fn is_no_worse(field: Field, starts: [Int?], other: [Int?]) -> Bool {
+  plan_loss(field, starts, :promised) < plan_loss(field, other, :promised)
+    or (plan_loss(field, starts, :promised) == plan_loss(field, other, :promised)
+      and plan_loss(field, starts, :all) <= plan_loss(field, other, :all))
+}
+
 // However many jobs overlap, a day loses no more than it had, and gains nothing.
 pub proof fn a_day_loses_no_more_than_it_had(field: Field, day: Int, is_running: [Bool], gas: Gas) {
   claim 0 <= loss(field, day, is_running, gas) <= deliverable(field, day, [], gas)

@@ -5,31 +5,59 @@
 import random
 import ./costs { Cost, Costs }
 import ./draft { Draft }
-import ./field { Days, JobId }
+import ./field { Days, Field, JobId }
+import ./losses { Gas, added_loss, is_no_worse, loss_before, marked, plan_loss, running_on }
+
+part proofs/shifting
 
 // A round lifts up to this many jobs that aren't in its leader's way.
 const max_companions = 10
 
 // The same draft always gives the same result, in which no job would be cheaper on other days.
 pub fn improve(edit draft: Draft, rounds: Int) {
+  claim draft.field == old draft.field and is_no_worse(draft.field, draft.starts, old draft.starts)
+
+  // No promised gas is given up, however much other gas that would save.
+  claim plan_loss(draft.field, draft.starts, :promised)
+    <= plan_loss(draft.field, old draft.starts, :promised)
+
   if draft.starts.is_empty() { return }
 
   var search = Search { costs: Costs(draft.field), rng: random.new(1) }
   search.settle(edit draft)
-  for _ in 0..rounds { search.regroup(edit draft) }
+  for _ in 0..rounds {
+    invariant search.has_improved(draft, old draft)
+
+    search.regroup(edit draft)
+  }
+
   search.settle(edit draft)
 }
 
 type Search { costs: Costs, rng: random.Rng }
 
+spec fn Search.has_improved(self, draft: Draft, before: Draft) -> Bool {
+  @costs.field == draft.field == before.field
+    and is_no_worse(draft.field, draft.starts, before.starts)
+}
+
 // Moves jobs one at a time until each has the earliest of its cheapest starts.
 fn Search.settle(edit self, edit draft: Draft) {
+  proved require @costs.field == draft.field
+  claim @has_improved(draft, old draft)
+
   loop {
+    invariant @has_improved(draft, old draft)
+
     before = copy draft.starts
     for job in 0..before.size {
+      invariant @has_improved(draft, old draft)
+
+      was = placed_run(draft, job).start
       draft.lift(job)
-      start = @cheapest_starts(draft, job).first() else panic("a job can go back where it was")
-      draft.place(job, start)
+      open = draft.open_starts(job)
+      if not open.has(was) { panic("a job can go back where it was") }
+      draft.place(job, @cheapest_starts(draft, job, open)[0])
     }
 
     if draft.starts == before { return }
@@ -39,6 +67,9 @@ fn Search.settle(edit self, edit draft: Draft) {
 // Sends a random job to a random start, and refits the jobs around its old and new days. That's
 // undone if it costs more. A tie is kept, as it may open the way to a later gain.
 fn Search.regroup(edit self, edit draft: Draft) {
+  proved require @costs.field == draft.field
+  claim @has_improved(draft, old draft)
+
   leader = @rng.below(draft.starts.size)
   target =
     @rng.between(draft.field.jobs[leader].window.start, draft.field.jobs[leader].last_start())
@@ -47,6 +78,10 @@ fn Search.regroup(edit self, edit draft: Draft) {
 
   var budget = Cost {}
   for job in group {
+    invariant @costs.field == draft.field == old draft.field
+    invariant is_gap(budget, draft.field, old draft.starts, draft.starts)
+    invariant moves_only(group, old draft.starts, draft.starts)
+
     budget = budget.plus(@cost_in_place(draft, job))
     draft.lift(job)
   }
@@ -54,10 +89,17 @@ fn Search.regroup(edit self, edit draft: Draft) {
   if @refit(edit draft, group, target, budget) { return }
 
   for job in group {
+    invariant draft.field == old draft.field and moves_only(group, old draft.starts, draft.starts)
+
     if draft.starts[job] is not none { draft.lift(job) }
   }
 
-  for at, job in group { draft.place(job, old_starts[at]) }
+  for at, job in group {
+    invariant draft.field == old draft.field
+      and moves_only(group[at..], old draft.starts, draft.starts)
+
+    draft.place(job, old_starts[at])
+  }
 }
 
 // The leader, and then in random order all that may block its target and some that share its days.
@@ -77,15 +119,30 @@ fn Search.choose_group(edit self, draft: Draft, leader: JobId, target: Int) -> L
 // Places the first job nearest to its target, and each of the rest where it's cheapest. Returns
 // false as soon as one has no room or the budget is overspent, since no job can lower the cost.
 fn Search.refit(edit self, edit draft: Draft, group: [JobId], target: Int, budget: Cost) -> Bool {
+  proved require @costs.field == draft.field
+  claim @costs.field == draft.field == old draft.field
+  claim moves_only(group, old draft.starts, draft.starts)
+  claim if result and group.size > 0 {
+    is_affordable(budget, draft.field, draft.starts, old draft.starts)
+  }
+
   var spent = Cost {}
   for at, job in group {
+    invariant @costs.field == draft.field == old draft.field
+    invariant is_gap(spent, draft.field, draft.starts, old draft.starts)
+    invariant moves_only(group, old draft.starts, draft.starts)
+    invariant at == 0 or is_affordable(budget, draft.field, draft.starts, old draft.starts)
+
+    open = draft.open_starts(job)
     start = if at == 0 {
-      draft.open_starts(job).min_by(open => (open - target).abs())
+      open.min_by(day => (day - target).abs())
     } else {
-      @break_tie(@cheapest_starts(draft, job))
+      @break_tie(@cheapest_starts(draft, job, open))
     }
 
+    spec before = draft.starts
     draft.place(job, start else return false)
+    prove draft.starts.with_item_at(job, none) == before
     spent = spent.plus(@cost_in_place(draft, job))
     if spent > budget { return false }
   }
@@ -103,11 +160,32 @@ fn Search.break_tie(edit self, starts: [Int]) -> Int? {
 }
 
 // The open starts at which a lifted job would add the least cost, in order.
-fn Search.cheapest_starts(edit self, draft: Draft, id: JobId) -> List<Int> {
+fn Search.cheapest_starts(edit self, draft: Draft, id: JobId, open: [Int]) -> List<Int> {
+  proved require @costs.field == draft.field and id < draft.field.jobs.size
+  proved require every start in open { start >= draft.field.jobs[id].window.start }
+  proved require every at in 1..open.size { open[at - 1] < open[at] }
+  claim @costs.field == draft.field
+  claim every start in result {
+    open.has(start) and every other in open { is_as_cheap(draft, id, start, other) }
+  }
+
   job = draft.field.jobs[id]
   var daily = List<Cost>(), priced_until = job.window.start
   var cheapest = List<Int>(), least = Cost {}
-  for start in draft.open_starts(id) {
+  for at, start in open {
+    invariant @costs.field == draft.field and cheapest.is_empty() == (at == 0)
+    invariant if at == 0 {
+      priced_until == job.window.start
+    } else {
+      priced_until == open[at - 1] + job.duration
+        and ends_with_days(daily, draft, id, open[at - 1], priced_until)
+    }
+
+    invariant every best in cheapest { open.has(best) and is_price(least, draft, id, best) }
+    invariant every best in cheapest {
+      every other in open[..at] { is_as_cheap(draft, id, best, other) }
+    }
+
     // Runs overlap, so only the days that the one before didn't reach are priced.
     end = start + job.duration
     fresh = Days { start: max(start, priced_until), end }
@@ -115,6 +193,9 @@ fn Search.cheapest_starts(edit self, draft: Draft, id: JobId) -> List<Int> {
     priced_until = end
 
     cost = Cost.total(daily.last_items(job.duration))
+    prove ends_with_days(daily, draft, id, start, end)
+    proof days_add_up(draft, id, start, daily[daily.size - job.duration..])
+    prove is_price(cost, draft, id, start)
     if cheapest.is_empty() or cost < least {
       cheapest.clear()
       least = cost
@@ -127,7 +208,16 @@ fn Search.cheapest_starts(edit self, draft: Draft, id: JobId) -> List<Int> {
 }
 
 fn Search.cost_in_place(edit self, draft: Draft, job: JobId) -> Cost {
-  @costs.of_run(job, placed_run(draft, job), draft.running)
+  proved require @costs.field == draft.field
+  claim @costs.field == draft.field
+  claim is_gap(result, draft.field, draft.starts, draft.starts.with_item_at(job, none))
+
+  run = placed_run(draft, job)
+  cost = @costs.of_run(job, run, draft.running)
+  proof a_job_adds_its_own_days(draft, job, run.start, :promised, draft.field.day_count)
+  proof a_job_adds_its_own_days(draft, job, run.start, :all, draft.field.day_count)
+  prove draft.starts.with_item_at(job, run.start) == draft.starts
+  cost
 }
 
 fn placed_run(draft: Draft, job: JobId) -> Days { draft.run(job) else panic("the job is placed") }

@@ -1,0 +1,93 @@
+part of shifting
+
+// What the plan would lose if a job had this start.
+spec fn loss_at(draft: Draft, job: JobId, start: Int?, gas: Gas) -> Int {
+  if job >= draft.starts.size { return 0 }
+  plan_loss(draft.field, draft.starts.with_item_at(job, start), gas)
+}
+
+// The cost is what the job would add to the whole plan's loss.
+spec fn is_price(cost: Cost, draft: Draft, job: JobId, start: Int) -> Bool {
+  cost.shortfall == loss_at(draft, job, start, :promised) - loss_at(draft, job, none, :promised)
+    and cost.lost == loss_at(draft, job, start, :all) - loss_at(draft, job, none, :all)
+}
+
+spec fn is_as_cheap(draft: Draft, job: JobId, start: Int, other: Int) -> Bool {
+  job < draft.starts.size
+    and is_no_worse(
+      draft.field,
+      draft.starts.with_item_at(job, start),
+      draft.starts.with_item_at(job, other),
+    )
+}
+
+// The cost is how much more the first plan loses than the second.
+spec fn is_gap(cost: Cost, field: Field, more: [Int?], less: [Int?]) -> Bool {
+  cost.shortfall == plan_loss(field, more, :promised) - plan_loss(field, less, :promised)
+    and cost.lost == plan_loss(field, more, :all) - plan_loss(field, less, :all)
+}
+
+spec fn is_affordable(budget: Cost, field: Field, more: [Int?], less: [Int?]) -> Bool {
+  shortfall = plan_loss(field, more, :promised) - plan_loss(field, less, :promised)
+  lost = plan_loss(field, more, :all) - plan_loss(field, less, :all)
+  shortfall < budget.shortfall or (shortfall == budget.shortfall and lost <= budget.lost)
+}
+
+spec fn moves_only(group: [JobId], before: [Int?], after: [Int?]) -> Bool {
+  before.size == after.size and every job, start in after { group.has(job) or start == before[job] }
+}
+
+spec fn added_on(draft: Draft, job: JobId, day: Int, gas: Gas) -> Int {
+  added_loss(draft.field, day, marked(draft.field, draft.running.get(day) else []), job, gas)
+}
+
+// Of the days before `end`, placing a job changes only its own.
+proof fn a_job_adds_its_own_days(draft: Draft, job: JobId, start: Int, gas: Gas, end: Int) {
+  spec field = draft.field
+
+  require job < field.jobs.size and start >= 0 and 0 <= end <= field.day_count
+
+  spec placed = draft.starts.with_item_at(job, start)
+  spec lifted = draft.starts.with_item_at(job, none)
+  claim loss_before(field, placed, end, gas) - loss_before(field, lifted, end, gas)
+    == range_list(start, min(start + field.jobs[job].duration, end))
+      .sum(day => added_on(draft, job, day, gas))
+
+  if end > 0 {
+    spec last = end - 1
+    spec others = marked(field, draft.running[last])
+    a_job_adds_its_own_days(draft, job, start, gas, last)
+    prove running_on(field, lifted, last) == others.with_item_at(job, false)
+    prove running_on(field, placed, last)
+      == others.with_item_at(job, start <= last < start + field.jobs[job].duration)
+  }
+}
+
+// The list ends with what the job adds on each of the days from `start` up to `end`.
+spec fn ends_with_days(daily: [Cost], draft: Draft, job: JobId, start: Int, end: Int) -> Bool {
+  end - start <= daily.size and every at, cost in daily {
+    if end - daily.size + at >= start {
+      cost.is_added_by(draft.field, job, end - daily.size + at, draft.running)
+    }
+  }
+}
+
+proof fn days_add_up(draft: Draft, job: JobId, start: Int, daily: [Cost]) {
+  spec field = draft.field
+
+  require job < field.jobs.size and daily.size == field.jobs[job].duration
+  require every at, cost in daily { cost.is_added_by(field, job, start + at, draft.running) }
+
+  claim daily.sum(cost => cost.shortfall)
+    == loss_at(draft, job, start, :promised) - loss_at(draft, job, none, :promised)
+  claim daily.sum(cost => cost.lost)
+    == loss_at(draft, job, start, :all) - loss_at(draft, job, none, :all)
+
+  spec days = range_list(start, start + daily.size)
+  prove daily[0].is_added_by(field, job, start, draft.running)
+  prove daily[daily.size - 1].is_added_by(field, job, start + daily.size - 1, draft.running)
+  prove daily.sum(cost => cost.shortfall) == days.sum(day => added_on(draft, job, day, :promised))
+  prove daily.sum(cost => cost.lost) == days.sum(day => added_on(draft, job, day, :all))
+  a_job_adds_its_own_days(draft, job, start, :promised, field.day_count)
+  a_job_adds_its_own_days(draft, job, start, :all, field.day_count)
+}
