@@ -71,15 +71,20 @@ pub fn with_only(field: Field, jobs: [JobId]) -> Field {
   Field { ..field, jobs: jobs.map(id => field.jobs[id]) }
 }
 
+pub fn out_on(field: Field, starts: [Int], day: Int) -> List<EquipmentId> {
+  var out = List<EquipmentId>()
+  for id, job in field.jobs {
+    if starts[id] <= day < starts[id] + job.duration { out.extend(job.equipment) }
+  }
+
+  out
+}
+
 // The promised gas that a calendar's jobs keep from being delivered, and then all the gas they do.
 pub fn cost(field: Field, starts: [Int]) -> (Int, Int) {
   var shortfall = 0, lost = 0
   for day in 0..field.day_count {
-    var out = List<EquipmentId>()
-    for id, job in field.jobs {
-      if starts[id] <= day < starts[id] + job.duration { out.extend(job.equipment) }
-    }
-
+    out = out_on(field, starts, day)
     conditions = field.conditions(day)
     count = field.commitments.size
     shortfall += most_promised_gas(field, conditions, [], count)

@@ -1,5 +1,6 @@
 import ./field { Days }
-import ./samples { add_job, field_of }
+import ./model
+import ./samples { add_job, field_of, random_workload }
 
 fn without_jobs(field: Field) -> Text {
   render(Calendar.of(field, []) else panic("no job breaks a rule"))
@@ -41,4 +42,138 @@ test "a two-way pipe is shown in the direction that the gas goes" {
   field = field_of([(:well(0), 5), (:pipe(1, 0, true), 7), (:outlet(1), 9)])
   calendar = Calendar.of(field, []) else panic("no job breaks a rule")
   expect render(calendar, [0]).contains("E1         J0    J1     5         7\n")
+}
+
+// The lines under a title, with single spaces between their words.
+fn section(report: Str, title: Str) -> List<Text> {
+  rest = report.cut_text("{title}\n").1 else panic("the report has that section")
+  rest.cut_text("\n\n").0.lines().map(line => line.words().list().join(" "))
+}
+
+fn modeled_gas(field: Field, starts: [Int], day: Int) -> Int {
+  model.deliverable(field, field.conditions(day), model.out_on(field, starts, day))
+}
+
+test "the printed volumes are the model's, day by day and in total" (seed: Int) {
+  field = random_workload(seed, 4)
+  draft = fitting.first_draft(field) catch _ { return }
+  calendar = draft.finish()
+  var expected = List<Text>(), totals = [0; 5]
+  for day in 0..field.day_count {
+    conditions = field.conditions(day)
+    out = Set.of(model.out_on(field, calendar.starts, day)).keys().sorted()
+    normal = model.deliverable(field, conditions, [])
+    left = model.deliverable(field, conditions, out)
+    promised = conditions.promises.sum()
+    served = model.most_promised_gas(field, conditions, out, field.commitments.size)
+    figures = [normal, left, normal - left, promised, promised - served]
+    for column, figure in figures { totals[column] += figure }
+    names = out.map(id => "E{id}").join(", ")
+    expected.push("{field.date(day)} {figures.map(n => "{n}").join(" ")} {names}".trim())
+  }
+
+  expected.push("Total {totals.map(n => "{n}").join(" ")}")
+  expect section(render(calendar), "DAILY VOLUMES")[1..] == expected
+}
+
+test "each job's printed days and losses are the model's" (seed: Int) {
+  field = random_workload(seed, 4)
+  draft = fitting.first_draft(field) catch _ { return }
+  calendar = draft.finish()
+  rows = section(render(calendar), "CALENDAR")[1..]
+  expect rows.size == field.jobs.size
+  for row, id in field.job_ids().sorted_by(id => calendar.starts[id]) {
+    job = field.jobs[id]
+    start = calendar.starts[id]
+    var without = copy calendar.starts, alone = 0, extra = 0
+    without[id] = field.day_count
+    for day in start..start + job.duration {
+      conditions = field.conditions(day)
+      alone += model.deliverable(field, conditions, [])
+        - model.deliverable(field, conditions, job.equipment)
+      extra += modeled_gas(field, without, day) - modeled_gas(field, calendar.starts, day)
+    }
+
+    dates = "{field.date(start)} {field.date(start + job.duration - 1)}"
+    names = job.equipment.map(item => "E{item}").join(", ")
+    expect rows[row] == "Job {id} {dates} Crew {job.crew} {alone} {extra} {names}"
+  }
+}
+
+test "a short day names just those who go short, and a bottleneck that's full or out" (seed: Int) {
+  field = random_workload(seed, 4)
+  draft = fitting.first_draft(field) catch _ { return }
+  calendar = draft.finish()
+  var expected = List<Text>()
+  for day, today in forecast.each_day(calendar) {
+    conditions = field.conditions(day)
+    out = model.out_on(field, calendar.starts, day)
+    count = field.commitments.size
+    most =
+      List.filled_by(count + 1, first => model.most_promised_gas(field, conditions, out, first))
+    short = conditions.promises.sum() - most[count]
+    if short == 0 { continue }
+
+    anyway = conditions.promises.sum() - model.most_promised_gas(field, conditions, [], count)
+    remark: Text = if anyway > 0 { " ({anyway} even with nothing out)" } else { "" }
+    expected.push("{field.date(day)} is short by {short}{remark}")
+    for id, promise in conditions.promises {
+      served = most[id + 1] - most[id]
+      if served < promise { expected.push("Buyer {id} gets {served} of {promise}") }
+    }
+
+    // What a piece is said to be full at has to be what it carries.
+    pieces = today.planned.bottleneck.map(id => if out.has(id) {
+      "E{id} (out)"
+    } else {
+      "E{id} (full at {today.planned.carried[id].abs()})"
+    })
+
+    cause: Text = if pieces.is_empty() { "no route from any well" } else { pieces.join(", ") }
+    expected.push("Bottleneck: {cause}")
+  }
+
+  if expected.is_empty() { expected.push("None. Every promise is kept.") }
+  expect section(render(calendar), "SHORT DAYS") == expected
+}
+
+type PlanDay = Int where 0 <= it < samples.plan_days
+
+test "the printed flows balance, and keep to each piece's capacity and direction" (
+  seed: Int,
+  day: PlanDay,
+) {
+  field = random_workload(seed, 4)
+  draft = fitting.first_draft(field) catch _ { return }
+  calendar = draft.finish()
+  out = model.out_on(field, calendar.starts, day)
+  rows = section(render(calendar, [day]), "FLOWS ON {field.date(day)}")[1..]
+  expect rows.size == field.equipment.size
+
+  var surplus = Map<Text, Int>(), sold = 0
+  for id, item in field.equipment {
+    words = rows[id].words().list()
+    ends = words[1..words.size - 2]
+    flow = words[words.size - 2].to_int() else panic("a flow is a number")
+    capacity = if out.has(id) { 0 } else { field.conditions(day).capacities[id] }
+    shown: Text = if out.has(id) { "out" } else { "{capacity}" }
+    expect words[0] == item.name and words[words.size - 1] == shown and 0 <= flow <= capacity
+
+    route = ends.join(" ")
+    match item.connection {
+      :well(junction) | :outlet(junction) => expect route == "J{junction}"
+      :pipe(from, to, true) => expect route == "J{from} J{to}" or route == "J{to} J{from}"
+      :pipe(from, to, false) | :compressor(from, to) => expect route == "J{from} J{to}"
+    }
+
+    if item.connection is not :well(_) { surplus.get_or_insert(ends[0], 0) -= flow }
+    if item.connection is :outlet(_) {
+      sold += flow
+    } else {
+      surplus.get_or_insert(ends[ends.size - 1], 0) += flow
+    }
+  }
+
+  expect surplus.all((_, amount) => amount == 0)
+    and sold == modeled_gas(field, calendar.starts, day)
 }
