@@ -1,4 +1,5 @@
 import ./field { Conditions }
+import ./samples { random_workload }
 
 const valid = """
   \{"from": "2027-05-30", "to": "2027-06-02",
@@ -59,6 +60,10 @@ test "one job can't take out equipment and its backup" {
 
 test "a name has to mean one thing" {
   expect refusal(`"name": "W"`, `"name": "C"`) == `equipment "C": the name is used twice`
+  expect refusal(
+    `[{"name": "Town"`,
+    `[{"name": "Town", "outlet": "Gate", "volume": 1}, {"name": "Town"`,
+  ) == `commitment "Town": the name is used twice`
   expect refusal(`["pad"`, `["pod"`) == `equipment "W": there is no junction named "pad"`
   expect refusal(`"backup": "P"`, `"backup": "Q"`)
     == `equipment "C": there is no equipment named "Q"`
@@ -88,6 +93,12 @@ test "a volume is a whole number that can be added up" {
     == "the plan: its volumes are too large to add up, so use a larger unit"
 }
 
+test "the limit on volumes is for all of the plan's days together" {
+  largest = ((1 << 62) - 1) / 4 - (80 + 5 + 100 + 50)
+  expect refusal("90", "{largest}") == "accepted"
+  expect refusal("90", "{largest + 1}").contains("too large to add up")
+}
+
 test "a misspelled member is refused" {
   expect refusal("backup", "back_up")
     == `"equipment[1]": line 8: back_up isn't allowed here. Did you mean backup?`
@@ -98,4 +109,89 @@ test "a damaged file is read or refused, with no panic" (position: u16, new_byte
   index = Int(position) % input.size
   if new_byte is some(byte) { input[index] = byte } else { input.truncate(index) }
   _ = parse(input) catch e { expect not e.message.is_empty() }
+}
+
+fn text_member(name: Str, value: Str) -> Text { "{json.quote(name)}: {json.quote(value)}" }
+
+fn list_member(name: Str, items: [Text]) -> Text { "{json.quote(name)}: [{items.join(", ")}]" }
+
+fn object(members: List<Text>) -> Text { "\{{members.join(", ")}}" }
+
+fn date_members(field: Field, days: Days) -> List<Text> {
+  [text_member("from", "{field.date(days.start)}"), text_member("to", "{field.date(days.end - 1)}")]
+}
+
+fn rate_members(name: Str, rate: Rate) -> List<Text> {
+  seasonal = rate.seasonal.map(((season, volume)) => "{json.quote(season.name)}: {volume}")
+  ["{json.quote(name)}: {rate.usual}", "\"seasonal\": {object(seasonal)}"]
+}
+
+fn equipment_entry(item: Equipment) -> Text {
+  var members: List<Text> = match item.connection {
+    :well(to) => [text_member("kind", "well"), text_member("to", "J{to}")]
+    :outlet(from) => [text_member("kind", "outlet"), text_member("from", "J{from}")]
+    :compressor(from, to) => [
+      text_member("kind", "compressor"),
+      text_member("from", "J{from}"),
+      text_member("to", "J{to}"),
+    ]
+    :pipe(from, to, is_two_way) => [
+      text_member("kind", "pipe"),
+      text_member("from", "J{from}"),
+      text_member("to", "J{to}"),
+      "\"two_way\": {is_two_way}",
+    ]
+  }
+
+  members.push(text_member("name", item.name))
+  if item.backup is some(id) { members.push(text_member("backup", "E{id}")) }
+  object(members + rate_members("capacity", item.capacity))
+}
+
+// The file for one of the sample fields.
+fn file_of(field: Field) -> Text {
+  commitments = field.commitments.map(
+    promise => object(
+      date_members(field, promise.days)
+        + rate_members("volume", promise.volume)
+        + [text_member("name", promise.name), text_member("outlet", "E{promise.outlet}")]
+    )
+  )
+  crews = field.crews.map(crew => object([
+    text_member("name", crew.name),
+    "\"jobs_at_once\": {crew.jobs_at_once}",
+    list_member("away", crew.away.map(days => object(date_members(field, days)))),
+  ]))
+  jobs = field.jobs.map(
+    job => object(
+      date_members(field, job.window) + [
+        text_member("name", job.name),
+        list_member("equipment", job.equipment.map(id => json.quote("E{id}"))),
+        "\"days\": {job.duration}",
+        text_member("crew", field.crews[job.crew].name),
+      ]
+    )
+  )
+
+  object(
+    date_members(field, Days { start: 0, end: field.day_count }) + [
+      list_member("seasons", [`{"name": "summer", "from": "06-01", "to": "08-31"}`]),
+      list_member("junctions", field.junction_names.map(name => json.quote(name))),
+      list_member("equipment", field.equipment.map(equipment_entry)),
+      list_member("commitments", commitments),
+      list_member("crews", crews),
+      list_member("jobs", jobs),
+    ]
+  )
+}
+
+// The proofs are about the field that was read, so a member that's dropped would go unnoticed.
+test "every part of a field is read back from its file" (seed: Int) {
+  var field = random_workload(seed, 4)
+  for id in 0..field.commitments.size {
+    field.commitments[id].days = field.jobs[id].window
+    field.commitments[id].volume.seasonal = field.equipment[id].capacity.seasonal
+  }
+
+  expect parse(file_of(field)) == field
 }
