@@ -24,6 +24,15 @@ test "a backup can go out the day after, but not on the same day" {
   expect allows(field, [3, start]) == (start == 0 or start >= 6)
 }
 
+test "equipment may be out with its backup's backup" {
+  var field = field_of([(:well(0), 5), (:well(0), 5), (:well(0), 5)])
+  field.equipment[0].backup = 1
+  field.equipment[1].backup = 2
+  add_job(edit field, 0, days: 3, crew: 0)
+  add_job(edit field, 2, days: 3, crew: 1)
+  expect allows(field, [0, 0])
+}
+
 test "a crew does no more than it can at once, and nothing while it's away" {
   var field = two_jobs(0)
   expect allows(field, [1, 4]) and not allows(field, [1, 3])

@@ -17,15 +17,18 @@ pub type NoCalendar =
 pub data Overbooking { crew: CrewId, days: Days, needed: Int, available: Int }
 
 pub fn first_draft(field: Field, effort: Int = 1) -> Draft {
+  search(field, effort * packing_tries, effort * dead_ends)
+}
+
+fn search(field: Field, max_packing_tries: Int, max_dead_ends: Int) -> Draft {
   // Backtracking would have to try every order of an overbooked crew's jobs.
   for crew in 0..field.crews.size {
     if find_overbooking(field, crew) is some(found) { fail NoCalendar.overbooked(found) }
   }
 
-  if packing.pack(field, effort * packing_tries) is some(packed) { return packed }
+  if packing.pack(field, max_packing_tries) is some(packed) { return packed }
 
   var draft = Draft(field)
-  max_dead_ends = effort * dead_ends
   match backtracking.place_all(edit draft, field.job_ids(), max_dead_ends) {
     :placed => draft
     :impossible(jobs) => fail NoCalendar.clash(narrow_clash(field, jobs, max_dead_ends))

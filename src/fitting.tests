@@ -33,3 +33,11 @@ test "an overbooked crew is found by counting its days" {
     available: 8,
   })
 }
+
+test "backtracking takes over from packing, and says so if it gives up too" {
+  var field = field_of([(:well(0), 5)])
+  add_job(edit field, 0, days: 6, crew: 0)
+  add_job(edit field, 0, days: 4, crew: 0, end: 9)
+  expect search(field, max_packing_tries: 0, max_dead_ends: 100).finish().starts == [4, 0]
+  expect search(field, max_packing_tries: 0, max_dead_ends: 0) fails :gave_up
+}

@@ -64,6 +64,31 @@ test "--flows takes any day of the plan, and no other" with scenarios {
   })
 }
 
+// The two jobs shelter each other, so neither would leave the promised day alone.
+const sheltered = """
+  \{"from": "2027-05-01", "to": "2027-05-02", "junctions": ["pad"],
+   "equipment": [\{"name": "W", "kind": "well", "to": "pad", "capacity": 60},
+                 \{"name": "Gate", "kind": "outlet", "from": "pad", "capacity": 90}],
+   "commitments": [\{"name": "Town", "outlet": "Gate", "volume": 50, "to": "2027-05-01"}],
+   "crews": [\{"name": "Rig", "jobs_at_once": 2}],
+   "jobs": [\{"name": "Choke", "equipment": ["W"], "days": 1, "crew": "Rig"},
+            \{"name": "Meter", "equipment": ["Gate"], "days": 1, "crew": "Rig"}]}
+  """
+
+test "the calendar that's printed is the one that the search improved" with scenarios {
+  with_tool(() => {
+    expect run_command("-", input: sheltered).stdout.ends_with("""
+      2027-05-01      60           60     0        50      0
+      2027-05-02      60            0    60         0      0  W, Gate
+      Total          120           60    60        50      0
+
+      SHORT DAYS
+      None. Every promise is kept.
+
+      """)
+  })
+}
+
 test "exits with 1 if there's no calendar" with scenarios {
   with_tool(() => {
     expect run_command("-", input: small.replace("05-02", "05-01")) == CommandResult {

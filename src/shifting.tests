@@ -64,6 +64,30 @@ test "shifting never costs more, and leaves no job that's cheaper elsewhere" (se
   }
 }
 
+test "a job gets the earliest of the starts that cost the same" (seed: Int) {
+  field = random_workload(seed, 5)
+  after = shifted(field, first_fit(field) else return, rounds: 10)
+  cost = model.cost(field, after)
+  for job, start in after {
+    for day in 0..start {
+      var moved = copy after
+      moved[job] = day
+      if Calendar.of(field, moved) is not none { expect cost < model.cost(field, moved) }
+    }
+  }
+}
+
+test "there may be no jobs, or a job that only occupies its crew" {
+  var field = field_of([(:well(0), 10), (:outlet(0), 99)], [(1, 5)])
+  expect shifted(field, []) == []
+
+  add_job(edit field, 0, days: 2, crew: 0)
+  add_job(edit field, 0, days: 3, crew: 0)
+  field.jobs[0].equipment.clear()
+  field.commitments[0].days.start = 3
+  expect shifted(field, [0, 2]) == [3, 0]
+}
+
 // The search doesn't promise the best calendar, so this measures it on a fixed set of fields.
 test "finds the best calendar there is for 60 small fields" {
   set_time_limit(120s)
