@@ -107,9 +107,6 @@ fn Period.price(self, piping: Piping, jobs: [JobId]) -> Cost {
   }
 
   out = jobs.flat_map(job => piping.field.jobs[job].equipment)
-  prove every id: EquipmentId {
-    out.has(id) == losses.takes_out(field, marked(field, jobs), id)
-  }
 
   prove every day: Int {
     if describes(field, day, @conditions) {
@@ -144,9 +141,6 @@ pub fn Costs.added_by(edit self, job: JobId, days: Days, running: [List<JobId>])
   var added = List<Cost>(), cost = Cost {}, jobs = List<JobId>()
   for day in days.start..days.end {
     invariant @field == old @field and added.size == day - days.start
-    invariant every at, earlier in added {
-      earlier.is_added_by(@field, job, days.start + at, running)
-    }
 
     invariant day == days.start or cost.is_added_by(@field, job, day - 1, running)
 

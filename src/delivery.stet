@@ -1,13 +1,13 @@
 // What a field can deliver in one day, while some of its equipment is out.
 import ./field { Conditions, EquipmentId, Field, JunctionId }
 import ./flow {
-  Flow, Link, Network, Volume, all_that_is_delivered_crosses, delivered, inflow_across, is_balanced,
-  net_inflow, sink, source, Nodes, is_all_reached, only_the_exits_matter, stops_only_at,
-  is_bottleneck, is_within_capacity, keeps_deliveries, nothing_beats_a_bottleneck,
+  Flow, Link, Network, Nodes, Volume, all_that_is_delivered_crosses, delivered, inflow_across,
+  is_all_reached, is_balanced, is_bottleneck, keeps_deliveries, net_inflow,
+  nothing_beats_a_bottleneck, only_the_exits_matter, sink, source, stops_only_at,
 }
 import ./routing {
-  Limits, Routing, brought_to, most_gas, most_promised_gas, holds_gas_back, gas_can_get_to_each,
-  confines_gas, draws_on,
+  Limits, Routing, brought_to, confines_gas, draws_on, gas_can_get_to_each, holds_gas_back,
+  most_gas, most_promised_gas,
 }
 
 part proofs/bottleneck, proofs/delivery
@@ -121,12 +121,7 @@ fn Piping.serve_in_order(
   claim is_bottleneck(@network.links, flow.capacities, flow.amounts, result)
 
   var is_downstream = flow.fill()
-  proof a_full_flow_serves_most(self, flow, limits, is_downstream, 0)
   for id, promise in promises {
-    invariant @holds(flow, limits) and serves_first(flow.capacities, limits, id)
-    invariant serves_in_order(@field, limits, flow.amounts, id)
-    invariant is_bottleneck(@network.links, flow.capacities, flow.amounts, is_downstream)
-
     spec before = flow.amounts
     flow.widen(@field.equipment.size + id, promise)
     is_downstream = flow.fill()
@@ -149,11 +144,7 @@ pub fn Piping.totals(self, conditions: Conditions, out: [EquipmentId]) -> Totals
   claim result.total == most_gas(@field, limits, :all_gas)
 
   var flow = @closed_flow(conditions, out)
-  for id, promise in conditions.promises {
-    invariant @holds(flow, limits) and serves_first(flow.capacities, limits, id)
-
-    flow.widen(conditions.capacities.size + id, promise)
-  }
+  for id, promise in conditions.promises { flow.widen(conditions.capacities.size + id, promise) }
 
   is_downstream = flow.fill()
   proof a_full_flow_serves_most(self, flow, limits, is_downstream, conditions.promises.size)

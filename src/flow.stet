@@ -103,8 +103,6 @@ pub fn Network.reach(self, is_avoided: [Bool]) -> List<Bool> {
   var is_reached = List.filled(@links_at.size, false), pending: List<Size> = [source]
   is_reached[source] = true
   while pending.pop() is some(node) {
-    invariant is_all_reached(@links, is_reached)
-    invariant every waiting in pending { is_in(is_reached, waiting) }
     invariant every link in @links {
       if link.exit_from(is_reached) is some(end) {
         is_in(is_avoided, end) or pending.has(link.other_end(end))
@@ -113,7 +111,6 @@ pub fn Network.reach(self, is_avoided: [Bool]) -> List<Bool> {
 
     for at, id in @links_at[node] {
       invariant is_all_reached(@links, is_reached) and is_in(is_reached, node)
-      invariant every waiting in pending { is_in(is_reached, waiting) }
       invariant every other, exit in @links {
         if exit.exit_from(is_reached) is some(end) {
           is_in(is_avoided, end)

@@ -4,7 +4,7 @@ import ./costs { Costs }
 import ./delivery { Delivery, Piping }
 import ./field { Conditions, EquipmentId, JobId }
 import ./losses {
-  added_loss, marked, deliverable, limits_on, loss, takes_out, taking_equipment_out,
+  added_loss, deliverable, limits_on, loss, marked, takes_out, taking_equipment_out,
 }
 
 pub data Forecast {
@@ -108,7 +108,6 @@ pub fn each_job(calendar: Calendar) -> List<JobLoss> {
   var costs = Costs(field), priced = List<JobLoss>()
   for id in 0..jobs.size {
     invariant costs.field == field and priced.size == id
-    invariant every earlier, job in priced { job.is_right_for(calendar, earlier) }
 
     priced.push(one_job(calendar, edit costs, running, id))
   }

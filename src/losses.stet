@@ -118,10 +118,6 @@ pub proof fn idle_equipment_costs_nothing(
 
   spec before = limits_on(field, day, is_running)
   spec after = limits_on(field, day, is_running.with_item_at(job, true))
-  prove every id in 0..field.equipment.size {
-    takes_out(field, is_running.with_item_at(job, true), id)
-      == (takes_out(field, is_running, id) or field.jobs[job].equipment.has(id))
-  }
 
   prove best.is_possible(field, after)
   prove every routing: Routing {

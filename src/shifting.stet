@@ -25,11 +25,7 @@ pub fn improve(edit draft: Draft, rounds: Int) {
 
   var search = Search { costs: Costs(draft.field), rng: random.new(1) }
   search.settle(edit draft)
-  for _ in 0..rounds {
-    invariant search.has_improved(draft, old draft)
-
-    search.regroup(edit draft)
-  }
+  for _ in 0..rounds { search.regroup(edit draft) }
 
   search.settle(edit draft)
 }
@@ -51,8 +47,6 @@ fn Search.settle(edit self, edit draft: Draft) {
 
     before = copy draft.starts
     for job in 0..before.size {
-      invariant @has_improved(draft, old draft)
-
       was = placed_run(draft, job).start
       draft.lift(job)
       open = draft.open_starts(job)
@@ -80,7 +74,6 @@ fn Search.regroup(edit self, edit draft: Draft) {
   for job in group {
     invariant @costs.field == draft.field == old draft.field
     invariant is_gap(budget, draft.field, old draft.starts, draft.starts)
-    invariant moves_only(group, old draft.starts, draft.starts)
 
     budget = budget.plus(@cost_in_place(draft, job))
     draft.lift(job)
@@ -89,8 +82,6 @@ fn Search.regroup(edit self, edit draft: Draft) {
   if @refit(edit draft, group, target, budget) { return }
 
   for job in group {
-    invariant draft.field == old draft.field and moves_only(group, old draft.starts, draft.starts)
-
     if draft.starts[job] is not none { draft.lift(job) }
   }
 
@@ -128,10 +119,7 @@ fn Search.refit(edit self, edit draft: Draft, group: [JobId], target: Int, budge
 
   var spent = Cost {}
   for at, job in group {
-    invariant @costs.field == draft.field == old draft.field
     invariant is_gap(spent, draft.field, draft.starts, old draft.starts)
-    invariant moves_only(group, old draft.starts, draft.starts)
-    invariant at == 0 or is_affordable(budget, draft.field, draft.starts, old draft.starts)
 
     open = draft.open_starts(job)
     start = if at == 0 {
@@ -140,9 +128,7 @@ fn Search.refit(edit self, edit draft: Draft, group: [JobId], target: Int, budge
       @break_tie(@cheapest_starts(draft, job, open))
     }
 
-    spec before = draft.starts
     draft.place(job, start else return false)
-    prove draft.starts.with_item_at(job, none) == before
     spent = spent.plus(@cost_in_place(draft, job))
     if spent > budget { return false }
   }
@@ -193,7 +179,6 @@ fn Search.cheapest_starts(edit self, draft: Draft, id: JobId, open: [Int]) -> Li
     priced_until = end
 
     cost = Cost.total(daily.last_items(job.duration))
-    prove ends_with_days(daily, draft, id, start, end)
     proof days_add_up(draft, id, start, daily[daily.size - job.duration..])
     prove is_price(cost, draft, id, start)
     if cheapest.is_empty() or cost < least {

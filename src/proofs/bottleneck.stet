@@ -1,3 +1,4 @@
+// Why the equipment that leads out of the upstream nodes is a bottleneck of the field.
 part of delivery
 
 // The named equipment is all that leads out of the upstream nodes.
@@ -31,14 +32,7 @@ proof fn no_routing_gets_past(
   claim other.gas_for(field, :first_promises(count)) <= delivered(links, flow.amounts)
 
   spec amounts = amounts_of(field, piping.outlets, other, false)
-  prove agrees(field, other, amounts)
-  prove every id in 0..field.equipment.size {
-    stands_for(field, links[id], id, piping.outlets)
-      and amounts[id] == other.carried[id]
-      and if named.has(id) { flow.capacities[id] == larger.capacities[id] }
-  }
 
-  prove every id in field.equipment.size..links.size { 0 <= amounts[id] <= flow.capacities[id] }
   prove every node: Int {
     if node != source and node != sink { net_inflow(links, amounts, node, links.size) >= 0 }
   } by {

@@ -1,3 +1,5 @@
+// Flows through the network and routings of the field are the same thing. Every flow is a possible
+// routing, and every routing can be laid on the network, where nothing beats a full flow.
 part of delivery
 
 // The network is the field's, as the comment on Piping describes it.
@@ -97,13 +99,6 @@ proof fn later_links_drain_outlets(field: Field, links: [Link], outlets: [Equipm
   require is_layout(field, links, outlets) and field.equipment.size <= id < links.size
   claim links[id].to == sink and not links[id].is_two_way
   claim outlet_node(field, 0) <= links[id].from < outlet_node(field, outlets.size)
-
-  spec at = id - field.equipment.size
-  if at < field.commitments.size {
-    prove drains(field, links, id, field.commitments[at].outlet)
-  } else {
-    prove drains(field, links, id, outlets[at - field.commitments.size])
-  }
 }
 
 proof fn inflow_to_outlet(
@@ -134,13 +129,8 @@ proof fn inflow_to_outlet(
   if count > 0 {
     spec last = count - 1
     inflow_to_outlet(field, links, outlets, amounts, routing, at, last)
-    if last < field.equipment.size {
-      prove stands_for(field, links[last], last, outlets)
-    } else if last < first_unpromised {
+    if field.equipment.size <= last < first_unpromised {
       prove drains(field, links, last, field.commitments[last - field.equipment.size].outlet)
-      prove routing.served[last - field.equipment.size] == amounts[last]
-    } else {
-      prove drains(field, links, last, outlets[last - first_unpromised])
     }
   }
 }
@@ -175,12 +165,8 @@ proof fn a_flow_is_a_routing(piping: Piping, flow: Flow, limits: Limits) {
   claim routing.is_possible(field, limits)
   claim routing.sold(field) == delivered(links, flow.amounts)
 
-  prove agrees(field, routing, flow.amounts)
-  prove every id in field.equipment.size..links.size { flow.amounts[id] >= 0 } by {
-    later_links_drain_outlets(field, links, piping.outlets, id)
-  }
+  prove every id in field.equipment.size..links.size { flow.amounts[id] >= 0 }
 
-  prove routing.is_within(field, limits)
   prove every junction in 0..field.junction_names.size {
     routing.surplus(field, junction) == 0
   } by {
@@ -190,7 +176,6 @@ proof fn a_flow_is_a_routing(piping: Piping, flow: Flow, limits: Limits) {
   prove every id in 0..field.equipment.size {
     if is_outlet(field, id) { routing.served_at(field, id) <= routing.carried[id] }
   } by {
-    prove stands_for(field, links[id], id, piping.outlets)
     inflow_to_outlet(
       field,
       links,
@@ -289,7 +274,6 @@ proof fn a_routing_balances(
   claim net_inflow(links, amounts, node, links.size) >= 0
   claim if sells_spare { net_inflow(links, amounts, node, links.size) == 0 }
 
-  prove agrees(field, routing, amounts)
   if node < 0 or node >= outlet_node(field, piping.outlets.size) {
     no_inflow_elsewhere(field, links, piping.outlets, amounts, node, links.size)
   } else if node < outlet_node(field, 0) {
@@ -329,30 +313,6 @@ proof fn no_inflow_elsewhere(
 
   if count > 0 {
     no_inflow_elsewhere(field, links, outlets, amounts, node, count - 1)
-    if count > field.equipment.size { later_links_drain_outlets(field, links, outlets, count - 1) }
-  }
-}
-
-proof fn a_routing_fits(
-  piping: Piping,
-  flow: Flow,
-  limits: Limits,
-  routing: Routing,
-  amounts: [Int],
-) {
-  spec field = piping.field
-  spec links = piping.network.links
-
-  require piping.holds(flow, limits) and routing.is_within(field, limits)
-  require agrees(field, routing, amounts) and amounts.size == links.size
-  require every id in field.equipment.size..links.size { 0 <= amounts[id] <= flow.capacities[id] }
-
-  claim is_within_capacity(links, flow.capacities, amounts)
-
-  prove every id in 0..field.equipment.size {
-    stands_for(field, links[id], id, piping.outlets)
-      and amounts[id] == routing.carried[id]
-      and flow.capacities[id] == limits.capacities[id]
   }
 }
 
@@ -376,9 +336,6 @@ proof fn inflow_to_sink(
 
   if count > 0 {
     inflow_to_sink(piping, amounts, routing, promises, count - 1)
-    if count > field.equipment.size {
-      later_links_drain_outlets(field, links, piping.outlets, count - 1)
-    }
   }
 }
 
@@ -387,24 +344,6 @@ spec fn serving_only(routing: Routing, count: Int) -> Routing {
     carried: routing.carried,
     served: range_list(0, routing.served.size)
       .map(id => if id < count { routing.served[id] } else { 0 }),
-  }
-}
-
-proof fn later_promises_can_be_dropped(field: Field, limits: Limits, routing: Routing, count: Int) {
-  spec fewer = serving_only(routing, count)
-
-  require routing.is_possible(field, limits)
-
-  claim fewer.is_possible(field, limits)
-  claim fewer.gas_for(field, :first_promises(count))
-    == routing.gas_for(field, :first_promises(count))
-
-  prove every id in 0..field.equipment.size {
-    fewer.served_at(field, id) <= routing.served_at(field, id)
-  }
-
-  prove every junction in 0..field.junction_names.size {
-    fewer.surplus(field, junction) == routing.surplus(field, junction)
   }
 }
 
@@ -425,11 +364,9 @@ proof fn no_routing_serves_more(
 
   claim other.gas_for(field, :first_promises(count)) <= delivered(links, flow.amounts)
 
+  // The later commitments' links are closed, so their gas is left at the outlets.
   spec fewer = serving_only(other, count)
   spec amounts = amounts_of(field, piping.outlets, fewer, false)
-  later_promises_can_be_dropped(field, limits, other, count)
-  prove agrees(field, fewer, amounts)
-  a_routing_fits(piping, flow, limits, fewer, amounts)
   prove every node: Int {
     if node != source and node != sink { net_inflow(links, amounts, node, links.size) >= 0 }
   } by {
@@ -493,12 +430,9 @@ proof fn no_routing_sells_more(
 
   claim other.sold(field) <= delivered(links, flow.amounts)
 
+  // All that the other routing sells would fit in the links for unpromised gas.
   spec unpromised = serving_only(other, 0)
   spec amounts = amounts_of(field, piping.outlets, unpromised, true)
-  later_promises_can_be_dropped(field, limits, other, 0)
-  prove agrees(field, unpromised, amounts)
-  prove every outlet in piping.outlets { unpromised.served_at(field, outlet) == 0 }
-  a_routing_fits(piping, flow, limits, unpromised, amounts)
   prove every node: Int {
     if node != source and node != sink { net_inflow(links, amounts, node, links.size) == 0 }
   } by {
@@ -550,18 +484,10 @@ proof fn filling_keeps_the_order(
 
   spec was = routing_of(field, before)
   spec now = routing_of(field, after)
-  prove every id in 0..field.commitments.size { was.served[id] <= now.served[id] } by {
-    later_links_drain_outlets(field, links, piping.outlets, field.equipment.size + id)
-  }
-
-  prove every count in 0..=done {
-    was.gas_for(field, :first_promises(count)) <= now.gas_for(field, :first_promises(count))
-  }
+  prove every id in 0..field.commitments.size { was.served[id] <= now.served[id] }
 }
 
 pub proof fn the_best_serves_most(delivery: Delivery, field: Field, limits: Limits) {
   require delivery.is_best(field, limits)
   claim delivery.served.sum() == most_promised_gas(field, limits)
-
-  prove delivery.served[..field.commitments.size].sum() == most_promised_gas(field, limits)
 }

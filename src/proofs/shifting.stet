@@ -1,3 +1,4 @@
+// The search only prices a job's own days. That's exactly what the job adds to the whole plan.
 part of shifting
 
 // What the plan would lose if a job had this start.
