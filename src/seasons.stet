@@ -37,7 +37,24 @@ pub fn Season.overlaps(self, other: Season) -> Bool {
 // A daily volume. Its seasons don't overlap, and `usual` applies outside them.
 pub data Rate { usual: Volume, seasonal: List<(Season, Volume)> = [] }
 
+// The same rule as `has`, said apart from it so that one slip can't change both.
+spec fn Season.covers(self, date: time.Date) -> Bool {
+  has_begun = is_in_order(@from.month, @from.day, date.month, date.day)
+  is_unfinished = is_in_order(date.month, date.day, @to.month, @to.day)
+  spans_new_year = not is_in_order(@from.month, @from.day, @to.month, @to.day)
+  (has_begun and is_unfinished) or (spans_new_year and (has_begun or is_unfinished))
+}
+
+spec fn is_in_order(month: Int, day: Int, later_month: Int, later_day: Int) -> Bool {
+  month < later_month or (month == later_month and day <= later_day)
+}
+
 pub fn Rate.on(self, date: time.Date) -> Volume {
+  claim match @seasonal.find_where(entry => entry.0.covers(date)) {
+    some(at) => result == @seasonal[at].1
+    none => result == @usual
+  }
+
   for (season, volume) in @seasonal {
     if season.has(month_day(date)) { return volume }
   }
