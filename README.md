@@ -34,7 +34,7 @@ In the example, compressor K1's overhaul idles three wells, so they're serviced 
 
 - **Loss alone** is what a job would lose on its days with nothing else out, and **Extra loss** is what it adds to the other jobs' loss. Jobs share losses, so neither column adds up to the total.
 - **Normal** is what the day could deliver with nothing out, and **Lost** is that less **Deliverable**.
-- **Short** is promised gas that can't be delivered. The **bottleneck** is the equipment, full or out, that stands between the wells and those who go short. If there are several in a row, it's the one nearest to those customers.
+- **Short** is promised gas that can't be delivered. The **bottleneck** is the equipment, full or out, that stands between the wells and those who go short. If there are several in a row, it's the one nearest to those customers. A dead end that no gas could come from isn't named, even while it's out.
 
 ## The field's file
 It's one JSON object, as in [examples/ridge.json](examples/ridge.json). Volumes are whole numbers per day, in any one unit. Every range of dates includes both ends. Members in *italics* may be left out.
@@ -55,10 +55,17 @@ It looks for the least shortfall, and then the least lost gas. It may miss the v
 If there's no calendar, it names an overbooked crew or the jobs that clash. If there's hardly a day to spare, it may find neither a calendar nor a reason, and then says that one may exist.
 
 ## What's proved, checked and tested
-**Proved,** for every run that ends normally:
-- Flow through a network balances at every junction, and stays within every link's capacity and direction.
-- No other flow through that network, with those capacities, delivers more.
-- Equipment carries nothing on any day of a job that takes it out.
+The proofs begin with the field as it was read, and end with the figures that the report is given. They cover every run that ends normally, and don't show that a run does end.
+
+**Proved of each day,** with its seasonal volumes (`each_day` and `each_job` in src/forecast.stet, in the terms of src/routing.stet and src/losses.stet):
+- Gas balances at each of the field's junctions. No equipment carries more than its capacity, or anything during a job that takes it out, and only a two-way pipe runs backward.
+- Deliverable is what the outlets carry, and no routing delivers more. The same goes for Normal, with nothing out.
+- No commitment gets more than it was promised, and those at an outlet get no more than it carries. No routing gives more to the first commitment, to the first two together, and so on. So Short is just what no routing could deliver.
+- Overlapping losses count once. Lost is Normal less the most that can flow with all of the day's jobs running together, and is between 0 and Normal. A job adds nothing to it if the other jobs already idle its equipment. Loss alone and Extra loss are as defined above.
+- The bottleneck holds the gas back: no more promised gas would get through if all other equipment were in service and of any size. A well's gas has a way to each piece of it that passes none of the others.
+
+**Proved of the search** (`improve` in src/shifting.stet):
+- No move that it keeps raises the plan's total shortfall, however much other gas that would save, and none loses more gas unless it lowers the shortfall. The costs that it remembers are the true ones. This relies on one check at run time, that a job which is lifted could go back where it was. A search that moved nothing would keep this rule too, so how good its calendars are is only tested.
 
 **Checked on every run,** before anything is printed, by a check that's proved to accept just the calendars that keep these rules:
 - Equipment and its backup are never out together.
@@ -66,6 +73,7 @@ If there's no calendar, it names an overbooked crew or the jobs that clash. If t
 - No crew works while it's away, or on more jobs than it can.
 
 **Only tested:**
-- Reading the file, choosing a day's seasonal volumes, turning the field into a network, and printing the report.
-- That promises are served first and in order, that overlapping losses count once, and that the equipment named as a bottleneck is one. These are compared with a slow model, on random fields.
-- The search, and its reasons for refusing a field. These are compared with trying every calendar, on small fields.
+- Reading the file. Random fields are written out and read back.
+- Printing the report, and adding up its totals. Its tables and short days are compared with a slow model on random fields, and its chart with examples.
+- That every piece of a bottleneck is needed to hold back gas from those who go short, and is full or out. This is tested on random fields. That it's the nearest one to them is tested on examples.
+- That the search finds a calendar, that no single job could be moved for a better one, and its reasons for refusing a field. These are compared with trying every calendar, on small fields.
