@@ -65,7 +65,7 @@ The proofs begin with the field as it was read, and end with the figures that th
 - The bottleneck holds the gas back: no more promised gas would get through if all other equipment were in service and of any size. A well's gas has a way to each piece of it that passes none of the others.
 
 **Proved of the search** (`improve` in src/shifting.stet):
-- No move that it keeps raises the plan's total shortfall, however much other gas that would save, and none loses more gas unless it lowers the shortfall. The costs that it remembers are the true ones. This relies on one check at run time, that a job which is lifted could go back where it was. A search that moved nothing would keep this rule too, so how good its calendars are is only tested.
+- Neither the whole search nor any round of it raises the plan's total shortfall, however much other gas that would save, or loses more gas unless it lowers the shortfall. The costs that it remembers are the true ones. This relies on one check at run time, that a job which is lifted could go back where it was. A search that moved nothing would keep this rule too, so how good its calendars are is only tested.
 
 **Checked on every run,** before anything is printed, by a check that's proved to accept just the calendars that keep these rules:
 - Equipment and its backup are never out together.
