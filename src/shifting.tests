@@ -36,6 +36,14 @@ test "jobs that shelter each other move together" {
   expect model.cost(field, shifted(field, [0, 0])) == (0, 10)
 }
 
+test "a shutdown of twelve jobs moves off a promised day" {
+  var field = field_of([(:well(0), 10), (:compressor(0, 1), 99), (:outlet(1), 99)], [(2, 5)])
+  field.commitments[0].days.end = 1
+  field.crews[0].jobs_at_once = 12
+  for _ in 0..12 { add_job(edit field, 1, days: 1, crew: 0) }
+  expect model.cost(field, shifted(field, List.filled(12, 0))) == (0, 10)
+}
+
 test "a promise is kept even though overlapping would lose less gas" {
   // While the big outlet is out, the first well's job loses only the 1 that it leaves the buyer
   // short.
