@@ -35,6 +35,14 @@ pub fn field_of(
   }
 }
 
+pub fn summer() -> Season {
+  Season {
+    name: "summer",
+    from: MonthDay.read("06-01") else panic("that's a day"),
+    to: MonthDay.read("08-31") else panic("that's a day"),
+  }
+}
+
 // A tangle that may have loops, dead ends and promises that can't be kept. Summer begins halfway.
 pub fn random_field(seed: Int) -> Field {
   var rng = random.new(seed), equipment = List<(Connection, Volume)>()
@@ -61,15 +69,9 @@ pub fn random_field(seed: Int) -> Field {
   var promises = List<(EquipmentId, Volume)>()
   for _ in 0..rng.below(4) { promises.push((rng.below(2), rng.below(12))) }
 
-  summer = Season {
-    name: "summer",
-    from: MonthDay.read("06-01") else panic("that's a day"),
-    to: MonthDay.read("08-31") else panic("that's a day"),
-  }
-
   var field = field_of(equipment, promises)
   for edit item in field.equipment {
-    if rng.chance(0.3) { item.capacity.seasonal.push((summer, rng.below(20))) }
+    if rng.chance(0.3) { item.capacity.seasonal.push((summer(), rng.below(20))) }
   }
 
   field

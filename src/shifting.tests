@@ -1,6 +1,6 @@
 import ./backtracking
 import ./calendar { Calendar }
-import ./field { Connection, Field }
+import ./field { Connection, Crew, Field, Positive }
 import ./flow { Volume }
 import ./model
 import ./samples { add_job, field_of, random_workload }
@@ -105,4 +105,46 @@ test "finds the best calendar there is for 60 small fields" {
     best = model.all_calendars(field).map(starts => model.cost(field, starts)).min()
     expect model.cost(field, shifted(field, before)) == best
   }
+}
+
+// Up to 20 crews each have `length` days of work on a single line, where any job stops all the gas.
+fn shutdown(edit rng: random.Rng, length: Positive) -> Field {
+  var field = field_of([(:well(0), 10), (:compressor(0, 1), 99), (:outlet(1), 99)], [(2, 5)])
+  field.day_count = 40
+  field.crews =
+    List.filled_by(rng.between(1, 20), id => Crew { name: "Crew {id}", jobs_at_once: 1, away: [] })
+  for crew in 0..field.crews.size {
+    var left = Int(length)
+    while left > 0 {
+      days = min(rng.between(1, length), left)
+      add_job(edit field, rng.below(3), days, crew, end: field.day_count)
+      left -= days
+    }
+  }
+
+  field
+}
+
+// These fields are too large to try every calendar, so each is built around its best one.
+test "a shutdown of any size finds the days when its customer takes nothing" {
+  set_time_limit(120s)
+  var rng = random.new(each(0..30))
+  length = rng.between(1, 5)
+  var field = shutdown(edit rng, length)
+  pause = rng.between(5, 30)
+  field.commitments.push(field.commitments[0])
+  field.commitments[0].days = Days { start: 0, end: pause }
+  field.commitments[1].days = Days { start: pause + length, end: field.day_count }
+  before = first_fit(field) else panic("the crews have time")
+  expect model.cost(field, shifted(field, before, rounds: 2_000)) == (0, 10 * length)
+}
+
+test "a shutdown of any size finds the season when it loses least" {
+  set_time_limit(120s)
+  var rng = random.new(each(0..30))
+  length = rng.between(1, 5)
+  var field = shutdown(edit rng, length)
+  field.equipment[0].capacity.seasonal.push((samples.summer(), 8))
+  before = first_fit(field) else panic("the crews have time")
+  expect model.cost(field, shifted(field, before, rounds: 2_000)) == (0, 8 * length)
 }
