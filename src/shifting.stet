@@ -10,7 +10,7 @@ import ./losses { Gas, added_loss, is_no_worse, loss_before, marked, plan_loss, 
 
 part proofs/shifting
 
-// A round lifts up to this many jobs that aren't in its leader's way.
+// A job that's sent to a random start is lifted with up to this many that aren't in its way.
 const max_companions = 10
 
 // The same draft always gives the same result, in which no job would be cheaper on other days.
@@ -25,7 +25,7 @@ pub fn improve(edit draft: Draft, rounds: Int) {
 
   var search = Search { costs: Costs(draft.field), rng: random.new(1) }
   search.settle(edit draft)
-  for _ in 0..rounds { search.regroup(edit draft) }
+  for _ in 0..rounds { search.play_round(edit draft) }
 
   search.settle(edit draft)
 }
@@ -58,16 +58,28 @@ fn Search.settle(edit self, edit draft: Draft) {
   }
 }
 
-// Sends a random job to a random start, and refits the jobs around its old and new days. That's
-// undone if it costs more. A tie is kept, as it may open the way to a later gain.
-fn Search.regroup(edit self, edit draft: Draft) {
+// Sends a random job to a random start, and refits a few jobs around its old and new days. Now and
+// then its whole crowd is refitted, as a shutdown frees no gas until the last of its jobs has left.
+fn Search.play_round(edit self, edit draft: Draft) {
   proved require @costs.field == draft.field
   claim @has_improved(draft, old draft)
 
   leader = @rng.below(draft.starts.size)
   target =
     @rng.between(draft.field.jobs[leader].window.start, draft.field.jobs[leader].last_start())
-  group = @choose_group(draft, leader, target)
+  @regroup(edit draft, @choose_group(draft, leader, target), target)
+
+  // These odds keep a round's average work the same, however large the crowd is.
+  crowd = @choose_crowd(draft, leader)
+  if @rng.below(3 * crowd.size) == 0 { @regroup(edit draft, crowd, none) }
+}
+
+// Lifts a group of jobs and refits them. That's undone if it costs more. A tie is kept, as it may
+// open the way to a later gain.
+fn Search.regroup(edit self, edit draft: Draft, group: [JobId], target: Int?) {
+  proved require @costs.field == draft.field
+  claim @has_improved(draft, old draft)
+
   old_starts = group.map(job => placed_run(draft, job).start)
 
   var budget = Cost {}
@@ -107,9 +119,26 @@ fn Search.choose_group(edit self, draft: Draft, leader: JobId, target: Int) -> L
   group
 }
 
-// Places the first job nearest to its target, and each of the rest where it's cheapest. Returns
+// Every job that shares the leader's days, and perhaps those that overlap them in turn, since a
+// shutdown may outlast any one of its jobs. The longest come first, so they can shelter the rest.
+fn Search.choose_crowd(edit self, draft: Draft, leader: JobId) -> List<JobId> {
+  var days = placed_run(draft, leader)
+  for _ in 0..@rng.below(3) {
+    for job in jobs_during(draft, days) {
+      run = placed_run(draft, job)
+      days = Days { start: min(days.start, run.start), end: max(days.end, run.end) }
+    }
+  }
+
+  var crowd = jobs_during(draft, days).keys()
+  @rng.shuffle(edit crowd)
+  crowd.sort_by(job => -draft.field.jobs[job].duration)
+  crowd
+}
+
+// Places each job where it's cheapest, except that the first goes nearest to any target. Returns
 // false as soon as one has no room or the budget is overspent, since no job can lower the cost.
-fn Search.refit(edit self, edit draft: Draft, group: [JobId], target: Int, budget: Cost) -> Bool {
+fn Search.refit(edit self, edit draft: Draft, group: [JobId], target: Int?, budget: Cost) -> Bool {
   proved require @costs.field == draft.field
   claim @costs.field == draft.field == old draft.field
   claim moves_only(group, old draft.starts, draft.starts)
@@ -122,8 +151,8 @@ fn Search.refit(edit self, edit draft: Draft, group: [JobId], target: Int, budge
     invariant is_gap(spent, draft.field, draft.starts, old draft.starts)
 
     open = draft.open_starts(job)
-    start = if at == 0 {
-      open.min_by(day => (day - target).abs())
+    start = if at == 0 and target is some(wanted) {
+      open.min_by(day => (day - wanted).abs())
     } else {
       @break_tie(@cheapest_starts(draft, job, open))
     }
