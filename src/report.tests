@@ -27,6 +27,12 @@ test "an outlet that's joined to no well still has its bottleneck explained" {
     .ends_with("Bottleneck: no route from any well\n")
 }
 
+test "an outlet that's joined to no well isn't hidden by another customer's bottleneck" {
+  field = field_of([(:well(0), 100), (:outlet(0), 200), (:outlet(1), 200)], [(1, 110), (2, 50)])
+  expect without_jobs(field)
+    .ends_with("Bottleneck: E0 (full at 100), no route from any well to E2\n")
+}
+
 test "a refusal says what to change, and whether a calendar might exist" {
   var field = field_of([(:well(0), 5)])
   add_job(edit field, 0, days: 1, crew: 0)
