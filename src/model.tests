@@ -52,6 +52,18 @@ pub fn most_promised_gas(
   most_gas(field, conditions, out, outlet => wanted[outlet])
 }
 
+// Whether an outlet would go short even if it were the only one, and equipment had no limits.
+pub fn is_beyond_help(field: Field, conditions: Conditions, outlet: EquipmentId) -> Bool {
+  var alone = copy conditions
+  for id, commitment in field.commitments {
+    if commitment.outlet != outlet { alone.promises[id] = 0 }
+  }
+
+  promised = alone.promises.sum()
+  for edit capacity in alone.capacities { capacity = promised }
+  most_promised_gas(field, alone, [], field.commitments.size) < promised
+}
+
 // The start days of every calendar that keeps the rules.
 pub fn all_calendars(field: Field) -> List<List<Int>> {
   var all: List<List<Int>> = [[]]

@@ -1,6 +1,7 @@
+import random
 import ./field { Days }
 import ./model
-import ./samples { add_job, field_of, random_workload }
+import ./samples { add_job, field_of, random_field, random_workload }
 
 fn without_jobs(field: Field) -> Text {
   render(Calendar.of(field, []) else panic("no job breaks a rule"))
@@ -24,7 +25,7 @@ test "a shortfall that no job causes is marked" {
 
 test "an outlet that's joined to no well still has its bottleneck explained" {
   expect without_jobs(field_of([(:well(0), 5), (:outlet(1), 9)], [(1, 5)]))
-    .ends_with("Bottleneck: no route from any well\n")
+    .ends_with("Bottleneck: no route from any well to E1\n")
 }
 
 test "an outlet that's joined to no well isn't hidden by another customer's bottleneck" {
@@ -129,18 +130,34 @@ test "a short day names just those who go short, and a bottleneck that's full or
     }
 
     // What a piece is said to be full at has to be what it carries.
-    pieces = today.planned.bottleneck.map(id => if out.has(id) {
+    var causes = today.planned.bottleneck.map(id => if out.has(id) {
       "E{id} (out)"
     } else {
       "E{id} (full at {today.planned.carried[id].abs()})"
     })
 
-    cause: Text = if pieces.is_empty() { "no route from any well" } else { pieces.join(", ") }
-    expected.push("Bottleneck: {cause}")
+    for outlet in 0..2 {
+      if model.is_beyond_help(field, conditions, outlet) {
+        causes.push("no route from any well to E{outlet}")
+      }
+    }
+
+    expected.push("Bottleneck: {causes.join(", ")}")
   }
 
   if expected.is_empty() { expected.push("None. Every promise is kept.") }
   expect section(render(calendar), "SHORT DAYS") == expected
+}
+
+test "an outlet is said to have no route just when no larger equipment could serve it" (seed: Int) {
+  var field = random_field(seed), rng = random.stream(seed, 1)
+  field.day_count = 1
+  field.equipment.truncate(rng.between(2, field.equipment.size))  // This may cut off an outlet.
+  report = without_jobs(field)
+  for outlet in 0..2 {
+    expect report.contains("no route from any well to E{outlet}")
+      == model.is_beyond_help(field, field.conditions(0), outlet)
+  }
 }
 
 type PlanDay = Int where 0 <= it < samples.plan_days
