@@ -57,6 +57,17 @@ fn link_to_sink(field: Field, links: [Link], outlet: EquipmentId) -> Link {
   Link { from: links[outlet].to, to: sink }
 }
 
+// The outlets that are promised gas but have no route from any well. No equipment is to blame.
+pub fn Piping.cut_off_outlets(self, promises: [Volume]) -> List<EquipmentId> {
+  var is_owed = List.filled(@field.equipment.size, false)
+  for id, commitment in @field.commitments {
+    if promises[id] > 0 { is_owed[commitment.outlet] = true }
+  }
+
+  is_reached = @network.reach(List.filled(@network.node_count(), false))
+  @outlets.filter(outlet => is_owed[outlet] and not is_reached[@network.links[outlet].from])
+}
+
 pub data Delivery {
   total: Int,
   served: List<Int>,              // What each commitment gets.

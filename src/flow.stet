@@ -61,6 +61,8 @@ pub fn Network.new(node_count: Size, take links: List<Link>) -> Network {
   Network { links, links_at }
 }
 
+pub fn Network.node_count(self) -> Size { @links_at.size }
+
 // The reached nodes include the source, and all that leads out of them leads to an avoided node.
 pub spec fn stops_only_at(links: [Link], is_reached: [Bool], is_avoided: [Bool]) -> Bool {
   is_reached.size == is_avoided.size

@@ -12,6 +12,7 @@ pub data Forecast {
   out: List<EquipmentId>,  // In order, each once.
   planned: Delivery,
   normal: Delivery,  // The same day with nothing out.
+  cut_off_outlets: List<EquipmentId>,
 }
 
 pub spec fn Forecast.is_right_for(self, calendar: Calendar, day: Int) -> Bool {
@@ -72,7 +73,8 @@ fn one_day(calendar: Calendar, piping: Piping, day: Int) -> Forecast {
   normal = piping.deliver(conditions, [])
   out.sort()
   out.dedup()
-  Forecast { conditions, out, planned, normal }
+  cut_off_outlets = piping.cut_off_outlets(conditions.promises)
+  Forecast { conditions, out, planned, normal, cut_off_outlets }
 }
 
 // Loss belongs to the day and not to its jobs, so outages that idle the same gas count it once.

@@ -120,15 +120,14 @@ fn short_days(field: Field, days: [Forecast]) -> Text {
 }
 
 fn bottleneck(field: Field, day: Forecast) -> Text {
-  if day.planned.bottleneck.is_empty() { return "no route from any well" }
-
   limits = day.planned.bottleneck.map(id => {
     name = field.equipment[id].name
     capacity = day.conditions.capacities[id].with_commas()
     if day.out.has(id) { "{name} (out)" } else { "{name} (full at {capacity})" }
   })
 
-  limits.join(", ")
+  gaps = day.cut_off_outlets.map(id => "no route from any well to {field.equipment[id].name}")
+  (limits + gaps).join(", ")
 }
 
 fn flow_table(field: Field, day: Forecast) -> Text {
