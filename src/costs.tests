@@ -1,5 +1,5 @@
 import ./model
-import ./samples { random_workload }
+import ./samples { add_job, field_of, random_workload }
 
 expect Cost { shortfall: 0, lost: 1_000_000 } < Cost { shortfall: 1, lost: 1 }
 
@@ -19,4 +19,18 @@ test "what each job adds comes to the model's cost, and is never a gain" (seed: 
   }
 
   expect (total.shortfall, total.lost) == model.cost(field, starts)
+}
+
+test "pricing a crowded shutdown in many ways keeps less than 100 MB of job ids" {
+  var field = field_of([(:well(0), 10), (:outlet(0), 99)])
+  for _ in 0..1_200 { add_job(edit field, 0, days: 1, crew: 0) }
+  jobs = field.job_ids()
+  var costs = Costs(field)
+  for first in 0..120 {
+    for end in 1_080..1_200 {
+      expect costs.of_day(0, jobs[first..end]) == Cost { lost: 10 }
+    }
+  }
+
+  expect 8 * costs.periods[0].known.map((ids, _) => ids.size).sum() < 100_000_000
 }
