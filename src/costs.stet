@@ -37,6 +37,12 @@ pub fn Cost.total(costs: [Cost]) -> Cost {
 // Past this many answers, all are forgotten, which bounds the memory of a long search.
 const max_remembered = 500_000
 
+// The remembered answers take at most this many words of 8 bytes, which is about 100 MB.
+const max_words = 12_000_000
+
+// Roughly what an answer takes, apart from a word for each of its jobs.
+const words_per_answer = 12
+
 // All the days that have the same conditions. `normal` is what they deliver with nothing out.
 data Period { conditions: Conditions, normal: Totals, known: Map<List<JobId>, Cost> = Map() }
 
@@ -47,6 +53,8 @@ spec fn Period.is_right_for(self, field: Field, day: Int) -> Bool {
     and every jobs, cost in @known { cost.is_loss(field, day, jobs) }
 }
 
+spec fn Period.words(self) -> Int { @known.keys().sum(jobs => words_per_answer + jobs.size) }
+
 pub type Costs {
   pub readonly field: read Field,
   piping: Piping,
@@ -55,6 +63,7 @@ pub type Costs {
   remembered: Int = 0,
 }
   claim @piping.field == @field
+  claim @periods.sum(period => period.words()) <= max_words
   // Nothing that's remembered is wrong for any day that shares it.
   claim every day, id in @period_of_day {
     id < @periods.size and @periods[id].is_right_for(@field, day)
