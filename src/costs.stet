@@ -34,11 +34,7 @@ pub fn Cost.total(costs: [Cost]) -> Cost {
   Cost { shortfall: costs.sum(cost => cost.shortfall), lost: costs.sum(cost => cost.lost) }
 }
 
-// Past this many answers, all are forgotten, which bounds the memory of a long search.
-const max_remembered = 500_000
-
-// The remembered answers take at most this many words of 8 bytes, which is about 100 MB.
-const max_words = 12_000_000
+const default_max_words = 12_000_000  // A word is 8 bytes, so this is about 100 MB.
 
 // Roughly what an answer takes, apart from a word for each of its jobs.
 const words_per_answer = 12
@@ -60,16 +56,17 @@ pub type Costs {
   piping: Piping,
   periods: List<Period>,
   period_of_day: List<Size>,
-  remembered: Int = 0,
+  max_words: Size,  // Past this, all answers are forgotten, which bounds a long search's memory.
+  words: Int = 0,
 }
   claim @piping.field == @field
-  claim @periods.sum(period => period.words()) <= max_words
+  claim @words == @periods.sum(period => period.words()) <= @max_words
   // Nothing that's remembered is wrong for any day that shares it.
   claim every day, id in @period_of_day {
     id < @periods.size and @periods[id].is_right_for(@field, day)
   }
 
-pub fn Costs.new(field: Field) -> Costs {
+pub fn Costs.new(field: Field, max_words: Size = default_max_words) -> Costs {
   claim result.field == field
 
   piping = Piping(field)
@@ -87,7 +84,7 @@ pub fn Costs.new(field: Field) -> Costs {
   }
 
   periods = ids.map((conditions, _) => Period { conditions, normal: piping.totals(conditions, []) })
-  Costs { field, piping, periods, period_of_day }
+  Costs { field, piping, periods, period_of_day, max_words }
 }
 
 // What a day loses to these jobs together.
@@ -95,17 +92,17 @@ pub fn Costs.of_day(edit self, day: Int, jobs: [JobId]) -> Cost {
   claim result.is_loss(@field, day, jobs)
   claim @field == old @field and @period_of_day == old @period_of_day
 
-  if @remembered == max_remembered {
-    for edit period in @periods { period.known = Map() }
-    @remembered = 0
-  }
-
   id = @period_of_day[day]
   if @periods[id].known.get(jobs) is some(cost) { return cost }
 
   cost = @periods[id].price(@piping, jobs)
   @periods[id].known[jobs] = cost
-  @remembered += 1
+  @words += words_per_answer + jobs.size
+  if @words > @max_words {
+    for edit period in @periods { period.known = Map() }
+    @words = 0
+  }
+
   cost
 }
 

@@ -6,8 +6,8 @@ expect Cost { shortfall: 0, lost: 1_000_000 } < Cost { shortfall: 1, lost: 1 }
 test "what each job adds comes to the model's cost, and is never a gain" (seed: Int) {
   field = random_workload(seed, 5)
   starts = field.jobs.map(job => job.last_start())
-  var costs = Costs(field), running = List.filled(field.day_count, List<JobId>()), total = Cost {}
-  costs.remembered = each(0, max_remembered - 3)  // The second forgets its answers partway.
+  var costs = Costs(field, each(default_max_words, 40))  // The second forgets its answers partway.
+  var running = List.filled(field.day_count, List<JobId>()), total = Cost {}
   for id, job in field.jobs {
     run = job.run_from(starts[id])
     added = costs.added_by(id, run, running)
