@@ -34,6 +34,10 @@ pub fn each_day(calendar: Calendar) -> List<Forecast> {
     forecast.lost() == loss(field, day, calendar.running_on(day), :all)
   }
 
+  claim every day, forecast in result {
+    forecast.promised() == limits_on(field, day, []).promises.sum()
+  }
+
   // A day is short by just what no routing could deliver.
   claim every day, forecast in result {
     forecast.shortfall()
