@@ -122,6 +122,36 @@ test "the bottleneck holds the gas back, and wouldn't if any piece were left off
   }
 }
 
+test "nothing nearer to those who go short would stop more gas from the bottleneck" (
+  seed: Int,
+  drawn: [AnyEquipment; 2],
+) {
+  field = random_field(seed)
+  conditions = field.conditions(0)
+  out = drawn.map(id => EquipmentId(id))
+  delivery = first_day(field, out)
+  for piece in delivery.bottleneck {
+    match field.equipment[piece].connection {
+      :well(to) | :compressor(_, to) | :pipe(_, to, false) => expect would_help(field, out, to)
+      :pipe(from, to, true) => expect would_help(field, out, from) != would_help(field, out, to)
+      :outlet(_) => {
+        wanted = field.commitments.filter(promise => promise.outlet == piece)
+        capacity = if out.has(piece) { 0 } else { conditions.capacities[piece] }
+        expect wanted.sum(promise => promise.volume.usual) > capacity
+      }
+    }
+  }
+}
+
+// Whether a new well at the junction would get more promised gas delivered.
+fn would_help(field: Field, out: [EquipmentId], junction: JunctionId) -> Bool {
+  var drilled = copy field
+  drilled.equipment.extend(field_of([(:well(junction), 1)]).equipment)
+  count = field.commitments.size
+  model.most_promised_gas(drilled, drilled.conditions(0), out, count)
+    > model.most_promised_gas(field, field.conditions(0), out, count)
+}
+
 // The most promised gas that could be delivered if only `kept` had limits, or could be out.
 fn promised_gas_past(field: Field, out: [EquipmentId], kept: [EquipmentId]) -> Int {
   var enlarged = field.conditions(0)
