@@ -3,9 +3,11 @@
 ## Open questions about the spec
 SPEC.md is a short brief. These are the answers that the program gives today.
 - **What if no calendar keeps every promise?** Every job is still scheduled. The least total shortfall comes first, and the least lost production second, so any amount of unpromised gas is given up to deliver one more promised unit.
-- **Who goes short?** On each day, commitments are served in the order that they're listed. That order doesn't affect the calendar, where every customer's unit counts the same.
+- **Who goes short?** On each day, commitments are served in the order that they're listed. That order doesn't affect the calendar, where every customer's unit counts the same, so it cuts the first customer by 50 sooner than the last by 51.
 - **Is idle equipment "out"?** No. Equipment is out only while a job names it. A well's backup may be idled by a compressor's job while the well is serviced, and that counts as lost production.
 - **What is a crew?** Each job names its crew. A crew does a fixed number of jobs at once, every day of the week, except while it's away.
+- **Is a backup on standby?** No. It carries gas like any other equipment, even while neither is out, so Normal counts both. If it only ran in the other's place, Normal and Lost could be lower.
+- **Does a season that ends on 02-28 include a leap day?** No. February 29 then has the usual volumes, and may attract a shutdown as the one winter day with no promise. A season that ends on 02-29 covers all of February in every year.
 
 ## Rules that must always hold
 1. All the gas that enters a junction leaves it, in whole units.
@@ -20,7 +22,7 @@ SPEC.md is a short brief. These are the answers that the program gives today.
 - A window that reaches outside the plan is cut to the plan. If the job no longer fits, the file is refused, so no job is silently dropped.
 - A commitment's or an absence's days outside the plan are ignored.
 - Two jobs on the same equipment may run together. A job with no equipment only occupies its crew.
-- Naming a backup keeps the two apart whichever of them names the other, but doesn't reach the backup's own backup. A backup carries gas like any other equipment, even while neither is out.
+- Naming a backup keeps the two apart whichever of them names the other, but doesn't reach the backup's own backup.
 - One job can't take out both a piece of equipment and its backup.
 - Seasons may overlap, unless one piece of equipment or one commitment has volumes for both.
 - An outlet takes unpromised gas up to its capacity. Gas isn't stored, so one day can't make up for another.

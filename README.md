@@ -7,7 +7,7 @@ Schedules a gas field's maintenance. It overlaps shutdowns that cost nothing ext
     tmp/outages examples/ridge.json --flows 2027-06-01    # also show that day's routing
     tmp/outages examples/ridge.json --effort 10           # search ten times as long
 
-It exits with 0 if it prints a calendar, even one with short days, 1 if it finds none, 2 for bad input and 3 if output was lost.
+It exits with 0 if it prints a calendar, even one with short days, 1 if it finds none, 2 for bad input and 3 if the report was lost. A closed pipe ends it with 141.
 
 ## The report
 In the example, compressor K1's overhaul idles three wells, so they're serviced in the same week. Here are some lines of its report.
@@ -34,7 +34,7 @@ In the example, compressor K1's overhaul idles three wells, so they're serviced 
 
 - **Loss alone** is what a job would lose on its days with nothing else out, and **Extra loss** is what it adds to the other jobs' loss. Jobs share losses, so neither column adds up to the total.
 - **Normal** is what the day could deliver with nothing out, and **Lost** is that less **Deliverable**.
-- **Short** is promised gas that can't be delivered. The **bottleneck** is the equipment, full or out, that stands between the wells and those who go short. If there are several in a row, it's the one nearest to those customers. A dead end that no gas could come from isn't named, even while it's out.
+- **Short** is promised gas that can't be delivered. The **bottleneck** is the equipment, full or out, that stands between the wells and those who go short. If there are several in a row, it's the one nearest to those customers. A dead end that no gas could come from isn't named, even while it's out. An outlet that's promised gas but has no route from any well is named after the equipment.
 
 ## The field's file
 It's one JSON object, as in [examples/ridge.json](examples/ridge.json). Volumes are whole numbers per day, in any one unit. Every range of dates includes both ends. Members in *italics* may be left out.
@@ -50,9 +50,9 @@ It's one JSON object, as in [examples/ridge.json](examples/ridge.json). Volumes 
 | *jobs* | Each has a name, the equipment that it takes out, its days, its crew, and a window *from* and *to*. To pin a job, make its window just long enough. |
 
 ## The search
-It looks for the least shortfall, and then the least lost gas. It may miss the very best calendar, but no single job could be moved for a better one. The same file always gives the same calendar. A year with 210 jobs takes about 6 seconds, and two years with 500 about a minute.
+It looks for the least shortfall, and then the least lost gas. It moves single jobs, small groups and whole shutdowns, and no single job could be moved for a better calendar. But it may miss the very best, so a short day doesn't show that every calendar has one. If the work only just fits between the promises, try a higher `--effort`. The same file always gives the same calendar. A year with 210 jobs takes about 6 seconds, and two years with 500 about a minute.
 
-If there's no calendar, it names an overbooked crew or the jobs that clash. If there's hardly a day to spare, it may find neither a calendar nor a reason, and then says that one may exist.
+If there's no calendar, it names an overbooked crew or the jobs that clash. It may find neither a calendar nor a reason, and then says that one may exist. That can happen if there's hardly a day to spare, or if the spare days are of no use, as with seven 3-day jobs in six 5-day weeks.
 
 ## What's proved, checked and tested
 The proofs begin with the field as it was read, and end with the figures that the report is given. They cover every run that ends normally, and don't show that a run does end.
@@ -60,12 +60,12 @@ The proofs begin with the field as it was read, and end with the figures that th
 **Proved of each day,** with its seasonal volumes (`each_day` and `each_job` in src/forecast.stet, in the terms of src/routing.stet and src/losses.stet):
 - Gas balances at each of the field's junctions. No equipment carries more than its capacity, or anything during a job that takes it out, and only a two-way pipe runs backward.
 - Deliverable is what the outlets carry, and no routing delivers more. The same goes for Normal, with nothing out.
-- No commitment gets more than it was promised, and those at an outlet get no more than it carries. No routing gives more to the first commitment, to the first two together, and so on. So Short is just what no routing could deliver.
+- Promised is the sum of the day's commitments. No commitment gets more than it was promised, and those at an outlet get no more than it carries. No routing gives more to the first commitment, to the first two together, and so on. So Short is just what no routing could deliver.
 - Overlapping losses count once. Lost is Normal less the most that can flow with all of the day's jobs running together, and is between 0 and Normal. A job adds nothing to it if the other jobs already idle its equipment. Loss alone and Extra loss are as defined above.
 - The bottleneck holds the gas back: no more promised gas would get through if all other equipment were in service and of any size. A well's gas has a way to each piece of it that passes none of the others.
 
 **Proved of the search** (`improve` in src/shifting.stet):
-- Neither the whole search nor any round of it raises the plan's total shortfall, however much other gas that would save, or loses more gas unless it lowers the shortfall. The costs that it remembers are the true ones. This relies on one check at run time, that a job which is lifted could go back where it was. A search that moved nothing would keep this rule too, so how good its calendars are is only tested.
+- Neither the whole search nor any round of it raises the plan's total shortfall, however much other gas that would save, or loses more gas unless it lowers the shortfall. The costs that it remembers are the true ones, and their total size has a limit. This relies on one check at run time, that a job which is lifted could go back where it was. A search that moved nothing would keep this rule too, so how good its calendars are is only tested.
 
 **Checked on every run,** before anything is printed, by a check that's proved to accept just the calendars that keep these rules:
 - Equipment and its backup are never out together.
@@ -75,5 +75,5 @@ The proofs begin with the field as it was read, and end with the figures that th
 **Only tested:**
 - Reading the file. Random fields are written out and read back.
 - Printing the report, and adding up its totals. Its tables and short days are compared with a slow model on random fields, and its chart with examples.
-- That every piece of a bottleneck is needed to hold back gas from those who go short, and is full or out. This is tested on random fields. That it's the nearest one to them is tested on examples.
-- That the search finds a calendar, that no single job could be moved for a better one, and its reasons for refusing a field. These are compared with trying every calendar, on small fields.
+- That every piece of a bottleneck is needed to hold back gas from those who go short, is full or out, and is the nearest to them, and which outlets have no route. These are tested on random fields.
+- That the search finds a calendar, that no single job could be moved for a better one, and its reasons for refusing a field. These are compared with trying every calendar, on small fields. Large shutdowns are tested on fields that are built around their best calendar.
