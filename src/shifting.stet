@@ -84,7 +84,6 @@ fn Search.regroup(edit self, edit draft: Draft, group: [JobId], target: Int?) {
 
   var budget = Cost {}
   for job in group {
-    invariant @costs.field == draft.field == old draft.field
     invariant is_gap(budget, draft.field, old draft.starts, draft.starts)
 
     budget = budget.plus(@cost_in_place(draft, job))

@@ -29,8 +29,5 @@ pub proof fn like_days_lose_alike(
     loss(field, day, is_running, gas) == loss(field, other, is_running, gas)
   }
 
-  spec first = limits_on(field, day, [])
-  spec second = limits_on(field, other, [])
-  prove every id, capacity in first.capacities { capacity == second.capacities[id] }
   prove limits_on(field, day, is_running) == limits_on(field, other, is_running)
 }
