@@ -4,7 +4,7 @@ Schedules a gas field's maintenance. It overlaps shutdowns that cost nothing ext
 
     stet build -o tmp/outages
     tmp/outages examples/ridge.json
-    tmp/outages examples/ridge.json --flows 2027-06-01    # also show that day's routing
+    tmp/outages examples/ridge.json --flows 2027-06-02    # also show that day's routing
     tmp/outages examples/ridge.json --effort 10           # search ten times as long
 
 It exits with 0 if it prints a calendar, even one with short days, 1 if it finds none, 2 for bad input and 3 if the report was lost. A closed pipe ends it with 141.
@@ -13,22 +13,22 @@ It exits with 0 if it prints a calendar, even one with short days, 1 if it finds
 In the example, compressor K1's overhaul idles three wells, so they're serviced in the same week. Here are some lines of its report.
 
     Job           First day   Last day    Crew       Loss alone  Extra loss  Out
-    K1 overhaul   2027-06-01  2027-06-05  Mechanics       1,350         780  K1
-    N2 survey     2027-06-01  2027-06-02  Wireline          140           0  N2
+    K1 overhaul   2027-06-02  2027-06-06  Mechanics       1,350         780  K1
+    N2 survey     2027-06-02  2027-06-03  Wireline          140           0  N2
 
     2027-06       01 02 03 04 05 06
-    K1 overhaul   ## ## ## ## ##  .
-    N2 survey     ## ##  .  .  .  .
-    Trunk tie-in  ##  .  .  .  .  .
-    N1 tubing      .  . ## ##  .  .
-    N3 choke       .  .  .  . ##  .
-    Short days    !!  .  .  .  .  .
+    K1 overhaul    . ## ## ## ## ##
+    N2 survey      . ## ##  .  .  .
+    Trunk tie-in   . ##  .  .  .  .
+    N3 choke       .  .  . ##  .  .
+    N1 tubing      .  .  .  . ## ##
+    Short days     . !!  .  .  .  .
 
     Date        Normal  Deliverable   Lost  Promised  Short  Out
-    2027-06-01     550          260    290       270     40  N2, K1, Trunk
-    2027-06-02     550          280    270       270      0  N2, K1
+    2027-06-02     550          260    290       270     40  N2, K1, Trunk
+    2027-06-03     550          280    270       270      0  N2, K1
 
-    2027-06-01 is short by 40
+    2027-06-02 is short by 40
       Town gets 160 of 200
       Bottleneck: Trunk (out), Loop (full at 160)
 
