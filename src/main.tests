@@ -116,3 +116,128 @@ test "a reader that goes away ends the tool with 141" with scenarios {
     expect process.wait_for_exit(1m) == 141
   })
 }
+
+// A field whose one well reaches its outlet by one pipe, with these other members.
+fn one_pipe(members: Str) -> Text {
+  """
+    \{"junctions": ["pad", "city"],
+     "equipment": [\{"name": "W1", "kind": "well", "to": "pad", "capacity": 100},
+                   \{"name": "Trunk", "kind": "pipe", "from": "pad", "to": "city", "capacity": 120},
+                   \{"name": "Gate", "kind": "outlet", "from": "city", "capacity": 150}],
+     {members}}
+    """
+}
+
+fn expect_report(arguments: Str, input: Str, stdout: Str) {
+  with_tool(() => {
+    expect run_command(arguments, input: input) == CommandResult { stdout }
+  })
+}
+
+const winter_tie_in = one_pipe("""
+  "from": "2028-02-27", "to": "2028-03-02",
+  "seasons": [\{"name": "winter", "from": "11-01", "to": "02-28"}],
+  "commitments": [\{"name": "Town", "outlet": "Gate", "volume": 0, "seasonal": \{"winter": 90}}],
+  "crews": [\{"name": "Pipeline"}],
+  "jobs": [\{"name": "Tie-in", "equipment": ["Trunk"], "days": 1, "crew": "Pipeline"}]
+  """)
+
+test "a winter that ends on 02-28 keeps a shutdown off the leap day" with scenarios {
+  expect_report("-", winter_tie_in, """
+    CALENDAR
+    Job     First day   Last day    Crew      Loss alone  Extra loss  Out
+    Tie-in  2028-03-01  2028-03-01  Pipeline         100         100  Trunk
+
+    2028-03     01 02
+    Tie-in      ##  .
+    Short days   .  .
+
+    DAILY VOLUMES
+    Date        Normal  Deliverable  Lost  Promised  Short  Out
+    2028-02-27     100          100     0        90      0
+    2028-02-28     100          100     0        90      0
+    2028-02-29     100          100     0        90      0
+    2028-03-01     100            0   100         0      0  Trunk
+    2028-03-02     100          100     0         0      0
+    Total          500          400   100       270      0
+
+    SHORT DAYS
+    None. Every promise is kept.
+
+    """)
+}
+
+test "a shutdown that's pinned to the leap day breaks winter's promise" with scenarios {
+  input = winter_tie_in.replace(`"days": 1`, `"days": 1, "from": "2028-02-29", "to": "2028-02-29"`)
+  expect_report("-", input, """
+    CALENDAR
+    Job     First day   Last day    Crew      Loss alone  Extra loss  Out
+    Tie-in  2028-02-29  2028-02-29  Pipeline         100         100  Trunk
+
+    2028-02     27 28 29
+    Tie-in       .  . ##
+    Short days   .  . !!
+
+    DAILY VOLUMES
+    Date        Normal  Deliverable  Lost  Promised  Short  Out
+    2028-02-27     100          100     0        90      0
+    2028-02-28     100          100     0        90      0
+    2028-02-29     100            0   100        90     90  Trunk
+    2028-03-01     100          100     0         0      0
+    2028-03-02     100          100     0         0      0
+    Total          500          400   100       270     90
+
+    SHORT DAYS
+    2028-02-29 is short by 90
+      Town gets 0 of 90
+      Bottleneck: Trunk (out)
+
+    """)
+}
+
+const winter_well = one_pipe("""
+  "from": "2028-02-28", "to": "2028-03-01",
+  "seasons": [\{"name": "winter", "from": "11-01", "to": "02-28"},
+              \{"name": "spring", "from": "03-01", "to": "05-31"}],
+  "commitments": [\{"name": "Town", "outlet": "Gate", "volume": 0, "seasonal": \{"winter": 90}}]
+  """)
+  .replace(`"capacity": 100`, `"capacity": 100, "seasonal": {"winter": 80, "spring": 95}`)
+
+test "the leap day has winter's capacities in every part of the report" with scenarios {
+  expect_report("- --flows 2028-02-29", winter_well, """
+    CALENDAR
+    There are no jobs.
+
+    DAILY VOLUMES
+    Date        Normal  Deliverable  Lost  Promised  Short  Out
+    2028-02-28      80           80     0        90     10
+    2028-02-29      80           80     0        90     10
+    2028-03-01      95           95     0         0      0
+    Total          255          255     0       180     20
+
+    SHORT DAYS
+    2028-02-28 is short by 10 (10 even with nothing out)
+      Town gets 80 of 90
+      Bottleneck: W1 (full at 80)
+    2028-02-29 is short by 10 (10 even with nothing out)
+      Town gets 80 of 90
+      Bottleneck: W1 (full at 80)
+
+    FLOWS ON 2028-02-29
+    Equipment  From  To    Flow  Capacity
+    W1               pad     80        80
+    Trunk      pad   city    80       120
+    Gate       city          80       150
+
+    """)
+}
+
+test "a spring from 02-29 overlaps a winter to 02-28, whatever the plan's dates" with scenarios {
+  input = winter_well.replace(`"03-01"`, `"02-29"`).replace("2028", each("2028", "2027"))
+  with_tool(() => {
+    expect run_command("-", input: input) == CommandResult {
+      exit_code: 2,
+      stderr: "outages: equipment \"W1\": its seasons \"winter\" and \"spring\" overlap\n",
+    }
+  })
+}
