@@ -241,3 +241,37 @@ test "a spring from 02-29 overlaps a winter to 02-28, whatever the plan's dates"
     }
   })
 }
+
+// Each volume is a power of two, so Promised shows which seasons a day is in.
+test "a season that ends on 02-28 loses no day, and no other season gains one" with scenarios {
+  input = one_pipe("""
+    "from": "2028-02-27", "to": "2028-03-02",
+    "seasons": [\{"name": "a", "from": "02-29", "to": "02-28"},
+                \{"name": "b", "from": "03-01", "to": "02-28"},
+                \{"name": "c", "from": "02-28", "to": "02-28"},
+                \{"name": "d", "from": "01-01", "to": "02-27"},
+                \{"name": "e", "from": "02-29", "to": "03-01"}],
+    "commitments": [\{"name": "A", "outlet": "Gate", "volume": 0, "seasonal": \{"a": 1}},
+                    \{"name": "B", "outlet": "Gate", "volume": 0, "seasonal": \{"b": 2}},
+                    \{"name": "C", "outlet": "Gate", "volume": 0, "seasonal": \{"c": 4}},
+                    \{"name": "D", "outlet": "Gate", "volume": 0, "seasonal": \{"d": 8}},
+                    \{"name": "E", "outlet": "Gate", "volume": 0, "seasonal": \{"e": 16}}]
+    """)
+  expect_report("-", input, """
+    CALENDAR
+    There are no jobs.
+
+    DAILY VOLUMES
+    Date        Normal  Deliverable  Lost  Promised  Short  Out
+    2028-02-27     100          100     0        11      0
+    2028-02-28     100          100     0         7      0
+    2028-02-29     100          100     0        23      0
+    2028-03-01     100          100     0        19      0
+    2028-03-02     100          100     0         3      0
+    Total          500          500     0        63      0
+
+    SHORT DAYS
+    None. Every promise is kept.
+
+    """)
+}

@@ -30,6 +30,9 @@ fn Season.has(self, day: MonthDay) -> Bool {
 
 pub fn Season.overlaps(self, other: Season) -> Bool {
   claim result == any day: MonthDay { @has(day) and other.has(day) }
+  claim every date: time.Date {
+    if @covers(date) and other.covers(date) { result }
+  }
 
   @has(other.from) or other.has(@from)
 }
@@ -42,7 +45,10 @@ spec fn Season.covers(self, date: time.Date) -> Bool {
   has_begun = is_in_order(@from.month, @from.day, date.month, date.day)
   is_unfinished = is_in_order(date.month, date.day, @to.month, @to.day)
   spans_new_year = not is_in_order(@from.month, @from.day, @to.month, @to.day)
-  (has_begun and is_unfinished) or (spans_new_year and (has_begun or is_unfinished))
+  is_its_leap_day = @to.month == 2 and @to.day == 28 and date.month == 2 and date.day == 29
+  (has_begun and is_unfinished)
+    or (spans_new_year and (has_begun or is_unfinished))
+    or is_its_leap_day
 }
 
 spec fn is_in_order(month: Int, day: Int, later_month: Int, later_day: Int) -> Bool {
@@ -60,6 +66,14 @@ pub fn Rate.on(self, date: time.Date) -> Volume {
   }
 
   @usual
+}
+
+// A leap day is never a gap that could draw a shutdown. Only a season that begins on it can make it
+// differ from the day before.
+pub proof fn a_leap_day_is_like_its_eve(rate: Rate, eve: time.Date, leap: time.Date) {
+  require eve.month == 2 and eve.day == 28 and leap.month == 2 and leap.day == 29
+  require every entry in rate.seasonal { entry.0.from != month_day(leap) }
+  claim rate.on(leap) == rate.on(eve)
 }
 
 pub fn Rate.peak(self) -> Volume {

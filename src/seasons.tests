@@ -27,6 +27,44 @@ test "seasons overlap if they share a day" {
   expect not season("11-01", "02-29").overlaps(season("03-01", "10-31"))
 }
 
+// A slow model, which walks through the year from a season's first day and compares no dates.
+fn walked_days(from: Str, to: Str) -> Set<Text> {
+  var date = time.Date.parse("2028-{from}") else panic("not a day"), days = Set<Text>()
+  while not days.has(to) {
+    days.add("{date}"[5..])
+    date = date.plus_days(1) else panic("there's a next day")
+    date = time.Date { ..date, year: 2028 }
+  }
+
+  if to == "02-28" { days.add("02-29") }
+  days
+}
+
+fn each_edge() -> Str {
+  each("01-01", "02-27", "02-28", "02-29", "03-01", "03-28", "12-31")
+}
+
+test "a season has just the model's days, in common years, leap years and centuries" {
+  (from, to) = (each_edge(), each_edge())
+  rate = Rate { usual: 9, seasonal: [(season(from, to), 7)] }
+  days = walked_days(from, to)
+  for year in [2027, 2028, 2100, 2400] {
+    for date in time.Date { year, month: 1, day: 1 }.through(time.Date {
+      year,
+      month: 12,
+      day: 31,
+    }) {
+      expect rate.on(date) == if days.has("{date}"[5..]) { 7 } else { 9 }
+    }
+  }
+}
+
+test "two seasons overlap just if the model gives them a day in common" {
+  (from, to, other_from, other_to) = (each_edge(), each_edge(), each_edge(), each_edge())
+  expect season(from, to).overlaps(season(other_from, other_to))
+    == walked_days(from, to).has_any(walked_days(other_from, other_to))
+}
+
 test "only a real day of the year is read" {
   expect MonthDay.read(each("02-30", "13-01", "6-1", "2027-06-01", "")) is none
 }
