@@ -7,7 +7,6 @@ SPEC.md is a short brief. These are the answers that the program gives today.
 - **Is idle equipment "out"?** No. Equipment is out only while a job names it. A well's backup may be idled by a compressor's job while the well is serviced, and that counts as lost production.
 - **What is a crew?** Each job names its crew. A crew does a fixed number of jobs at once, every day of the week, except while it's away.
 - **Is a backup on standby?** No. It carries gas like any other equipment, even while neither is out, so Normal counts both. If it only ran in the other's place, Normal and Lost could be lower.
-- **Does a season that ends on 02-28 include a leap day?** No. February 29 then has the usual volumes, and may attract a shutdown as the one winter day with no promise. A season that ends on 02-29 covers all of February in every year.
 
 ## Rules that must always hold
 1. All the gas that enters a junction leaves it, in whole units.
@@ -17,6 +16,7 @@ SPEC.md is a short brief. These are the answers that the program gives today.
 5. Production lost to overlapping outages is counted only once.
 6. A day is short only if no routing of the gas could keep its promises, and the bottleneck that's named really does hold the gas back, and wouldn't if any piece were left off it.
 7. Shifting jobs never gives up promised gas to save unpromised gas.
+8. A season that ends on 02-28 applies on February 29 in every leap year. No season has any other day outside its two ends.
 
 ## Other rules
 - A window that reaches outside the plan is cut to the plan. If the job no longer fits, the file is refused, so no job is silently dropped.

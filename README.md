@@ -42,12 +42,14 @@ It's one JSON object, as in [examples/ridge.json](examples/ridge.json). Volumes 
 | Member | Holds |
 |-|-|
 | from, to | The plan's first and last dates, such as `"2027-05-24"`. |
-| *seasons* | Each has a name, from and to, such as `"11-01"` and `"03-31"`, and comes every year. |
+| *seasons* | Each has a name, from and to, such as `"11-01"` and `"03-31"`, and comes every year. One that ends on `"02-28"` has February 29 too. |
 | junctions | The names of the places where equipment meets. |
 | equipment | Each has a name, a kind, a capacity, *seasonal* capacities by season, and the name of its *backup*. A `well` flows to a junction, a `pipe` or a `compressor` from one to another, and an `outlet` from one to customers. A pipe may be *two_way*. |
 | *commitments* | Each has a name, an outlet, a volume, *seasonal* volumes, and dates *from* and *to*. They're served in the order listed. |
 | *crews* | Each has a name, *jobs_at_once* (1 by default), and the dates that it's *away*. |
 | *jobs* | Each has a name, the equipment that it takes out, its days, its crew, and a window *from* and *to*. To pin a job, make its window just long enough. |
+
+A season that ends on `"02-28"` runs to the end of February, so `"03-01"` to `"02-28"` is the whole year, as is `"02-29"` to `"02-28"`. Such a season overlaps one that begins on `"02-29"`. If a piece of equipment or a commitment has volumes for two seasons that overlap, the file is refused, whatever the plan's dates. A full date means just that date, so a plan, a window, a commitment or an absence that ends on `"2028-02-28"` doesn't reach the day after.
 
 ## The search
 It looks for the least shortfall, and then the least lost gas. It moves single jobs, small groups and whole shutdowns, and no single job could be moved for a better calendar. But it may miss the very best, so a short day doesn't show that every calendar has one. If the work only just fits between the promises, try a higher `--effort`. The same file always gives the same calendar. A year with 210 jobs takes about 6 seconds, and two years with 500 about a minute.

@@ -87,6 +87,14 @@ test "dates and seasons have to make sense" {
     == `equipment "C": its seasons "summer" and "storms" overlap`
 }
 
+test "a plan or a window that ends on 2028-02-28 stops there" {
+  plan = parse(valid.replace("2027-06-02", "2028-02-28"))
+  expect "{plan.date(plan.day_count - 1)}" == "2028-02-28"
+
+  field = parse(valid.replace("2027-06-02", "2028-03-31").replace("2099-12-31", "2028-02-28"))
+  expect "{field.date(field.jobs[0].window.end - 1)}" == "2028-02-28"
+}
+
 test "a volume is a whole number that can be added up" {
   expect refusal("90", each("-1", "1.5", `"90"`)).starts_with(`line 6: "equipment[0].capacity": `)
   expect refusal(each("90", "70", "50"), "{Int.max_value()}")

@@ -275,3 +275,58 @@ test "a season that ends on 02-28 loses no day, and no other season gains one" w
 
     """)
 }
+
+test "a commitment or an absence that ends on 2028-02-28 stops there" with scenarios {
+  input = winter_tie_in
+    .replace(`{"winter": 90}`, `{"winter": 90}, "to": "2028-02-28"`)
+    .replace(
+      `"name": "Pipeline"`,
+      `"name": "Pipeline", "away": [{"from": "2028-02-20", "to": "2028-02-28"}]`,
+    )
+  expect_report("-", input, """
+    CALENDAR
+    Job     First day   Last day    Crew      Loss alone  Extra loss  Out
+    Tie-in  2028-02-29  2028-02-29  Pipeline         100         100  Trunk
+
+    2028-02     27 28 29
+    Tie-in       .  . ##
+    Short days   .  .  .
+
+    DAILY VOLUMES
+    Date        Normal  Deliverable  Lost  Promised  Short  Out
+    2028-02-27     100          100     0        90      0
+    2028-02-28     100          100     0        90      0
+    2028-02-29     100            0   100         0      0  Trunk
+    2028-03-01     100          100     0         0      0
+    2028-03-02     100          100     0         0      0
+    Total          500          400   100       180      0
+
+    SHORT DAYS
+    None. Every promise is kept.
+
+    """)
+}
+
+test "a winter that ends on 02-28 gains no day in a common year" with scenarios {
+  expect_report("-", winter_tie_in.replace("2028", "2027"), """
+    CALENDAR
+    Job     First day   Last day    Crew      Loss alone  Extra loss  Out
+    Tie-in  2027-03-01  2027-03-01  Pipeline         100         100  Trunk
+
+    2027-03     01 02
+    Tie-in      ##  .
+    Short days   .  .
+
+    DAILY VOLUMES
+    Date        Normal  Deliverable  Lost  Promised  Short  Out
+    2027-02-27     100          100     0        90      0
+    2027-02-28     100          100     0        90      0
+    2027-03-01     100            0   100         0      0  Trunk
+    2027-03-02     100          100     0         0      0
+    Total          400          300   100       180      0
+
+    SHORT DAYS
+    None. Every promise is kept.
+
+    """)
+}

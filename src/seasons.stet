@@ -21,10 +21,17 @@ pub MonthDay is FromText {
 
 fn month_day(date: time.Date) -> MonthDay { MonthDay { month: date.month, day: date.day } }
 
+const february_28 = MonthDay { month: 2, day: 28 }
+const leap_day = MonthDay { month: 2, day: 29 }
+
 // A season comes every year and includes both ends. It spans the new year if `to` is the earlier.
+// One that ends on 02-28 has the leap day too.
 pub data Season { name: Text, from: MonthDay, to: MonthDay }
 
 fn Season.has(self, day: MonthDay) -> Bool {
+  // Moving `to` instead would shrink 02-29 to 02-28 from the whole year to one day.
+  if @to == february_28 and day == leap_day { return true }
+
   if @from <= @to { @from <= day and day <= @to } else { @from <= day or day <= @to }
 }
 
