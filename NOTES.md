@@ -17,6 +17,7 @@ SPEC.md is a short brief. These are the answers that the program gives today.
 6. A day is short only if no routing of the gas could keep its promises, and the bottleneck that's named really does hold the gas back, and wouldn't if any piece were left off it.
 7. Shifting jobs never gives up promised gas to save unpromised gas.
 8. A season that ends on 02-28 applies on February 29 in every leap year. No season has any other day outside its two ends.
+9. No capacity or commitment ever has two seasonal volumes for one day.
 
 ## Other rules
 - A window that reaches outside the plan is cut to the plan. If the job no longer fits, the file is refused, so no job is silently dropped.

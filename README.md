@@ -57,7 +57,11 @@ It looks for the least shortfall, and then the least lost gas. It moves single j
 If there's no calendar, it names an overbooked crew or the jobs that clash. It may find neither a calendar nor a reason, and then says that one may exist. That can happen if there's hardly a day to spare, or if the spare days are of no use, as with seven 3-day jobs in six 5-day weeks.
 
 ## What's proved, checked and tested
-The proofs begin with the field as it was read, and end with the figures that the report is given. They cover every run that ends normally, and don't show that a run does end.
+Except for the one about overlapping seasons, the proofs begin with the field as it was read. They end with the figures that the report is given. They cover every run that ends normally, and don't show that a run does end.
+
+**Proved of seasons** (src/seasons.stet, and `parse` in src/field_file.stet):
+- A seasonal volume applies on just its season's days, in any year. Those include February 29 if the season ends on 02-28. So seasons give a leap day the same volume as February 28, unless one of them begins on 02-29.
+- In a file that's accepted, no capacity or commitment has two seasonal volumes for one date. That seasons with no day in common are accepted is only tested.
 
 **Proved of each day,** with its seasonal volumes (`each_day` and `each_job` in src/forecast.stet, in the terms of src/routing.stet and src/losses.stet):
 - Gas balances at each of the field's junctions. No equipment carries more than its capacity, or anything during a job that takes it out, and only a two-way pipe runs backward.
@@ -75,7 +79,7 @@ The proofs begin with the field as it was read, and end with the figures that th
 - No crew works while it's away, or on more jobs than it can.
 
 **Only tested:**
-- Reading the file. Random fields are written out and read back.
+- The rest of reading the file. Random fields are written out and read back.
 - Printing the report, and adding up its totals. Its tables and short days are compared with a slow model on random fields, and its chart with examples.
 - That every piece of a bottleneck is needed to hold back gas from those who go short, is full or out, and is the nearest to them, and which outlets have no route. These are tested on random fields.
 - That the search finds a calendar, that no single job could be moved for a better one, and its reasons for refusing a field. These are compared with trying every calendar, on small fields. Large shutdowns are tested on fields that are built around their best calendar.

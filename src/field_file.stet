@@ -64,6 +64,14 @@ data JobEntry {
 }
 
 pub fn parse(bytes: [u8]) -> Field {
+  claim if succeeds {
+    every item in result.equipment { item.capacity.has_one_volume_a_day() }
+  }
+
+  claim if succeeds {
+    every promise in result.commitments { promise.volume.has_one_volume_a_day() }
+  }
+
   file = json.decode_strict<FieldFile>(bytes) catch e { fail misread(bytes, e) }
   plan = file.days("the plan", file.from, file.to)
   junctions = Names("junction", file.junctions.map(name => "{name}"))
@@ -144,6 +152,8 @@ fn FieldFile.rate(
   usual: Volume,
   seasonal: Map<Text, Volume>,
 ) -> Rate {
+  claim if succeeds { result.has_one_volume_a_day() }
+
   var rate = Rate { usual }
   for name, volume in seasonal {
     season = @seasons[names.seasons.find(subject, name)]
@@ -158,6 +168,8 @@ fn FieldFile.rate(
 }
 
 fn EquipmentEntry.resolve(self, file: FieldFile, names: FieldNames) -> Equipment {
+  claim if succeeds { result.capacity.has_one_volume_a_day() }
+
   subject = "equipment {json.quote(@name)}"
   if @backup == @name { fail invalid(subject, "it can't be its own backup") }
 
@@ -185,6 +197,8 @@ fn EquipmentEntry.connection(self, subject: Str, junctions: Names) -> Connection
 }
 
 fn CommitmentEntry.resolve(self, file: FieldFile, names: FieldNames) -> Commitment {
+  claim if succeeds { result.volume.has_one_volume_a_day() }
+
   subject = "commitment {json.quote(@name)}"
   outlet = names.equipment.find(subject, @outlet)
   if file.equipment[outlet].kind != :outlet {

@@ -18,9 +18,9 @@ const valid = """
              "from": "2027-05-31", "to": "2099-12-31"}]}
   """
 
-// Why the valid file is refused after one change.
-fn refusal(before: Str, after: Str) -> Text {
-  _ = parse(valid.replace(before, after)) catch e { return e.message }
+// Why a valid file is refused after one change.
+fn refusal(before: Str, after: Str, text: Str = valid) -> Text {
+  _ = parse(text.replace(before, after)) catch e { return e.message }
   "accepted"
 }
 
@@ -85,6 +85,15 @@ test "dates and seasons have to make sense" {
     == "the plan: 2027-05-30 to 2027-05-29 ends before it begins"
   expect refusal(`"summer": 70`, `"summer": 70, "storms": 1`)
     == `equipment "C": its seasons "summer" and "storms" overlap`
+}
+
+test "seasons may share a leap day, until one commitment has volumes for both" {
+  text = valid.replace(`"08-31"`, `"02-28"`).replace(`"08-01"`, `"02-29"`).replace("10-31", "03-31")
+  expect parse(text) succeeds
+
+  both = each(`"summer": 1, "storms": 2`, `"storms": 2, "summer": 1`)
+  expect refusal(`"volume": 50`, "\"volume\": 50, \"seasonal\": \{{both}}", text)
+    .ends_with("overlap")
 }
 
 test "a plan or a window that ends on 2028-02-28 stops there" {

@@ -62,6 +62,14 @@ spec fn is_in_order(month: Int, day: Int, later_month: Int, later_day: Int) -> B
   month < later_month or (month == later_month and day <= later_day)
 }
 
+pub spec fn Rate.has_one_volume_a_day(self) -> Bool {
+  every at, entry in @seasonal {
+    every earlier in @seasonal[..at] {
+      every date: time.Date { not (earlier.0.covers(date) and entry.0.covers(date)) }
+    }
+  }
+}
+
 pub fn Rate.on(self, date: time.Date) -> Volume {
   claim match @seasonal.find_where(entry => entry.0.covers(date)) {
     some(at) => result == @seasonal[at].1
