@@ -1,12 +1,7 @@
 # Notes
 
 ## Open questions about the spec
-SPEC.md is a short brief. These are the answers that the program gives today.
-- **What if no calendar keeps every promise?** Every job is still scheduled. The least total shortfall comes first, and the least lost production second, so any amount of unpromised gas is given up to deliver one more promised unit.
-- **Who goes short?** On each day, commitments are served in the order that they're listed. That order doesn't affect the calendar, where every customer's unit counts the same, so it cuts the first customer by 50 sooner than the last by 51.
-- **Is idle equipment "out"?** No. Equipment is out only while a job names it. A well's backup may be idled by a compressor's job while the well is serviced, and that counts as lost production.
-- **What is a crew?** Each job names its crew. A crew does a fixed number of jobs at once, every day of the week, except while it's away.
-- **Is a backup on standby?** No. It carries gas like any other equipment, even while neither is out, so Normal counts both. If it only ran in the other's place, Normal and Lost could be lower.
+None.
 
 ## Rules that must always hold
 1. All the gas that enters a junction leaves it, in whole units.
@@ -20,6 +15,11 @@ SPEC.md is a short brief. These are the answers that the program gives today.
 9. No capacity or commitment ever has two seasonal volumes for one day.
 
 ## Other rules
+- Every job is scheduled, even if a promise must be broken. The least total shortfall comes first, so any amount of unpromised gas is given up to deliver one more promised unit.
+- The order of the commitments decides who goes short on a day, and doesn't affect the calendar.
+- Equipment is out only while a job names it. Idle equipment isn't out, so a well may be serviced while its backup is only idled.
+- A crew works every day that it isn't away, including weekends.
+- A backup isn't on standby. It carries gas like any other equipment, so Normal counts it.
 - A window that reaches outside the plan is cut to the plan. If the job no longer fits, the file is refused, so no job is silently dropped.
 - A commitment's or an absence's days outside the plan are ignored.
 - Two jobs on the same equipment may run together. A job with no equipment only occupies its crew.

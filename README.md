@@ -45,7 +45,7 @@ It's one JSON object, as in [examples/ridge.json](examples/ridge.json). Volumes 
 | *seasons* | Each has a name, from and to, such as `"11-01"` and `"03-31"`, and comes every year. One that ends on `"02-28"` has February 29 too. |
 | junctions | The names of the places where equipment meets. |
 | equipment | Each has a name, a kind, a capacity, *seasonal* capacities by season, and the name of its *backup*. A `well` flows to a junction, a `pipe` or a `compressor` from one to another, and an `outlet` from one to customers. A pipe may be *two_way*. |
-| *commitments* | Each has a name, an outlet, a volume, *seasonal* volumes, and dates *from* and *to*. They're served in the order listed. |
+| *commitments* | Each has a name, an outlet, a volume, *seasonal* volumes, and dates *from* and *to*. On each day they're served in the order listed, which decides who goes short. That order doesn't affect the calendar, which doesn't guard the first customer any more than the last: it cuts the first by 50 sooner than the last by 51. |
 | *crews* | Each has a name, *jobs_at_once* (1 by default), and the dates that it's *away*. |
 | *jobs* | Each has a name, the equipment that it takes out, its days, its crew, and a window *from* and *to*. To pin a job, make its window just long enough. |
 
@@ -82,4 +82,5 @@ Except for the one about overlapping seasons, the proofs begin with the field as
 - The rest of reading the file. Random fields are written out and read back.
 - Printing the report, and adding up its totals. Its tables and short days are compared with a slow model on random fields, and its chart with examples.
 - That every piece of a bottleneck is needed to hold back gas from those who go short, is full or out, and is the nearest to them, and which outlets have no route. These are tested on random fields.
+- That the order of the commitments doesn't affect the calendar, on random fields.
 - That the search finds a calendar, that no single job could be moved for a better one, and its reasons for refusing a field. These are compared with trying every calendar, on small fields. Large shutdowns are tested on fields that are built around their best calendar.

@@ -330,3 +330,34 @@ test "a winter that ends on 02-28 gains no day in a common year" with scenarios 
 
     """)
 }
+
+test "the calendar cuts the first customer by 50 sooner than the last by 51" with scenarios {
+  input = one_pipe("""
+    "from": "2027-06-01", "to": "2027-06-02",
+    "commitments": [\{"name": "Town", "outlet": "Gate", "volume": 50, "from": "2027-06-02"},
+                    \{"name": "Mill", "outlet": "Gate", "volume": 51, "to": "2027-06-01"}],
+    "crews": [\{"name": "Pipeline"}],
+    "jobs": [\{"name": "Tie-in", "equipment": ["Trunk"], "days": 1, "crew": "Pipeline"}]
+    """)
+  expect_report("-", input, """
+    CALENDAR
+    Job     First day   Last day    Crew      Loss alone  Extra loss  Out
+    Tie-in  2027-06-02  2027-06-02  Pipeline         100         100  Trunk
+
+    2027-06     01 02
+    Tie-in       . ##
+    Short days   . !!
+
+    DAILY VOLUMES
+    Date        Normal  Deliverable  Lost  Promised  Short  Out
+    2027-06-01     100          100     0        51      0
+    2027-06-02     100            0   100        50     50  Trunk
+    Total          200          100   100       101     50
+
+    SHORT DAYS
+    2027-06-02 is short by 50
+      Town gets 0 of 50
+      Bottleneck: Trunk (out)
+
+    """)
+}

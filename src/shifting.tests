@@ -85,6 +85,14 @@ test "a job gets the earliest of the starts that cost the same" (seed: Int) {
   }
 }
 
+test "the order of the commitments doesn't affect the calendar" (seed: Int) {
+  field = random_workload(seed, 5)
+  reordered = Field { ..field, commitments: field.commitments.reversed() }
+  before = first_fit(field) else return
+  expect first_fit(reordered) == before
+  expect shifted(reordered, before, rounds: 10) == shifted(field, before, rounds: 10)
+}
+
 test "there may be no jobs, or a job that only occupies its crew" {
   var field = field_of([(:well(0), 10), (:outlet(0), 99)], [(1, 5)])
   expect shifted(field, []) == []
