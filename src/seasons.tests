@@ -28,8 +28,9 @@ test "seasons overlap if they share a day" {
 }
 
 // A slow model, which walks through the year from a season's first day and compares no dates.
-fn walked_days(from: Str, to: Str) -> Set<Text> {
-  var date = time.Date.parse("2028-{from}") else panic("not a day"), days = Set<Text>()
+fn Season.walked_days(self) -> Set<Text> {
+  to = "{@to}"
+  var date = time.Date.parse("2028-{@from}") else panic("not a day"), days = Set<Text>()
   while not days.has(to) {
     days.add("{date}"[5..])
     date = date.plus_days(1) else panic("there's a next day")
@@ -40,14 +41,15 @@ fn walked_days(from: Str, to: Str) -> Set<Text> {
   days
 }
 
-fn each_edge() -> Str {
-  each("01-01", "02-27", "02-28", "02-29", "03-01", "03-28", "12-31")
+fn each_awkward_season() -> Season {
+  edges = ["01-01", "02-27", "02-28", "02-29", "03-01", "03-28", "12-31"]
+  season(each(edges), each(edges))
 }
 
 test "a season has just the model's days, in common years, leap years and centuries" {
-  (from, to) = (each_edge(), each_edge())
-  rate = Rate { usual: 9, seasonal: [(season(from, to), 7)] }
-  days = walked_days(from, to)
+  awkward = each_awkward_season()
+  rate = Rate { usual: 9, seasonal: [(awkward, 7)] }
+  days = awkward.walked_days()
   for year in [2027, 2028, 2100, 2400] {
     for date in time.Date { year, month: 1, day: 1 }.through(time.Date {
       year,
@@ -60,9 +62,8 @@ test "a season has just the model's days, in common years, leap years and centur
 }
 
 test "two seasons overlap just if the model gives them a day in common" {
-  (from, to, other_from, other_to) = (each_edge(), each_edge(), each_edge(), each_edge())
-  expect season(from, to).overlaps(season(other_from, other_to))
-    == walked_days(from, to).has_any(walked_days(other_from, other_to))
+  (first, second) = (each_awkward_season(), each_awkward_season())
+  expect first.overlaps(second) == first.walked_days().has_any(second.walked_days())
 }
 
 test "only a real day of the year is read" {
