@@ -10,9 +10,15 @@ None.
 4. Every job is done once, unbroken, inside its window, by a crew that's free to do it.
 5. Production lost to overlapping outages is counted only once.
 6. A day is short only if no routing of the gas could keep its promises, and the bottleneck that's named really does hold the gas back, and wouldn't if any piece were left off it.
-7. Shifting jobs never gives up promised gas to save unpromised gas.
+7. Shifting jobs never gives up promised gas to save unpromised gas, or to save a move.
 8. A season that ends on 02-28 applies on February 29 in every leap year. No season has any other day outside its two ends.
 9. No capacity or commitment ever has two seasonal volumes for one day.
+10. A job that has begun never moves, and no other job starts before the `--today` date.
+11. If the published calendar has every job and still keeps the rules, the revised one is never worse than it.
+12. CHANGES lists exactly the jobs that moved, are new or were dropped.
+13. Moving one job alone never gives a better calendar.
+14. Without `--move-cost`, adding one job that fits among the published ones, with no day short, moves none.
+15. The `--save` file holds what it held or the whole new calendar. After exit 1 or 2, or if it can't be written, it holds what it held.
 
 ## Other rules
 - Every job is scheduled, even if a promise must be broken. The least total shortfall comes first, so any amount of unpromised gas is given up to deliver one more promised unit.
@@ -28,7 +34,11 @@ None.
 - Seasons may overlap, unless one piece of equipment or one commitment has volumes for both.
 - An outlet takes unpromised gas up to its capacity. Gas isn't stored, so one day can't make up for another.
 - A bottleneck leaves out equipment that no well's gas could get to, except through the rest of the bottleneck. It includes what supplies a customer who's served in full, if more from there would free gas for one who's short.
-- Of the starts that cost the same, given the other jobs, a job gets the earliest.
+- Of the starts that cost the same, given the other jobs, a published job gets the nearest to its published day, and then the earlier. Any other job gets the earliest.
 - `--flows` shows one of the best routings, and there may be others.
 - The chart leaves out months that have no job. Their short days are still listed.
 - A file is refused for an unknown member, a repeated name, or volumes whose sum over the plan could pass 2^62.
+- Jobs are matched to a published calendar by their exact names, so a renamed job is one dropped and one new.
+- A job that's published for the `--today` date itself hasn't begun.
+- A job that has begun can't move even if its day is outside the plan or its window, so then there's no calendar. One that's no longer in the field is just dropped.
+- A job that's longer than its whole window is bad input (exit 2), even if it has begun and overrun.
