@@ -2,6 +2,8 @@
 import cli
 import io
 import time
+import ./calendar { Calendar }
+import ./calendar_file
 import ./field_file
 import ./fitting
 import ./report
@@ -19,14 +21,18 @@ data Options {
   field: cli.FileOrDash,
   effort: Effort = 1,      // search N times as long
   flows: List<time.Date>,  // also print what each piece of equipment carries on DATE
+  save: cli.File?,         // also write the calendar to FILE
 }
 
-Options is cli.Cli { field as "FIELD", flows as "--flows DATE" }
+Options is cli.Cli {
+  field as "FIELD", flows as "--flows DATE", save as "--save FILE"
+}
 
 table Exit    | code: u8 {
   no_calendar | 1
   bad_input   | 2
   lost_output | 3
+  closed_pipe | 141
 }
 
 fn stop(exit: Exit, message: Str) -> u8 {
@@ -36,6 +42,10 @@ fn stop(exit: Exit, message: Str) -> u8 {
 
 fn main() -> u8 {
   options = cli.read<Options>("outages") catch e { return cli.report(e) }
+  if options.would_overwrite_field() {
+    return stop(:bad_input, "--save names the field's own file")
+  }
+
   input = io.reader_or_stdin(options.field.path()).read_all() catch e {
     return stop(:bad_input, "{e}")
   }
@@ -52,8 +62,43 @@ fn main() -> u8 {
   }
 
   shifting.improve(edit draft, options.effort * shifting_rounds(field.jobs.size))
-  io.with_stdout(add => add(report.render(draft.finish(), flow_days))) catch e {
-    return stop(:lost_output, "the output is incomplete: {e}")
+  calendar = draft.finish()
+  text = report.render(calendar, flow_days)
+  print_and_save(text, calendar, options.save?.path()) catch e {
+    match e {
+      LostReport(lost) => stop(:lost_output, "the output is incomplete: {lost.cause}")
+      io.Error(cause) => stop(:lost_output, "the calendar wasn't saved: {cause}")
+    }
+  }
+}
+
+fn Options.would_overwrite_field(self) -> Bool {
+  (some(field), some(save)) = (@field.path(), @save) else return false
+
+  // A path that can't be looked at is reported when it's read or written.
+  io.is_same_file(field, save.path()) catch _ { false }
+}
+
+// The report is printed between beginning the new file and putting it in place. Once a published
+// calendar is replaced, its changes can't be listed again, so a lost report has to leave it alone.
+fn print_and_save(text: Str, calendar: Calendar, save: Path?) -> u8 {
+  path = save else return print_report(text)
+  var code: u8 = 0
+  io.save_with(path, add => {
+    add(calendar_file.encode(calendar))
+    code = print_report(text)
+  })
+
+  code
+}
+
+data LostReport { cause: io.Error }
+
+// A reader such as `head` that closes the pipe has seen all that it wanted, so that's no failure.
+fn print_report(text: Str) -> u8 {
+  io.write_stdout(text) catch cause {
+    if cause.reason is :closed { return Exit.closed_pipe.code }
+    fail LostReport { cause }
   }
 
   0

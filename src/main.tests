@@ -1,5 +1,7 @@
 // These tests run the real main on a simulated machine.
-import server/scenarios { CommandResult, run_command, start_command }
+import server/scenarios {
+  CommandResult, check_all_or_nothing, read_file, run_command, start_command, write_file,
+}
 
 const small = """
   \{"from": "2027-05-01", "to": "2027-05-03", "junctions": ["pad"],
@@ -360,4 +362,108 @@ test "the calendar cuts the first customer by 50 sooner than the last by 51" wit
       Bottleneck: Trunk (out)
 
     """)
+}
+
+// Two wells behind one compressor, from June 1 to 8, with three crews and these other members.
+fn two_wells(members: Str) -> Text {
+  """
+    \{"from": "2027-06-01", "to": "2027-06-08", "junctions": ["pad", "hub"],
+     "equipment": [\{"name": "W1", "kind": "well", "to": "pad", "capacity": 60},
+                   \{"name": "W2", "kind": "well", "to": "pad", "capacity": 40},
+                   \{"name": "K1", "kind": "compressor", "from": "pad", "to": "hub",
+                    "capacity": 100},
+                   \{"name": "Gate", "kind": "outlet", "from": "hub", "capacity": 100}],
+     "crews": [\{"name": "Mechanics"}, \{"name": "Wireline"}, \{"name": "Vendor"}],
+     {members}}
+    """
+}
+
+const overhaul = two_wells("""
+  "jobs": [\{"name": "K1 overhaul", "equipment": ["K1"], "days": 3, "crew": "Mechanics",
+            "from": "2027-06-01", "to": "2027-06-03"},
+           \{"name": "W1 tubing", "equipment": ["W1"], "days": 2, "crew": "Wireline",
+            "from": "2027-06-02", "to": "2027-06-08"},
+           \{"name": "W2 survey", "equipment": ["W2"], "days": 1, "crew": "Wireline"}]
+  """)
+
+test "--save writes every job's first day, and prints the same report" with scenarios {
+  stdout = """
+    CALENDAR
+    Job          First day   Last day    Crew       Loss alone  Extra loss  Out
+    K1 overhaul  2027-06-01  2027-06-03  Mechanics         300         140  K1
+    W2 survey    2027-06-01  2027-06-01  Wireline           40           0  W2
+    W1 tubing    2027-06-02  2027-06-03  Wireline          120           0  W1
+
+    2027-06      01 02 03 04 05 06 07 08
+    K1 overhaul  ## ## ##  .  .  .  .  .
+    W2 survey    ##  .  .  .  .  .  .  .
+    W1 tubing     . ## ##  .  .  .  .  .
+    Short days    .  .  .  .  .  .  .  .
+
+    DAILY VOLUMES
+    Date        Normal  Deliverable  Lost  Promised  Short  Out
+    2027-06-01     100            0   100         0      0  W2, K1
+    2027-06-02     100            0   100         0      0  W1, K1
+    2027-06-03     100            0   100         0      0  W1, K1
+    2027-06-04     100          100     0         0      0
+    2027-06-05     100          100     0         0      0
+    2027-06-06     100          100     0         0      0
+    2027-06-07     100          100     0         0      0
+    2027-06-08     100          100     0         0      0
+    Total          800          500   300         0      0
+
+    SHORT DAYS
+    None. Every promise is kept.
+
+    """
+  with_tool(() => {
+    expect run_command("-", input: overhaul) == CommandResult { stdout }
+    expect run_command("- --save calendar.json", input: overhaul) == CommandResult { stdout }
+    expect read_file("calendar.json") == """
+      \{
+        "K1 overhaul": "2027-06-01",
+        "W1 tubing": "2027-06-02",
+        "W2 survey": "2027-06-01"
+      }
+
+      """
+  })
+}
+
+test "--save leaves its file alone with exit 1 or 2, and never replaces the field" with scenarios {
+  with_tool(() => {
+    write_file("calendar.json", "old")
+    no_room = small.replace("05-02", "05-01")
+    expect run_command("- --save calendar.json", input: no_room).exit_code == 1
+    expect run_command("small.json --save calendar.json --flows 2020-01-01").exit_code == 2
+    expect read_file("calendar.json") == "old"
+    expect run_command("small.json --save ./small.json")
+      == CommandResult { exit_code: 2, stderr: "outages: --save names the field's own file\n" }
+    expect read_file("small.json") == small
+  })
+}
+
+test "exits with 3 if the calendar can't be saved" with scenarios {
+  with_tool(() => {
+    expect run_command("small.json --save x/y") == CommandResult {
+      exit_code: 3,
+      stderr: "outages: the calendar wasn't saved: \"x/y\": no such file or folder\n",
+    }
+  })
+}
+
+test "the calendar is saved even if the report's reader goes away" with scenarios {
+  with_tool(() => {
+    process = start_command("small.json --save calendar.json")
+    process.close_output()
+    expect process.wait_for_exit(1m) == 141
+    expect read_file("calendar.json") is some(saved) and saved.contains("Survey")
+  })
+}
+
+test "a crash or a failing disk leaves the old calendar or the new one" with scenarios {
+  with_tool(() => {
+    write_file("calendar.json", "old")
+    check_all_or_nothing("small.json --save calendar.json")
+  })
 }

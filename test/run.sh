@@ -28,7 +28,17 @@ expect_text err 'no such file or folder'
 if [ -c /dev/full ]; then
   expect_exit 3 sh -c '"$PROGRAM" "$1" > /dev/full' sh "$examples/ridge.json"
   expect_text err 'the output is incomplete'
+
+  echo old > calendar.json
+  expect_exit 3 sh -c '"$PROGRAM" "$1" --save calendar.json > /dev/full' sh "$examples/ridge.json"
+  expect_text calendar.json old
 fi
+
+mkdir folder
+for path in folder missing/calendar.json out/calendar.json; do
+  expect_exit 3 "$PROGRAM" "$examples/ridge.json" --save "$path"
+  expect_text err "the calendar wasn't saved"
+done
 
 expect_exit 0 "$PROGRAM" --help
 expect_text out usage
