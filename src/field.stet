@@ -8,6 +8,7 @@ pub type EquipmentId = Size
 pub type CrewId = Size
 pub type JobId = Size
 pub type Positive = Size where it >= 1
+pub type MoveCost = Int where 0 <= it <= 1_000_000_000_000
 
 // Days are numbered from the first of the plan, which is day 0. `end` is the first day left out.
 pub data Days { start: Int, end: Int }
@@ -46,11 +47,17 @@ pub data Job {
   duration: Positive,
   window: Days,
   crew: CrewId,
+  published: Int? = none,  // Its first day in the calendar that's being revised.
 }
 
 pub fn Job.run_from(self, start: Int) -> Days { Days { start, end: start + @duration } }
 
 pub fn Job.last_start(self) -> Int { @window.end - @duration }
+
+// A job that was never published isn't moved, wherever it starts.
+pub fn Job.is_moved_at(self, start: Int) -> Bool { @published is some(day) and day != start }
+
+pub fn Job.distance_to(self, start: Int) -> Int { (start - (@published else start)).abs() }
 
 pub data Field {
   first_date: time.Date,
@@ -59,7 +66,8 @@ pub data Field {
   equipment: List<Equipment>,
   commitments: List<Commitment>,  // The earlier ones are served first.
   crews: List<Crew> = [],
-  jobs: List<Job> = [],  // Their windows are inside the plan.
+  jobs: List<Job> = [],         // Their windows are inside the plan.
+  move_cost: MoveCost? = none,  // The lost gas that a move counts as. If none, it outweighs any.
 }
 
 pub fn Field.job_ids(self) -> List<JobId> { List.filled_by(@jobs.size, id => JobId(id)) }

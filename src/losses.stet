@@ -82,11 +82,35 @@ pub spec fn plan_loss(field: Field, starts: [Int?], gas: Gas) -> Int {
   loss_before(field, starts, field.day_count, gas)
 }
 
-// Promised gas decides which plan is better, and other gas only breaks a tie.
+pub spec fn has_moved(field: Field, starts: [Int?], job: Int) -> Bool {
+  0 <= job < starts.size
+    and job < field.jobs.size
+    and starts[job] is some(start)
+    and field.jobs[job].published is some(published)
+    and start != published
+}
+
+pub spec fn moved_jobs(field: Field, starts: [Int?]) -> Int {
+  range_list(0, field.jobs.size).count(job => has_moved(field, starts, job))
+}
+
+// Whether a plan is no worse for this much more shortfall, lost gas and moved jobs. Promised gas
+// decides, and the rest only breaks a tie.
+pub spec fn is_no_harm(field: Field, shortfall: Int, lost: Int, moves: Int) -> Bool {
+  if shortfall != 0 { return shortfall < 0 }
+  match field.move_cost {
+    none => moves < 0 or (moves == 0 and lost <= 0)
+    some(volume) => lost + volume * moves < 0 or (lost + volume * moves == 0 and moves <= 0)
+  }
+}
+
 pub spec fn is_no_worse(field: Field, starts: [Int?], other: [Int?]) -> Bool {
-  plan_loss(field, starts, :promised) < plan_loss(field, other, :promised)
-    or (plan_loss(field, starts, :promised) == plan_loss(field, other, :promised)
-      and plan_loss(field, starts, :all) <= plan_loss(field, other, :all))
+  is_no_harm(
+    field,
+    plan_loss(field, starts, :promised) - plan_loss(field, other, :promised),
+    plan_loss(field, starts, :all) - plan_loss(field, other, :all),
+    moved_jobs(field, starts) - moved_jobs(field, other),
+  )
 }
 
 // However many jobs overlap, a day loses no more than it had, and gains nothing.

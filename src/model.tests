@@ -106,3 +106,13 @@ pub fn cost(field: Field, starts: [Int]) -> (Int, Int) {
 
   (shortfall, lost)
 }
+
+// Of two calendars, the one with the lower rank is the better.
+pub fn rank(field: Field, starts: [Int]) -> (Int, Int, Int) {
+  (shortfall, lost) = cost(field, starts)
+  moves = field.job_ids().count(id => field.jobs[id].published is some(day) and day != starts[id])
+  match field.move_cost {
+    none => (shortfall, moves, lost)
+    some(volume) => (shortfall, lost + volume * moves, moves)
+  }
+}

@@ -2,7 +2,8 @@
 import random
 import time
 import ./field {
-  Commitment, Connection, Crew, CrewId, Days, Equipment, EquipmentId, Field, Job, Positive,
+  Commitment, Connection, Crew, CrewId, Days, Equipment, EquipmentId, Field, Job, MoveCost,
+  Positive,
 }
 import ./flow { Volume }
 import ./seasons { MonthDay, Rate, Season }
@@ -128,5 +129,18 @@ pub fn random_workload(seed: Int, job_count: Int) -> Field {
     }
   }
 
+  field
+}
+
+// A random workload in which most jobs were published, for days that may not work any more.
+pub fn random_revision(seed: Int, job_count: Int) -> Field {
+  var field = random_workload(seed, job_count), rng = random.stream(seed, 2)
+  for edit job in field.jobs {
+    if rng.chance(0.8) {
+      job.published = rng.between(job.window.start - 1, job.last_start() + 1)
+    }
+  }
+
+  if rng.chance(0.5) { field.move_cost = MoveCost(rng.below(6)) }
   field
 }

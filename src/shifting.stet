@@ -1,4 +1,4 @@
-// Shifts the jobs of a full draft to reduce its cost.
+// Shifts the jobs of a full draft to reduce its price.
 //
 // Moving one job at a time isn't enough: once wells shelter behind a compressor's outage, none of
 // those jobs can leave alone. So each round lifts a group of jobs and puts them back afresh.
@@ -6,7 +6,10 @@ import random
 import ./costs { Cost, Costs }
 import ./draft { Draft }
 import ./field { Days, Field, JobId }
-import ./losses { Gas, added_loss, is_no_worse, loss_before, marked, plan_loss, running_on }
+import ./losses {
+  Gas, added_loss, is_no_harm, is_no_worse, loss_before, marked, moved_jobs, plan_loss, running_on,
+}
+import ./prices { Price }
 
 part proofs/shifting
 
@@ -17,7 +20,7 @@ const max_companions = 10
 pub fn improve(edit draft: Draft, rounds: Int) {
   claim draft.field == old draft.field and is_no_worse(draft.field, draft.starts, old draft.starts)
 
-  // No promised gas is given up, however much other gas that would save.
+  // No promised gas is given up, however much other gas or however many moves that would save.
   claim plan_loss(draft.field, draft.starts, :promised)
     <= plan_loss(draft.field, old draft.starts, :promised)
 
@@ -82,7 +85,7 @@ fn Search.regroup(edit self, edit draft: Draft, group: [JobId], target: Int?) {
 
   old_starts = group.map(job => placed_run(draft, job).start)
 
-  var budget = Cost {}
+  var budget = Price {}
   for job in group {
     invariant is_gap(budget, draft.field, old draft.starts, draft.starts)
 
@@ -137,7 +140,7 @@ fn Search.choose_crowd(edit self, draft: Draft, leader: JobId) -> List<JobId> {
 
 // Places each job where it's cheapest, except that the first goes nearest to any target. Returns
 // false as soon as one has no room or the budget is overspent, since no job can lower the cost.
-fn Search.refit(edit self, edit draft: Draft, group: [JobId], target: Int?, budget: Cost) -> Bool {
+fn Search.refit(edit self, edit draft: Draft, group: [JobId], target: Int?, budget: Price) -> Bool {
   proved require @costs.field == draft.field
   claim @costs.field == draft.field == old draft.field
   claim moves_only(group, old draft.starts, draft.starts)
@@ -145,7 +148,7 @@ fn Search.refit(edit self, edit draft: Draft, group: [JobId], target: Int?, budg
     is_affordable(budget, draft.field, draft.starts, old draft.starts)
   }
 
-  var spent = Cost {}
+  var spent = Price {}
   for at, job in group {
     invariant is_gap(spent, draft.field, draft.starts, old draft.starts)
 
@@ -158,7 +161,7 @@ fn Search.refit(edit self, edit draft: Draft, group: [JobId], target: Int?, budg
 
     draft.place(job, start else return false)
     spent = spent.plus(@cost_in_place(draft, job))
-    if spent > budget { return false }
+    if spent.rank(draft.field.move_cost) > budget.rank(draft.field.move_cost) { return false }
   }
 
   true
@@ -184,8 +187,9 @@ fn Search.cheapest_starts(edit self, draft: Draft, id: JobId, open: [Int]) -> Li
   }
 
   job = draft.field.jobs[id]
+  move_cost = draft.field.move_cost
   var daily = List<Cost>(), priced_until = job.window.start
-  var cheapest = List<Int>(), least = Cost {}
+  var cheapest = List<Int>(), least = Price {}
   for at, start in open {
     invariant @costs.field == draft.field and cheapest.is_empty() == (at == 0)
     invariant if at == 0 {
@@ -206,21 +210,21 @@ fn Search.cheapest_starts(edit self, draft: Draft, id: JobId, open: [Int]) -> Li
     daily.append(@costs.added_by(id, fresh, draft.running))
     priced_until = end
 
-    cost = Cost.total(daily.last_items(job.duration))
+    price = Price.of(job, start, Cost.total(daily.last_items(job.duration)))
     proof days_add_up(draft, id, start, daily[daily.size - job.duration..])
-    prove is_price(cost, draft, id, start)
-    if cheapest.is_empty() or cost < least {
+    prove is_price(price, draft, id, start)
+    if cheapest.is_empty() or price.rank(move_cost) < least.rank(move_cost) {
       cheapest.clear()
-      least = cost
+      least = price
     }
 
-    if cost == least { cheapest.push(start) }
+    if price == least { cheapest.push(start) }
   }
 
   cheapest
 }
 
-fn Search.cost_in_place(edit self, draft: Draft, job: JobId) -> Cost {
+fn Search.cost_in_place(edit self, draft: Draft, job: JobId) -> Price {
   proved require @costs.field == draft.field
   claim @costs.field == draft.field
   claim is_gap(result, draft.field, draft.starts, draft.starts.with_item_at(job, none))
@@ -230,7 +234,7 @@ fn Search.cost_in_place(edit self, draft: Draft, job: JobId) -> Cost {
   proof a_job_adds_its_own_days(draft, job, run.start, :promised, draft.field.day_count)
   proof a_job_adds_its_own_days(draft, job, run.start, :all, draft.field.day_count)
   prove draft.starts.with_item_at(job, run.start) == draft.starts
-  cost
+  Price.of(draft.field.jobs[job], run.start, cost)
 }
 
 fn placed_run(draft: Draft, job: JobId) -> Days { draft.run(job) else panic("the job is placed") }

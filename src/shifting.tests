@@ -3,7 +3,7 @@ import ./calendar { Calendar }
 import ./field { Connection, Crew, Field, Positive }
 import ./flow { Volume }
 import ./model
-import ./samples { add_job, field_of, random_workload }
+import ./samples { add_job, field_of, random_revision, random_workload }
 
 fn shifted(field: Field, starts: [Int], rounds: Int = 300) -> List<Int> {
   var draft = Draft(field)
@@ -155,4 +155,32 @@ test "a shutdown of any size finds the season when it loses least" {
   field.equipment[0].capacity.seasonal.push((samples.summer(), 8))
   before = first_fit(field) else panic("the crews have time")
   expect model.cost(field, shifted(field, before, rounds: 2_000)) == (0, 8 * length)
+}
+
+test "a revised job has its best start, and then the nearest, and then the earlier" (seed: Int) {
+  field = random_revision(seed, 5)
+  before = first_fit(field) else return
+  after = shifted(field, before, rounds: 10)
+  rank = model.rank(field, after)
+  expect rank <= model.rank(field, before)
+  for job, start in after {
+    wanted = field.jobs[job].published else 0
+    for day in 0..field.day_count {
+      var moved = copy after
+      moved[job] = day
+      if Calendar.of(field, moved) is none { continue }
+      expect (rank, (start - wanted).abs(), start)
+        <= (model.rank(field, moved), (day - wanted).abs(), day)
+    }
+  }
+}
+
+test "finds the best revision there is for 60 small fields" {
+  set_time_limit(120s)
+  for seed in 0..60 {
+    field = random_revision(seed, 4)
+    before = first_fit(field) else continue
+    best = model.all_calendars(field).map(starts => model.rank(field, starts)).min()
+    expect model.rank(field, shifted(field, before)) == best
+  }
 }

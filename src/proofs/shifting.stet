@@ -7,10 +7,15 @@ spec fn loss_at(draft: Draft, job: JobId, start: Int?, gas: Gas) -> Int {
   plan_loss(draft.field, draft.starts.with_item_at(job, start), gas)
 }
 
-// The cost is what the job would add to the whole plan's loss.
-spec fn is_price(cost: Cost, draft: Draft, job: JobId, start: Int) -> Bool {
-  cost.shortfall == loss_at(draft, job, start, :promised) - loss_at(draft, job, none, :promised)
-    and cost.lost == loss_at(draft, job, start, :all) - loss_at(draft, job, none, :all)
+// The price is what the job would add to the whole plan's loss and moves.
+spec fn is_price(price: Price, draft: Draft, job: JobId, start: Int) -> Bool {
+  job < draft.starts.size
+    and is_gap(
+      price,
+      draft.field,
+      draft.starts.with_item_at(job, start),
+      draft.starts.with_item_at(job, none),
+    )
 }
 
 spec fn is_as_cheap(draft: Draft, job: JobId, start: Int, other: Int) -> Bool {
@@ -22,16 +27,18 @@ spec fn is_as_cheap(draft: Draft, job: JobId, start: Int, other: Int) -> Bool {
     )
 }
 
-// The cost is how much more the first plan loses than the second.
-spec fn is_gap(cost: Cost, field: Field, more: [Int?], less: [Int?]) -> Bool {
-  cost.shortfall == plan_loss(field, more, :promised) - plan_loss(field, less, :promised)
-    and cost.lost == plan_loss(field, more, :all) - plan_loss(field, less, :all)
+// The price is how much more the first plan loses and moves than the second.
+spec fn is_gap(price: Price, field: Field, more: [Int?], less: [Int?]) -> Bool {
+  price.shortfall == plan_loss(field, more, :promised) - plan_loss(field, less, :promised)
+    and price.lost == plan_loss(field, more, :all) - plan_loss(field, less, :all)
+    and price.moves == moved_jobs(field, more) - moved_jobs(field, less)
 }
 
-spec fn is_affordable(budget: Cost, field: Field, more: [Int?], less: [Int?]) -> Bool {
+spec fn is_affordable(budget: Price, field: Field, more: [Int?], less: [Int?]) -> Bool {
   shortfall = plan_loss(field, more, :promised) - plan_loss(field, less, :promised)
   lost = plan_loss(field, more, :all) - plan_loss(field, less, :all)
-  shortfall < budget.shortfall or (shortfall == budget.shortfall and lost <= budget.lost)
+  moves = moved_jobs(field, more) - moved_jobs(field, less)
+  is_no_harm(field, shortfall - budget.shortfall, lost - budget.lost, moves - budget.moves)
 }
 
 spec fn moves_only(group: [JobId], before: [Int?], after: [Int?]) -> Bool {
