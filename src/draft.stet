@@ -65,6 +65,31 @@ pub fn Draft.open_starts(self, id: JobId) -> List<Int> {
   starts
 }
 
+// The jobs to lift so that a start in the job's window is open, or none if its crew is away then.
+// A crew that has several jobs in hand gives up the one with the least weight.
+pub fn Draft.obstacles(self, id: JobId, start: Int, weights: [Int]) -> List<JobId>? {
+  require @starts[id] is none
+
+  crew = @field.jobs[id].crew
+  run = @field.jobs[id].run_from(start)
+  var lifted =
+    @rivals[id].filter(rival => @run(rival) is some(days) and days.shared_with(run).count() > 0)
+  for day in run.start..run.end {
+    if @spare[crew][day] > 0 { continue }
+    in_hand = @running[day].filter(other => @field.jobs[other].crew == crew)
+    if not in_hand.any(other => lifted.has(other)) {
+      lifted.push(try in_hand.min_by(other => weights[other]))
+    }
+  }
+
+  lifted
+}
+
+// Whether the job is placed on its published day.
+pub fn Draft.is_kept(self, id: JobId) -> Bool {
+  @starts[id] is not none and @starts[id] == @field.jobs[id].published
+}
+
 pub fn Draft.run(self, id: JobId) -> Days? { @field.jobs[id].run_from(try @starts[id]) }
 
 // `start` has to be one of the job's open starts.

@@ -72,6 +72,8 @@ pub data Field {
 
 pub fn Field.job_ids(self) -> List<JobId> { List.filled_by(@jobs.size, id => JobId(id)) }
 
+pub fn Field.is_revision(self) -> Bool { @jobs.any(job => job.published is not none) }
+
 pub fn Field.date(self, day: Int) -> time.Date {
   @first_date.plus_days(day) else panic("a day of the plan has a date")
 }

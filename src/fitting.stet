@@ -1,10 +1,13 @@
 // Finds a first calendar that keeps the rules, whatever it costs, or says why there's none.
 import ./backtracking
+import ./calendar { Calendar }
 import ./draft { Draft }
 import ./field { CrewId, Days, Field, JobId }
+import ./mending
 import ./packing
 
 // How long each search goes on, at an effort of 1.
+const mending_turns_per_job = 100
 const packing_tries = 1_000
 const dead_ends = 1_000_000
 
@@ -16,8 +19,26 @@ pub type NoCalendar =
 // The jobs whose windows lie within `days` need more days of work than their crew has then.
 pub data Overbooking { crew: CrewId, days: Days, needed: Int, available: Int }
 
+// A revision starts from as much of the published calendar as it can.
 pub fn first_draft(field: Field, effort: Int = 1) -> Draft {
+  if as_published(field) is some(draft) { return draft }
+  if field.is_revision()
+      and mending.mend(field, effort * mending_turns_per_job * field.jobs.size) is some(mended) {
+    return mended
+  }
+
   search(field, effort * packing_tries, effort * dead_ends)
+}
+
+// The published calendar, if it has every job and still keeps the rules.
+fn as_published(field: Field) -> Draft? {
+  var starts = List<Int>()
+  for job in field.jobs { starts.push(try job.published) }
+  calendar = try Calendar.of(field, starts)
+
+  var draft = Draft(field)
+  for id, start in calendar.starts { draft.place(id, start) }
+  draft
 }
 
 fn search(field: Field, max_packing_tries: Int, max_dead_ends: Int) -> Draft {

@@ -5,14 +5,11 @@ import time
 import ./calendar { Calendar }
 import ./calendar_file
 import ./field_file
-import ./fitting
+import ./planning
 import ./report
-import ./shifting
 
 // The searches count steps and not time, so a file gives the same calendar on every machine.
 type Effort = Int where 1 <= it <= 1_000_000
-
-fn shifting_rounds(job_count: Size) -> Int { 2_000 + 20 * job_count }
 
 // Schedules a gas field's maintenance, and prints the calendar, each day's deliverable gas and the
 // bottleneck on every short day.
@@ -57,11 +54,10 @@ fn main() -> u8 {
     return stop(:bad_input, "--flows: {options.flows[at]} is outside the plan")
   }
 
-  var draft = fitting.first_draft(field, options.effort) catch reason {
+  draft = planning.plan(field, options.effort) catch reason {
     return stop(:no_calendar, report.refusal(field, reason))
   }
 
-  shifting.improve(edit draft, options.effort * shifting_rounds(field.jobs.size))
   calendar = draft.finish()
   text = report.render(calendar, flow_days)
   print_and_save(text, calendar, options.save?.path()) catch e {

@@ -40,7 +40,8 @@ spec fn Search.has_improved(self, draft: Draft, before: Draft) -> Bool {
     and is_no_worse(draft.field, draft.starts, before.starts)
 }
 
-// Moves jobs one at a time until each has the earliest of its cheapest starts.
+// Moves jobs one at a time until each has the earliest of its cheapest starts. Jobs on their
+// published days go last, so that none makes way for a new job which has somewhere better to go.
 fn Search.settle(edit self, edit draft: Draft) {
   proved require @costs.field == draft.field
   claim @has_improved(draft, old draft)
@@ -49,7 +50,7 @@ fn Search.settle(edit self, edit draft: Draft) {
     invariant @has_improved(draft, old draft)
 
     before = copy draft.starts
-    for job in 0..before.size {
+    for job in draft.field.job_ids().sorted_by(id => draft.is_kept(id)) {
       was = placed_run(draft, job).start
       draft.lift(job)
       open = draft.open_starts(job)

@@ -1,0 +1,44 @@
+import random
+import ./model
+import ./samples { add_job, field_of, random_revision, random_workload }
+
+// Any of the field's calendars, however poor.
+fn some_calendar(field: Field, seed: Int) -> List<Int>? {
+  var rng = random.stream(seed, 3)
+  rng.choice(model.all_calendars(field))
+}
+
+test "a published calendar that keeps the rules is never made worse" (seed: Int) {
+  var field = random_revision(seed, 4)
+  published = some_calendar(field, seed) else return
+  for id, day in published { field.jobs[id].published = day }
+  expect model.rank(field, plan(field).finish().starts) <= model.rank(field, published)
+}
+
+// With no rounds of shifting, nothing is left to luck.
+fn settled(field: Field) -> List<Int> {
+  var draft = fitting.first_draft(field)
+  shifting.improve(edit draft, rounds: 0)
+  draft.finish().starts
+}
+
+test "adding one job that fits, with no day short, moves none" (seed: Int) {
+  var field = random_workload(seed, 4)
+  fitted = some_calendar(field, seed) else return
+  if model.cost(field, fitted).0 > 0 { return }
+
+  added = seed.floor_mod(4)
+  for id, day in fitted {
+    if id != added { field.jobs[id].published = day }
+  }
+
+  for id, start in settled(field) { expect id == added or start == fitted[id] }
+}
+
+test "a published job doesn't make way for a new one that has other days" {
+  var field = field_of([(:well(0), 5), (:well(0), 5), (:outlet(0), 99)], [(2, 5)])
+  add_job(edit field, 0, days: 2, crew: 0)
+  add_job(edit field, 1, days: 2, crew: 1)
+  field.jobs[0].published = 0
+  expect settled(field) == [0, 2]
+}
