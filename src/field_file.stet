@@ -7,7 +7,7 @@ import ./seasons { Rate, Season }
 
 pub data InvalidField { message: Text }
 
-type Name = Text
+pub type Name = Text
   where not it.is_blank() and not it.chars.any(c => c.is_unsafe_to_print()),
     "must be printable, and not blank"
 

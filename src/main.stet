@@ -3,10 +3,12 @@ import cli
 import io
 import time
 import ./calendar { Calendar }
-import ./calendar_file
+import ./calendar_file { InvalidCalendar, Published }
+import ./field { MoveCost }
 import ./field_file
 import ./planning
 import ./report
+import ./revision
 
 // The searches count steps and not time, so a file gives the same calendar on every machine.
 type Effort = Int where 1 <= it <= 1_000_000
@@ -19,10 +21,12 @@ data Options {
   effort: Effort = 1,      // search N times as long
   flows: List<time.Date>,  // also print what each piece of equipment carries on DATE
   save: cli.File?,         // also write the calendar to FILE
-}
+  published: cli.File?,    // replan from the calendar in FILE, moving as few jobs as possible
+  move_cost: MoveCost?,    // also move jobs to save gas, counting each move as N of lost gas
+} where move_cost is none or published is not none, "--move-cost needs --published"
 
 Options is cli.Cli {
-  field as "FIELD", flows as "--flows DATE", save as "--save FILE"
+  field as "FIELD", flows as "--flows DATE", save as "--save FILE", published as "--published FILE"
 }
 
 table Exit    | code: u8 {
@@ -47,12 +51,19 @@ fn main() -> u8 {
     return stop(:bad_input, "{e}")
   }
 
-  field = field_file.parse(input) catch e { return stop(:bad_input, e.message) }
+  var field = field_file.parse(input) catch e { return stop(:bad_input, e.message) }
 
   flow_days = options.flows.map(date => time.days_between(field.first_date, date))
   if flow_days.find_where(day => not 0 <= day < field.day_count) is some(at) {
     return stop(:bad_input, "--flows: {options.flows[at]} is outside the plan")
   }
+
+  published = options.read_published() catch e {
+    return stop(:bad_input, "--published: {e.message}")
+  }
+
+  if published is some(first_days) { revision.recall(edit field, first_days) }
+  field.move_cost = options.move_cost
 
   draft = planning.plan(field, options.effort) catch reason {
     return stop(:no_calendar, report.refusal(field, reason))
@@ -66,6 +77,11 @@ fn main() -> u8 {
       io.Error(cause) => stop(:lost_output, "the calendar wasn't saved: {cause}")
     }
   }
+}
+
+fn Options.read_published(self) -> Published? {
+  bytes = io.read(try @published?.path()) catch e { fail InvalidCalendar { message: "{e}" } }
+  calendar_file.parse(bytes)
 }
 
 fn Options.would_overwrite_field(self) -> Bool {

@@ -467,3 +467,53 @@ test "a crash or a failing disk leaves the old calendar or the new one" with sce
     check_all_or_nothing("small.json --save calendar.json")
   })
 }
+
+fn mechanics_away(field: Str, from: Str, to: Str) -> Text {
+  field.replace(
+    `"name": "Mechanics"`,
+    "\"name\": \"Mechanics\", \"away\": [\{\"from\": \"{from}\", \"to\": \"{to}\"}]",
+  )
+}
+
+const interrupted = mechanics_away(
+  two_wells(`"jobs": [{"name": "Overhaul", "equipment": ["K1"], "days": 4, "crew": "Mechanics"}]`),
+  "2027-06-04",
+  "2027-06-04",
+)
+
+fn replan(field: Str, published: Str, options: Str = "") -> CommandResult {
+  write_file("calendar.json", published)
+  run_command("- --published calendar.json {options}", input: field)
+}
+
+test "a job stays on its published day, or as near as it can" with scenarios {
+  field = two_wells(`"jobs": [{"name": "A", "equipment": ["K1"], "days": 1, "crew": "Vendor"}]`)
+  with_tool(() => {
+    expect replan(field, `{"A": "2027-06-05"}`).stdout.contains("A    2027-06-05  2027-06-05")
+    expect replan(field, `{"A": "9999-12-31"}`).stdout.contains("A    2027-06-08  2027-06-08")
+  })
+}
+
+test "exits with 2 for a published calendar that's missing, or repeats a name" with scenarios {
+  with_tool(() => {
+    expect run_command("small.json --published x") == CommandResult {
+      exit_code: 2,
+      stderr: "outages: --published: \"x\": no such file or folder\n",
+    }
+
+    expect replan(interrupted, `{"Overhaul": "2027-06-01", "Overhaul": "2027-06-05"}`)
+      == CommandResult {
+        exit_code: 2,
+        stderr: "outages: --published: \"Overhaul\": appears twice\n",
+      }
+  })
+}
+
+test "--move-cost needs --published, and a whole volume up to a trillion" with scenarios {
+  with_tool(() => {
+    expect run_command("small.json --move-cost 0").exit_code == 2
+    for cost in ["-1", "1.5", "1000000000001"] {
+      expect replan(small, `{}`, "--move-cost {cost}").exit_code == 2
+    }
+  })
+}
