@@ -79,6 +79,21 @@ pub fn Calendar.starting_order(self) -> List<JobId> {
 // Equipment that several jobs have out is listed once for each.
 pub fn Calendar.out_on(self, day: Int) -> List<EquipmentId> { equipment_out(@field, @starts, day) }
 
+pub type Rule = window | crew | backup
+
+// The first rule that would be broken if this job alone had another start.
+pub fn Calendar.rule_against(self, id: JobId, start: Int) -> Rule? {
+  job = @field.jobs[id]
+  if not is_in_window(job, start, @field.day_count) { return :window }
+
+  var starts = copy @starts
+  starts[id] = start
+  days = List.filled_by(job.duration, offset => start + offset)
+  if not days.all(day => has_crews(@field, starts, day)) { return :crew }
+  if not days.all(day => has_backups(@field, starts, day)) { return :backup }
+  none
+}
+
 fn is_in_window(job: Job, start: Int, day_count: Size) -> Bool {
   0 <= job.window.start <= start <= job.last_start() and job.window.end <= day_count
 }

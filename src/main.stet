@@ -70,7 +70,7 @@ fn main() -> u8 {
   }
 
   calendar = draft.finish()
-  text = report.render(calendar, flow_days)
+  text = report.render(calendar, flow_days, published)
   print_and_save(text, calendar, options.save?.path()) catch e {
     match e {
       LostReport(lost) => stop(:lost_output, "the output is incomplete: {lost.cause}")

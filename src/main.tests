@@ -517,3 +517,102 @@ test "--move-cost needs --published, and a whole volume up to a trillion" with s
     }
   })
 }
+
+const later = two_wells("""
+  "jobs": [\{"name": "K1 overhaul", "equipment": ["K1"], "days": 3, "crew": "Mechanics"},
+           \{"name": "W1 tubing", "equipment": ["W1"], "days": 2, "crew": "Wireline",
+            "from": "2027-06-02", "to": "2027-06-08"},
+           \{"name": "Meter swap", "equipment": ["Gate"], "days": 1, "crew": "Vendor",
+            "from": "2027-06-06", "to": "2027-06-08"}]
+  """)
+
+test "a calendar is saved and revised in one file, and then has nothing to change" with scenarios {
+  stdout = """
+    CALENDAR
+    Job          First day   Last day    Crew       Loss alone  Extra loss  Out
+    K1 overhaul  2027-06-01  2027-06-03  Mechanics         300         180  K1
+    W1 tubing    2027-06-02  2027-06-03  Wireline          120           0  W1
+    Meter swap   2027-06-06  2027-06-06  Vendor            100         100  Gate
+
+    2027-06      01 02 03 04 05 06 07 08
+    K1 overhaul  ## ## ##  .  .  .  .  .
+    W1 tubing     . ## ##  .  .  .  .  .
+    Meter swap    .  .  .  .  . ##  .  .
+    Short days    .  .  .  .  .  .  .  .
+
+    CHANGES
+    Job         Published   Now         Shift  Why
+    Meter swap              2027-06-06         new
+    W2 survey   2027-06-01                     dropped
+    Kept 2, moved 0, new 1, dropped 1.
+
+    DAILY VOLUMES
+    Date        Normal  Deliverable  Lost  Promised  Short  Out
+    2027-06-01     100            0   100         0      0  K1
+    2027-06-02     100            0   100         0      0  W1, K1
+    2027-06-03     100            0   100         0      0  W1, K1
+    2027-06-04     100          100     0         0      0
+    2027-06-05     100          100     0         0      0
+    2027-06-06     100            0   100         0      0  Gate
+    2027-06-07     100          100     0         0      0
+    2027-06-08     100          100     0         0      0
+    Total          800          400   400         0      0
+
+    SHORT DAYS
+    None. Every promise is kept.
+
+    """
+  revise = "- --published calendar.json --save calendar.json"
+  with_tool(() => {
+    expect run_command("- --save calendar.json", input: overhaul).exit_code == 0
+    expect run_command(revise, input: later) == CommandResult { stdout }
+    expect run_command(revise, input: later).stdout
+      .contains("\n\nCHANGES\nKept 3, moved 0, new 0, dropped 0.\n\nDAILY VOLUMES\n")
+  })
+}
+
+test "with a move cost of 40, a job moves to save 60 but not 40" with scenarios {
+  jobs = """
+    "jobs": [\{"name": "K1 overhaul", "equipment": ["K1"], "days": 2, "crew": "Mechanics"},
+             \{"name": "W1 tubing", "equipment": ["W1"], "days": 1, "crew": "Wireline"},
+             \{"name": "W2 survey", "equipment": ["W2"], "days": 1, "crew": "Wireline"}]
+    """
+  field = mechanics_away(two_wells(jobs).replace("06-08", "06-06"), "2027-06-01", "2027-06-04")
+  published = `{"K1 overhaul": "2027-06-01", "W1 tubing": "2027-06-01", "W2 survey": "2027-06-02"}`
+  stdout = """
+    CALENDAR
+    Job          First day   Last day    Crew       Loss alone  Extra loss  Out
+    W2 survey    2027-06-02  2027-06-02  Wireline           40          40  W2
+    K1 overhaul  2027-06-05  2027-06-06  Mechanics         200         140  K1
+    W1 tubing    2027-06-05  2027-06-05  Wireline           60           0  W1
+
+    2027-06      01 02 03 04 05 06
+    W2 survey     . ##  .  .  .  .
+    K1 overhaul   .  .  .  . ## ##
+    W1 tubing     .  .  .  . ##  .
+    Short days    .  .  .  .  .  .
+
+    CHANGES
+    Job          Published   Now         Shift  Why
+    K1 overhaul  2027-06-01  2027-06-05     +4  crew
+    W1 tubing    2027-06-01  2027-06-05     +4  gas
+    Kept 1, moved 2, new 0, dropped 0.
+
+    DAILY VOLUMES
+    Date        Normal  Deliverable  Lost  Promised  Short  Out
+    2027-06-01     100          100     0         0      0
+    2027-06-02     100           60    40         0      0  W2
+    2027-06-03     100          100     0         0      0
+    2027-06-04     100          100     0         0      0
+    2027-06-05     100            0   100         0      0  W1, K1
+    2027-06-06     100            0   100         0      0  K1
+    Total          600          360   240         0      0
+
+    SHORT DAYS
+    None. Every promise is kept.
+
+    """
+  with_tool(() => {
+    expect replan(field, published, "--move-cost 40") == CommandResult { stdout }
+  })
+}

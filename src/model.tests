@@ -116,3 +116,17 @@ pub fn rank(field: Field, starts: [Int]) -> (Int, Int, Int) {
     some(volume) => (shortfall, lost + volume * moves, moves)
   }
 }
+
+// Why a job can't go back to a day. The rules are tried on fields that lack the later ones.
+pub fn why_moved(field: Field, starts: [Int], id: JobId, day: Int) -> Str {
+  job = field.jobs[id]
+  var back = copy starts, without_backups = copy field
+  back[id] = day
+  for edit item in without_backups.equipment { item.backup = none }
+
+  if day < job.window.start or day + job.duration > job.window.end { return "window" }
+  if Calendar.of(without_backups, back) is none { return "crew" }
+  if Calendar.of(field, back) is none { return "backup" }
+  if cost(field, back).0 > cost(field, starts).0 { return "promises" }
+  if cost(field, back).1 > cost(field, starts).1 { "gas" } else { "no reason" }
+}

@@ -2,19 +2,25 @@
 import json
 import unicode
 import ./calendar { Calendar }
+import ./calendar_file { Published }
+import ./changes
 import ./chart
 import ./field { EquipmentId, Field }
 import ./fitting { NoCalendar, Overbooking }
 import ./forecast { Forecast }
 
 // For each of `flow_days`, the report also shows what every piece of equipment carries.
-pub fn render(calendar: Calendar, flow_days: List<Int> = []) -> Text {
+pub fn render(calendar: Calendar, flow_days: List<Int> = [], published: Published? = none) -> Text {
   days = forecast.each_day(calendar)
   var sections: List<Text> = [
     "CALENDAR\n{job_table(calendar)}{chart.draw(calendar, days)}",
     "DAILY VOLUMES\n{volume_table(calendar.field, days)}",
     "SHORT DAYS\n{short_days(calendar.field, days)}",
   ]
+  if published is some(first_days) {
+    sections.insert(1, "CHANGES\n{change_list(calendar, first_days)}")
+  }
+
   for day in flow_days {
     sections.push("FLOWS ON {calendar.field.date(day)}\n{flow_table(calendar.field, days[day])}")
   }
@@ -68,6 +74,33 @@ fn job_table(calendar: Calendar) -> Text {
   }
 
   unicode.format_table(rows, [:left, :left, :left, :left, :right, :right])
+}
+
+fn change_list(calendar: Calendar, published: Published) -> Text {
+  field = calendar.field
+  changed = changes.moved_or_new(calendar)
+  dropped = changes.dropped(field, published)
+  new = changed.count(change => change.why is :new)
+  kept = field.jobs.size - changed.size
+  summary = "Kept {kept}, moved {changed.size - new}, new {new}, dropped {dropped.size}.\n"
+  if changed.is_empty() and dropped.is_empty() { return summary }
+
+  var rows: List<List<Text>> = [["Job", "Published", "Now", "Shift", "Why"]]
+  for change in changed {
+    job = field.jobs[change.job]
+    start = calendar.starts[change.job]
+    was = job.published.map(day => "{field.date(day)}") else ""
+    shift = job.published.map(day => signed(start - day)) else ""
+    rows.push([job.name, was, "{field.date(start)}", shift, change.why.word()])
+  }
+
+  for name, date in dropped { rows.push([name, "{date}", "", "", "dropped"]) }
+
+  unicode.format_table(rows, [:left, :left, :left, :right]) + summary
+}
+
+fn signed(days: Int) -> Text {
+  if days > 0 { "+{days}" } else { "{days}" }
 }
 
 fn volume_table(field: Field, days: [Forecast]) -> Text {

@@ -1,7 +1,8 @@
 import random
 import ./field { Days }
 import ./model
-import ./samples { add_job, field_of, random_field, random_workload }
+import ./shifting
+import ./samples { add_job, field_of, random_field, random_revision, random_workload }
 
 fn without_jobs(field: Field) -> Text {
   render(Calendar.of(field, []) else panic("no job breaks a rule"))
@@ -199,4 +200,38 @@ test "the printed flows balance, and keep to each piece's capacity and direction
 
   expect surplus.all((_, amount) => amount == 0)
     and sold == modeled_gas(field, calendar.starts, day)
+}
+
+test "CHANGES lists just the moved, new and dropped jobs, with the model's reasons" (seed: Int) {
+  field = random_revision(seed, 5)
+  var draft = fitting.first_draft(field) catch _ { return }
+  shifting.improve(edit draft, rounds: 10)
+  calendar = draft.finish()
+
+  var published = Published(), expected: List<Text> = ["Job Published Now Shift Why"]
+  var kept = 0, moved = 0, new = 0
+  published["Gone"] = field.date(-9)
+  for id in field.job_ids().sorted_by(id => calendar.starts[id]) {
+    start = calendar.starts[id]
+    day = field.jobs[id].published else {
+      new += 1
+      expected.push("Job {id} {field.date(start)} new")
+      continue
+    }
+
+    published["Job {id}"] = field.date(day)
+    if day == start {
+      kept += 1
+      continue
+    }
+
+    moved += 1
+    shift = "{if start < day { "-" } else { "+" }}{(start - day).abs()}"
+    why = model.why_moved(field, calendar.starts, id, day)
+    expected.push("Job {id} {field.date(day)} {field.date(start)} {shift} {why}")
+  }
+
+  expected.push("Gone {field.date(-9)} dropped")
+  expected.push("Kept {kept}, moved {moved}, new {new}, dropped 1.")
+  expect section(render(calendar, [], published), "CHANGES") == expected
 }

@@ -1,0 +1,61 @@
+// How a revised calendar differs from the published one, and why.
+import ./calendar { Calendar, Rule }
+import ./calendar_file { Published }
+import ./costs { Costs }
+import ./field { Field, JobId }
+
+pub type Why = new | breaks(Rule) | promises | gas
+
+pub fn Why.word(self) -> Str {
+  match self {
+    :new => "new"
+    :breaks(rule) => rule.name
+    :promises => "promises"
+    :gas => "gas"
+  }
+}
+
+pub data Change { job: JobId, why: Why }
+
+// The jobs that moved or are new, in the calendar's order. The calendar has to be one that the
+// search settled, so that no job moved for nothing.
+pub fn moved_or_new(calendar: Calendar) -> List<Change> {
+  field = calendar.field
+  jobs = field.job_ids()
+  running = List.filled_by(field.day_count, day => jobs.filter(id => calendar.run(id).has(day)))
+  var costs = Costs(field), changes = List<Change>()
+  for job in calendar.starting_order() {
+    match field.jobs[job].published {
+      none => changes.push(Change { job, why: :new })
+      some(day) => if day != calendar.starts[job] {
+        changes.push(Change { job, why: why_not(calendar, edit costs, running, job, day) })
+      }
+    }
+  }
+
+  changes
+}
+
+// The first thing that would go wrong if this job alone went back to that day.
+fn why_not(
+  calendar: Calendar,
+  edit costs: Costs,
+  running: [List<JobId>],
+  job: JobId,
+  day: Int,
+) -> Why {
+  if calendar.rule_against(job, day) is some(rule) { return :breaks(rule) }
+
+  now = costs.of_run(job, calendar.run(job), running)
+  back = costs.of_run(job, calendar.field.jobs[job].run_from(day), running)
+  if back.shortfall > now.shortfall { return :promises }
+  if back.lost > now.lost { return :gas }
+  panic("the search puts back a job that would cost no more on its published day")
+}
+
+// The entries whose names are no job's, in the published order.
+pub fn dropped(field: Field, published: Published) -> Published {
+  var left = copy published
+  left.retain((name, _) => not field.jobs.any(job => job.name == name))
+  left
+}
