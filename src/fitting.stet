@@ -15,6 +15,9 @@ pub type NoCalendar =
   | overbooked(Overbooking)
   | clash(List<JobId>)  // These jobs can't all be done, even without the rest.
   | gave_up             // There may still be a calendar.
+  | too_late(JobId)     // Too little of its window is left.
+  | begun_outside_window(JobId)
+  | begun_clash(List<JobId>)  // These jobs have begun, and break a rule between them.
 
 // The jobs whose windows lie within `days` need more days of work than their crew has then.
 pub data Overbooking { crew: CrewId, days: Days, needed: Int, available: Int }
@@ -78,6 +81,13 @@ fn find_overbooking(field: Field, crew: CrewId) -> Overbooking? {
   }
 
   none
+}
+
+// Some of these jobs that can't all be done, if it finds any.
+pub fn find_clash(field: Field, jobs: [JobId]) -> List<JobId>? {
+  var draft = Draft(field)
+  :impossible(involved) = backtracking.place_all(edit draft, jobs, dead_ends) else return none
+  narrow_clash(field, involved, dead_ends)
 }
 
 // Leaves out each job without which the others can be shown to clash still.

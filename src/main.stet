@@ -22,11 +22,18 @@ data Options {
   flows: List<time.Date>,  // also print what each piece of equipment carries on DATE
   save: cli.File?,         // also write the calendar to FILE
   published: cli.File?,    // replan from the calendar in FILE, moving as few jobs as possible
+  today: time.Date?,       // keep the jobs published for before DATE, and start no others before it
   move_cost: MoveCost?,    // also move jobs to save gas, counting each move as N of lost gas
-} where move_cost is none or published is not none, "--move-cost needs --published"
+}
+  where today is none or published is not none, "--today needs --published",
+    move_cost is none or published is not none, "--move-cost needs --published"
 
 Options is cli.Cli {
-  field as "FIELD", flows as "--flows DATE", save as "--save FILE", published as "--published FILE"
+  field as "FIELD",
+  flows as "--flows DATE",
+  save as "--save FILE",
+  published as "--published FILE",
+  today as "--today DATE"
 }
 
 table Exit    | code: u8 {
@@ -64,6 +71,12 @@ fn main() -> u8 {
 
   if published is some(first_days) { revision.recall(edit field, first_days) }
   field.move_cost = options.move_cost
+
+  if options.today is some(date) {
+    revision.advance_to(edit field, time.days_between(field.first_date, date)) catch reason {
+      return stop(:no_calendar, report.refusal(field, reason))
+    }
+  }
 
   draft = planning.plan(field, options.effort) catch reason {
     return stop(:no_calendar, report.refusal(field, reason))

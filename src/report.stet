@@ -5,7 +5,7 @@ import ./calendar { Calendar }
 import ./calendar_file { Published }
 import ./changes
 import ./chart
-import ./field { EquipmentId, Field }
+import ./field { EquipmentId, Field, JobId }
 import ./fitting { NoCalendar, Overbooking }
 import ./forecast { Forecast }
 
@@ -37,14 +37,29 @@ pub fn refusal(field: Field, reason: NoCalendar) -> Text {
       "no calendar exists: crew {name} has {work} of work {span}, and can do {available}"
     }
     :clash([job]) => {
-      "no calendar exists: {json.quote(field.jobs[job].name)} doesn't fit around its crew's days away"
+      "no calendar exists: {job_names(field, [job])} doesn't fit around its crew's days away"
     }
     :clash(jobs) => {
-      names = jobs.map(id => json.quote(field.jobs[id].name)).join(", ")
+      names = job_names(field, jobs)
       "no calendar exists: their windows, crews and backups leave no room for all of {names}"
     }
     :gave_up => "found no calendar, though one may exist: raise --effort, or widen some windows"
+    :too_late(job) => "no calendar exists: {job_names(field, [job])} has too little window left"
+    :begun_outside_window(job) => {
+      "no calendar exists: {job_names(field, [job])} has begun, and runs outside its window"
+    }
+    :begun_clash([job]) => {
+      "no calendar exists: {job_names(field, [job])} has begun, and runs into its crew's days away"
+    }
+    :begun_clash(jobs) => {
+      names = job_names(field, jobs)
+      "no calendar exists: {names} have begun, and clash over a crew or a backup"
+    }
   }
+}
+
+fn job_names(field: Field, ids: [JobId]) -> Text {
+  ids.map(id => json.quote(field.jobs[id].name)).join(", ")
 }
 
 fn equipment_names(field: Field, ids: [EquipmentId]) -> Text {
