@@ -72,8 +72,7 @@ pub fn Draft.obstacles(self, id: JobId, start: Int, weights: [Int]) -> List<JobI
 
   crew = @field.jobs[id].crew
   run = @field.jobs[id].run_from(start)
-  var lifted =
-    @rivals[id].filter(rival => @run(rival) is some(days) and days.shared_with(run).count() > 0)
+  var lifted = @rivals[id].filter(rival => @run(rival) is some(days) and days.overlaps(run))
   for day in run.start..run.end {
     if @spare[crew][day] > 0 { continue }
     in_hand = @running[day].filter(other => @field.jobs[other].crew == crew)
@@ -89,6 +88,8 @@ pub fn Draft.obstacles(self, id: JobId, start: Int, weights: [Int]) -> List<JobI
 pub fn Draft.is_kept(self, id: JobId) -> Bool {
   @starts[id] is not none and @starts[id] == @field.jobs[id].published
 }
+
+pub fn Draft.changed_jobs(self) -> List<JobId> { @field.job_ids().filter(id => not @is_kept(id)) }
 
 pub fn Draft.run(self, id: JobId) -> Days? { @field.jobs[id].run_from(try @starts[id]) }
 

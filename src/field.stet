@@ -21,6 +21,8 @@ pub fn Days.shared_with(self, other: Days) -> Days {
   Days { start: max(@start, other.start), end: min(@end, other.end) }
 }
 
+pub fn Days.overlaps(self, other: Days) -> Bool { @shared_with(other).count() > 0 }
+
 // Gas enters the field at wells, and leaves it for customers at outlets.
 pub type Connection =
   | well(to: JunctionId)

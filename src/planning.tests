@@ -42,3 +42,32 @@ test "a published job doesn't make way for a new one that has other days" {
   field.jobs[0].published = 0
   expect settled(field) == [0, 2]
 }
+
+test "a new job finds the one place in a year where it moves just one job, by a day" {
+  // The crew has two days off after each of its pinned jobs, and the new one needs three.
+  var field = field_of([(:well(0), 5)])
+  field.day_count = 360
+  for id in 0..60 {
+    add_job(edit field, 0, days: 4, crew: 0, start: 6 * id, end: 6 * id + 4)
+    field.jobs[id].published = 6 * id
+  }
+
+  free = each(7, 41)
+  field.jobs[free].window.end = field.day_count
+  add_job(edit field, 0, days: 3, crew: 0, end: field.day_count)
+  draft = plan(field)
+  expect draft.changed_jobs() == [free, 60] and draft.starts[free] == 6 * free + 1
+}
+
+test "a shutdown that has to move stays together, as near as it can" {
+  var field = field_of([(:well(0), 10), (:compressor(0, 1), 99), (:outlet(1), 99)], [(2, 5)])
+  field.day_count = 200
+  field.commitments[0].days.start = 97
+  field.commitments[0].days.end = 103
+  for id in 0..3 {
+    add_job(edit field, id, days: 2, crew: id, end: field.day_count)
+    field.jobs[id].published = 100
+  }
+
+  expect plan(field).finish().starts == [103, 103, 103]
+}

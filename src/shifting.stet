@@ -28,7 +28,11 @@ pub fn improve(edit draft: Draft, rounds: Int) {
 
   var search = Search { costs: Costs(draft.field), rng: random.new(1) }
   search.settle(edit draft)
-  for _ in 0..rounds { search.play_round(edit draft) }
+  is_revision = draft.field.is_revision()
+  for _ in 0..rounds {
+    search.play_round(edit draft)
+    if is_revision { search.revisit(edit draft) }
+  }
 
   search.settle(edit draft)
 }
@@ -71,11 +75,36 @@ fn Search.play_round(edit self, edit draft: Draft) {
   leader = @rng.below(draft.starts.size)
   target =
     @rng.between(draft.field.jobs[leader].window.start, draft.field.jobs[leader].last_start())
-  @regroup(edit draft, @choose_group(draft, leader, target), target)
+  at_target = jobs_during(draft, draft.field.jobs[leader].run_from(target))
+  nearby = at_target.union(jobs_during(draft, placed_run(draft, leader))).keys()
+  @regroup(edit draft, @choose_group(draft, leader, target, nearby), target)
 
   // These odds keep a round's average work the same, however large the crowd is.
   crowd = @choose_crowd(draft, leader)
   if @rng.below(3 * crowd.size) == 0 { @regroup(edit draft, crowd, none) }
+}
+
+// Most of a revision stays put, so this round is just for the jobs that moved or are new. Half the
+// time a moved job is sent on or beside its published day, where there's often nearly room for it.
+fn Search.revisit(edit self, edit draft: Draft) {
+  proved require @costs.field == draft.field
+  claim @has_improved(draft, old draft)
+
+  changed = draft.changed_jobs()
+  leader = @rng.choice(changed) else return
+  job = draft.field.jobs[leader]
+  target = if job.published is some(day) and @rng.chance(0.5) {
+    beside = day + @rng.between(-1, 1) * @rng.between(1, job.duration)
+    beside.clamp(job.window.start, job.last_start())
+  } else {
+    @rng.between(job.window.start, job.last_start())
+  }
+
+  run = placed_run(draft, leader)
+  related = changed.filter(
+    other => draft.can_obstruct(other, leader) or placed_run(draft, other).overlaps(run)
+  )
+  @regroup(edit draft, @choose_group(draft, leader, target, related), target)
 }
 
 // Lifts a group of jobs and refits them. That's undone if it costs more. A tie is kept, as it may
@@ -108,14 +137,19 @@ fn Search.regroup(edit self, edit draft: Draft, group: [JobId], target: Int?) {
   }
 }
 
-// The leader, and then in random order all that may block its target and some that share its days.
-fn Search.choose_group(edit self, draft: Draft, leader: JobId, target: Int) -> List<JobId> {
+// The leader, and then in random order all that may block its target and some of the `others`.
+fn Search.choose_group(
+  edit self,
+  draft: Draft,
+  leader: JobId,
+  target: Int,
+  others: [JobId],
+) -> List<JobId> {
   at_target = jobs_during(draft, draft.field.jobs[leader].run_from(target))
-  nearby = at_target.union(jobs_during(draft, placed_run(draft, leader))).keys()
   var chosen = Set<JobId>.of([leader])
   chosen.extend(at_target.keys().filter(job => draft.can_obstruct(job, leader)))
   count = @rng.between(0, max_companions)
-  chosen.extend(@rng.sample(nearby, count))
+  chosen.extend(@rng.sample(others, count))
 
   var group = chosen.keys()
   @rng.shuffle(edit group[1..])
