@@ -25,12 +25,8 @@ pub data Overbooking { crew: CrewId, days: Days, needed: Int, available: Int }
 // A revision starts from as much of the published calendar as it can.
 pub fn first_draft(field: Field, effort: Int = 1) -> Draft {
   if as_published(field) is some(draft) { return draft }
-  if field.is_revision()
-      and mending.mend(field, effort * mending_turns_per_job * field.jobs.size) is some(mended) {
-    return mended
-  }
-
-  search(field, effort * packing_tries, effort * dead_ends)
+  mending_turns = effort * mending_turns_per_job * field.jobs.size
+  search(field, effort * packing_tries, effort * dead_ends, mending_turns)
 }
 
 // The published calendar, if it has every job and still keeps the rules.
@@ -44,12 +40,13 @@ fn as_published(field: Field) -> Draft? {
   draft
 }
 
-fn search(field: Field, max_packing_tries: Int, max_dead_ends: Int) -> Draft {
+fn search(field: Field, max_packing_tries: Int, max_dead_ends: Int, max_turns: Int = 0) -> Draft {
   // Backtracking would have to try every order of an overbooked crew's jobs.
   for crew in 0..field.crews.size {
     if find_overbooking(field, crew) is some(found) { fail NoCalendar.overbooked(found) }
   }
 
+  if field.is_revision() and mending.mend(field, max_turns) is some(mended) { return mended }
   if packing.pack(field, max_packing_tries) is some(packed) { return packed }
 
   var draft = Draft(field)

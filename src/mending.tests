@@ -26,3 +26,15 @@ test "a new job bumps only the job that's in its way" {
 test "two jobs don't go on bumping each other when a third has to move" {
   expect mend(random_revision(-133_393_170, 4), 400) is not none
 }
+
+test "a new job bumps the one job that has somewhere to go, and doesn't set off a chain" {
+  var field = field_of([(:well(0), 5)])
+  for id in 0..6 {
+    add_job(edit field, 0, days: 1, crew: 0, start: id, end: id + 2)
+    field.jobs[id].published = id
+  }
+
+  add_job(edit field, 0, days: 1, crew: 0, end: 6)
+  draft = mend(field, 1_000) else panic("the last job can wait a day")
+  expect draft.changed_jobs() == [5, 6]
+}
