@@ -28,6 +28,15 @@ pub fn Draft.new(field: Field) -> Draft {
   }
 }
 
+// Returns a draft with every job placed. The starts have to keep the rules.
+pub fn Draft.of(field: Field, starts: [Int]) -> Draft {
+  from field
+
+  var draft = Draft(field)
+  for id, start in starts { draft.place(id, start) }
+  draft
+}
+
 fn are_rivals(field: Field, first: Job, second: Job) -> Bool {
   takes_backup_of(field, first, second) or takes_backup_of(field, second, first)
 }

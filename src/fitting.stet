@@ -34,10 +34,7 @@ fn as_published(field: Field) -> Draft? {
   var starts = List<Int>()
   for job in field.jobs { starts.push(try job.published) }
   calendar = try Calendar.of(field, starts)
-
-  var draft = Draft(field)
-  for id, start in calendar.starts { draft.place(id, start) }
-  draft
+  Draft.of(field, calendar.starts)
 }
 
 fn search(field: Field, max_packing_tries: Int, max_dead_ends: Int, max_turns: Int = 0) -> Draft {

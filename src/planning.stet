@@ -1,4 +1,5 @@
 // The whole search: first for any calendar, and then for a better one.
+import ./costs { Costs }
 import ./draft { Draft }
 import ./field { Field }
 import ./fitting
@@ -7,7 +8,34 @@ import ./shifting
 fn shifting_rounds(job_count: Size) -> Int { 2_000 + 20 * job_count }
 
 pub fn plan(field: Field, effort: Int = 1) -> Draft {
+  draft = fit_and_shift(field, effort)
+  if not field.is_revision() or shortfall(draft) == 0 { return draft }
+
+  // Promises come before moves, and a search that avoids moves can miss a way to keep them.
+  var fresh = Draft.of(field, starts_afresh(field, effort) else return draft)
+  if shortfall(fresh) >= shortfall(draft) { return draft }
+
+  shifting.improve(edit fresh, effort * shifting_rounds(field.jobs.size))
+  fresh
+}
+
+fn fit_and_shift(field: Field, effort: Int) -> Draft {
   var draft = fitting.first_draft(field, effort)
   shifting.improve(edit draft, effort * shifting_rounds(field.jobs.size))
   draft
+}
+
+// The calendar that would be planned if none had been published, unless that search gives up.
+fn starts_afresh(field: Field, effort: Int) -> List<Int>? {
+  var unpublished = copy field
+  for edit job in unpublished.jobs { job.published = none }
+  draft = fit_and_shift(unpublished, effort) catch _ { return none }
+  draft.finish().starts
+}
+
+// The promised gas that the draft's jobs keep from being delivered.
+fn shortfall(draft: Draft) -> Int {
+  var costs = Costs(draft.field), total = 0
+  for day, jobs in draft.running { total += costs.of_day(day, jobs).shortfall }
+  total
 }

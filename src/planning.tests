@@ -1,4 +1,6 @@
 import random
+import ./field { Connection }
+import ./flow { Volume }
 import ./model
 import ./samples { add_job, field_of, random_revision, random_workload }
 
@@ -70,4 +72,25 @@ test "a shutdown that has to move stays together, as near as it can" {
   }
 
   expect plan(field).finish().starts == [103, 103, 103]
+}
+
+// Three busy crews work on six wells, which have little gas to spare.
+fn hard_pressed(seed: Int) -> Field {
+  var rng = random.new(seed), equipment: List<(Connection, Volume)> = [(:outlet(0), 999)]
+  for _ in 0..6 { equipment.push((:well(0), rng.between(10, 40))) }
+  var field = field_of(equipment, [(0, 130)])
+  field.day_count = 20
+  for id in 0..12 {
+    add_job(edit field, rng.between(1, 6), rng.between(1, 4), id % 3, rng.below(4), field.day_count)
+  }
+
+  field
+}
+
+test "a revision is no further short than a calendar that's planned afresh" {
+  set_time_limit(120s)
+  var field = hard_pressed(each(30..40))  // Avoiding moves leaves some of these short.
+  afresh = model.cost(field, plan(field).finish().starts).0
+  for id in 0..field.jobs.size { field.jobs[id].published = 3 + id / 3 * 4 }
+  expect model.cost(field, plan(field).finish().starts).0 <= afresh
 }

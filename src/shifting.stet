@@ -29,9 +29,12 @@ pub fn improve(edit draft: Draft, rounds: Int) {
   var search = Search { costs: Costs(draft.field), rng: random.new(1) }
   search.settle(edit draft)
   is_revision = draft.field.is_revision()
-  for _ in 0..rounds {
-    search.play_round(edit draft)
-    if is_revision { search.revisit(edit draft) }
+  for round in 0..rounds {
+    if is_revision and round % 2 == 0 {
+      search.revisit(edit draft)
+    } else {
+      search.play_round(edit draft)
+    }
   }
 
   search.settle(edit draft)
