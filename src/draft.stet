@@ -84,10 +84,12 @@ pub fn Draft.obstacles(self, id: JobId, start: Int, weights: [Int]) -> List<JobI
   var lifted = @rivals[id].filter(rival => @run(rival) is some(days) and days.overlaps(run))
   for day in run.start..run.end {
     if @spare[crew][day] > 0 { continue }
-    in_hand = @running[day].filter(other => @field.jobs[other].crew == crew)
-    if not in_hand.any(other => lifted.has(other)) {
-      lifted.push(try in_hand.min_by(other => weights[other]))
+    if lifted.any(other => @field.jobs[other].crew == crew and @running[day].has(other)) {
+      continue
     }
+
+    in_hand = @running[day].filter(other => @field.jobs[other].crew == crew)
+    lifted.push(try in_hand.min_by(other => weights[other]))
   }
 
   lifted

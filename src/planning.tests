@@ -94,3 +94,17 @@ test "a revision is no further short than a calendar that's planned afresh" {
   for id in 0..field.jobs.size { field.jobs[id].published = 3 + id / 3 * 4 }
   expect model.cost(field, plan(field).finish().starts).0 <= afresh
 }
+
+test "one job moves to keep a promise, sooner than the twelve that share its days" {
+  var field = field_of([(:well(0), 10), (:well(0), 10), (:outlet(0), 99)], [(2, 10)])
+  field.day_count = 40
+  field.commitments[0].days.end = field.day_count
+  for id in 0..12 {
+    add_job(edit field, 0, days: 1, crew: 0, end: field.day_count)
+    field.jobs[id].published = id
+  }
+
+  add_job(edit field, 1, days: 12, crew: 1, end: field.day_count)
+  field.jobs[12].published = 0
+  expect plan(field).changed_jobs() == [12]
+}

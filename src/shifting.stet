@@ -16,6 +16,9 @@ part proofs/shifting
 // A job that's sent to a random start is lifted with up to this many that aren't in its way.
 const max_companions = 10
 
+// Up to this many jobs at a time make way for others to go back to their published days.
+const max_exchanged = 4
+
 // The same draft always gives the same result, in which no job would be cheaper on other days.
 pub fn improve(edit draft: Draft, rounds: Int) {
   claim draft.field == old draft.field and is_no_worse(draft.field, draft.starts, old draft.starts)
@@ -108,6 +111,9 @@ fn Search.revisit(edit self, edit draft: Draft) {
     other => draft.can_obstruct(other, leader) or placed_run(draft, other).overlaps(run)
   )
   @regroup(edit draft, @choose_group(draft, leader, target, related), target)
+
+  exchange = @choose_exchange(draft, leader, changed) else return
+  if @rng.below(exchange.size) == 0 { @regroup(edit draft, exchange, none) }
 }
 
 // Lifts a group of jobs and refits them. That's undone if it costs more. A tie is kept, as it may
@@ -174,6 +180,24 @@ fn Search.choose_crowd(edit self, draft: Draft, leader: JobId) -> List<JobId> {
   @rng.shuffle(edit crowd)
   crowd.sort_by(job => -draft.field.jobs[job].duration)
   crowd
+}
+
+// A few jobs that run on a moved job's published days, after all those that moved off their days.
+// If the few make way, the many may go back, though none could alone.
+fn Search.choose_exchange(edit self, draft: Draft, moved: JobId, changed: [JobId]) -> List<JobId>? {
+  job = draft.field.jobs[moved]
+  vacated = (try job.published_run()).shared_with(job.window)
+  count = @rng.between(1, max_exchanged)
+  few = @rng.sample(jobs_during(draft, vacated).keys(), count)
+  if few.is_empty() { return none }
+
+  var group = changed.filter(
+    id => draft.field.jobs[id].published_run() is some(run)
+      and few.any(other => placed_run(draft, other).overlaps(run))
+  )
+  @rng.shuffle(edit group)
+  for id in few { group.push_unique(id) }
+  group
 }
 
 // Places each job where it's cheapest, except that the first goes nearest to any target. Returns
