@@ -274,7 +274,12 @@ fn Search.cheapest_starts(edit self, draft: Draft, id: JobId, open: [Int]) -> Li
 
     price = Price.of(job, start, Cost.total(daily.last_items(job.duration)))
     proof days_add_up(draft, id, start, daily[daily.size - job.duration..])
+    proof a_job_adds_its_own_move(draft, id, start)
     prove is_price(price, draft, id, start)
+    prove every best in cheapest { ranks_agree(draft, id, start, price, best, least) } by {
+      ranks_order_starts(draft, id, start, price, best, least)
+    }
+
     if cheapest.is_empty() or price.rank(move_cost) < least.rank(move_cost) {
       cheapest.clear()
       least = price
@@ -295,6 +300,7 @@ fn Search.cost_in_place(edit self, draft: Draft, job: JobId) -> Price {
   cost = @costs.of_run(job, run, draft.running)
   proof a_job_adds_its_own_days(draft, job, run.start, :promised, draft.field.day_count)
   proof a_job_adds_its_own_days(draft, job, run.start, :all, draft.field.day_count)
+  proof a_job_adds_its_own_move(draft, job, run.start)
   prove draft.starts.with_item_at(job, run.start) == draft.starts
   Price.of(draft.field.jobs[job], run.start, cost)
 }

@@ -99,3 +99,43 @@ proof fn days_add_up(draft: Draft, job: JobId, start: Int, daily: [Cost]) {
   a_job_adds_its_own_days(draft, job, start, :promised, field.day_count)
   a_job_adds_its_own_days(draft, job, start, :all, field.day_count)
 }
+
+proof fn a_job_adds_its_own_move(draft: Draft, job: JobId, start: Int) {
+  spec field = draft.field
+
+  require job < field.jobs.size
+
+  claim moved_jobs(field, draft.starts.with_item_at(job, start))
+      - moved_jobs(field, draft.starts.with_item_at(job, none))
+    == if field.jobs[job].is_moved_at(start) { 1 } else { 0 }
+}
+
+// Of two starts, the one with the lower rank is as cheap as any start that the other is.
+spec fn ranks_agree(
+  draft: Draft,
+  job: JobId,
+  start: Int,
+  price: Price,
+  best: Int,
+  least: Price,
+) -> Bool {
+  is_lower = price.rank(draft.field.move_cost) < least.rank(draft.field.move_cost)
+  (is_lower or is_as_cheap(draft, job, best, start))
+    and if is_lower or price == least {
+      every other: Int {
+        if is_as_cheap(draft, job, best, other) { is_as_cheap(draft, job, start, other) }
+      }
+    }
+}
+
+proof fn ranks_order_starts(
+  draft: Draft,
+  job: JobId,
+  start: Int,
+  price: Price,
+  best: Int,
+  least: Price,
+) {
+  require is_price(price, draft, job, start) and is_price(least, draft, job, best)
+  claim ranks_agree(draft, job, start, price, best, least)
+}
