@@ -4,7 +4,7 @@ import ./field { CrewId, Days, EquipmentId, Field, Job, JobId }
 pub type Calendar { pub readonly field: read Field, pub readonly starts: List<Int> }
   claim keeps_rules(@field, @starts)
 
-spec fn keeps_rules(field: Field, starts: [Int]) -> Bool {
+pub spec fn keeps_rules(field: Field, starts: [Int]) -> Bool {
   starts.size == field.jobs.size
     and (every id, job in field.jobs {
       0 <= job.window.start <= starts[id]
@@ -13,6 +13,12 @@ spec fn keeps_rules(field: Field, starts: [Int]) -> Bool {
     and every day in 0..field.day_count {
       keeps_backups(field, starts, day) and keeps_crews(field, starts, day)
     }
+}
+
+// The published calendar has every job, and still keeps the rules.
+pub spec fn can_keep_published(field: Field) -> Bool {
+  (every job in field.jobs { job.published is not none })
+    and keeps_rules(field, field.jobs.map(job => job.published else 0))
 }
 
 spec fn is_running(field: Field, starts: [Int], id: Int, day: Int) -> Bool {

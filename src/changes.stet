@@ -17,14 +17,41 @@ pub fn Why.word(self) -> Str {
 
 pub data Change { job: JobId, why: Why }
 
+spec fn has_changed(calendar: Calendar, job: JobId) -> Bool {
+  job < calendar.field.jobs.size and calendar.field.jobs[job].published != calendar.starts[job]
+}
+
 // The jobs that moved or are new, in the calendar's order. The calendar has to be one that the
 // search settled, so that no job moved for nothing.
 pub fn moved_or_new(calendar: Calendar) -> List<Change> {
+  claim every id: JobId {
+    result.count(change => change.job == id) == if has_changed(calendar, id) { 1 } else { 0 }
+  }
+
+  claim every change in result {
+    calendar.field.jobs.get(change.job) is some(job)
+      and (change.why is :new) == (job.published is none)
+  }
+
   field = calendar.field
   jobs = field.job_ids()
   running = List.filled_by(field.day_count, day => jobs.filter(id => calendar.run(id).has(day)))
   var costs = Costs(field), changes = List<Change>()
-  for job in calendar.starting_order() {
+  order = calendar.starting_order()
+  prove every id: JobId {
+    jobs.count(job => job == id) == if id < jobs.size { 1 } else { 0 }
+  }
+
+  prove every id: JobId {
+    order.count(job => job == id) == jobs.count(job => job == id)
+  }
+
+  for at, job in order {
+    invariant every id: JobId {
+      changes.count(change => change.job == id)
+        == if has_changed(calendar, id) { order[..at].count(done => done == id) } else { 0 }
+    }
+
     match field.jobs[job].published {
       none => changes.push(Change { job, why: :new })
       some(day) => if day != calendar.starts[job] {
@@ -55,6 +82,11 @@ fn why_not(
 
 // The entries whose names are no job's, in the published order.
 pub fn dropped(field: Field, published: Published) -> Published {
+  claim every name: Text {
+    result.get(name)
+      == if any job in field.jobs { job.name == name } { none } else { published.get(name) }
+  }
+
   var left = copy published
   left.retain((name, _) => not field.jobs.any(job => job.name == name))
   left

@@ -31,6 +31,8 @@ pub fn Draft.new(field: Field) -> Draft {
 // Returns a draft with every job placed. The starts have to keep the rules.
 pub fn Draft.of(field: Field, starts: [Int]) -> Draft {
   from field
+  claim result.field == field
+  claim every id, start in starts { result.starts.get(id) == some(some(start)) }
 
   var draft = Draft(field)
   for id, start in starts { draft.place(id, start) }
@@ -130,6 +132,7 @@ pub fn Draft.lift(edit self, id: JobId) {
 
 pub fn Draft.finish(self) -> Calendar {
   claim result.field == @field
+  claim every id, start in result.starts { @starts[id] == start }
   claim every day: Int { result.running_on(day) == running_on(@field, @starts, day) }
 
   starts = @starts.map(start => start else panic("every job has been placed"))

@@ -1,6 +1,6 @@
 // Finds a first calendar that keeps the rules, whatever it costs, or says why there's none.
 import ./backtracking
-import ./calendar { Calendar }
+import ./calendar { Calendar, can_keep_published }
 import ./draft { Draft }
 import ./field { CrewId, Days, Field, JobId }
 import ./mending
@@ -24,6 +24,10 @@ pub data Overbooking { crew: CrewId, days: Days, needed: Int, available: Int }
 
 // A revision starts from as much of the published calendar as it can.
 pub fn first_draft(field: Field, effort: Int = 1) -> Draft {
+  claim if can_keep_published(field) {
+    succeeds and result.field == field and result.starts == field.jobs.map(job => job.published)
+  }
+
   if as_published(field) is some(draft) { return draft }
   mending_turns = effort * mending_turns_per_job * field.jobs.size
   search(field, effort * packing_tries, effort * dead_ends, mending_turns)
@@ -31,8 +35,15 @@ pub fn first_draft(field: Field, effort: Int = 1) -> Draft {
 
 // The published calendar, if it has every job and still keeps the rules.
 fn as_published(field: Field) -> Draft? {
+  claim if can_keep_published(field) {
+    result is some(draft)
+      and draft.field == field
+      and draft.starts == field.jobs.map(job => job.published)
+  }
+
   var starts = List<Int>()
   for job in field.jobs { starts.push(try job.published) }
+  prove starts == field.jobs.map(job => job.published else 0)
   calendar = try Calendar.of(field, starts)
   Draft.of(field, calendar.starts)
 }

@@ -1,13 +1,21 @@
 // The whole search: first for any calendar, and then for a better one.
+import ./calendar { can_keep_published }
 import ./costs { Costs }
 import ./draft { Draft }
 import ./field { Field }
 import ./fitting
+import ./losses { is_no_worse, loss_before, marked, plan_loss, running_on }
 import ./shifting
 
 fn shifting_rounds(job_count: Size) -> Int { 2_000 + 20 * job_count }
 
+spec fn is_no_worse_than_published(field: Field, draft: Draft) -> Bool {
+  draft.field == field and is_no_worse(field, draft.starts, field.jobs.map(job => job.published))
+}
+
 pub fn plan(field: Field, effort: Int = 1) -> Draft {
+  claim if can_keep_published(field) { succeeds and is_no_worse_than_published(field, result) }
+
   draft = fit_and_shift(field, effort)
   if not field.is_revision() or shortfall(draft) == 0 { return draft }
 
@@ -20,6 +28,8 @@ pub fn plan(field: Field, effort: Int = 1) -> Draft {
 }
 
 fn fit_and_shift(field: Field, effort: Int) -> Draft {
+  claim if can_keep_published(field) { succeeds and is_no_worse_than_published(field, result) }
+
   var draft = fitting.first_draft(field, effort)
   shifting.improve(edit draft, effort * shifting_rounds(field.jobs.size))
   draft
@@ -35,7 +45,16 @@ fn starts_afresh(field: Field, effort: Int) -> List<Int>? {
 
 // The promised gas that the draft's jobs keep from being delivered.
 fn shortfall(draft: Draft) -> Int {
+  claim result == plan_loss(draft.field, draft.starts, :promised)
+
   var costs = Costs(draft.field), total = 0
-  for day, jobs in draft.running { total += costs.of_day(day, jobs).shortfall }
+  for day, jobs in draft.running {
+    invariant costs.field == draft.field
+      and total == loss_before(draft.field, draft.starts, day, :promised)
+
+    prove marked(draft.field, jobs) == running_on(draft.field, draft.starts, day)
+    total += costs.of_day(day, jobs).shortfall
+  }
+
   total
 }

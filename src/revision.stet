@@ -1,20 +1,56 @@
 // What a published calendar means for a field's jobs.
 import time
+import ./calendar { can_keep_published, keeps_rules }
 import ./calendar_file { Published }
 import ./field { Days, Field, Job }
 import ./fitting { NoCalendar }
 
 // Gives each job the day that was published under its name, if any.
 pub fn recall(edit field: Field, published: Published) {
+  claim field == Field { ..old field, jobs: field.jobs } and field.jobs.size == old field.jobs.size
+  claim every id, job in field.jobs {
+    job == Job { ..(old field).jobs[id], published: job.published }
+      and match published.get(job.name) {
+        none => job.published is none
+        some(date) => job.published == time.days_between(field.first_date, date)
+      }
+  }
+
   first_date = field.first_date
   for edit job in field.jobs {
     job.published = published.get(job.name).map(date => time.days_between(first_date, date))
   }
 }
 
+// A job that has begun keeps its first day, and no other job starts before today.
+spec fn keeps_the_past(field: Field, starts: [Int], today: Int) -> Bool {
+  starts.size == field.jobs.size and every id, job in field.jobs {
+    if job.published is some(day) and day < today { starts[id] == day } else { starts[id] >= today }
+  }
+}
+
+spec fn differs_only_in_windows(field: Field, other: Field) -> Bool {
+  field == Field { ..other, jobs: field.jobs }
+    and field.jobs.size == other.jobs.size
+    and every id, job in field.jobs { job == Job { ..other.jobs[id], window: job.window } }
+}
+
 // Narrows each job's window to what's left of it today. The search and the check of its calendar
 // then need to know nothing about work that has begun.
 pub fn advance_to(edit field: Field, today: Int) {
+  claim differs_only_in_windows(field, old field)
+  claim every starts: List<Int> {
+    if succeeds and keeps_rules(field, starts) { keeps_the_past(old field, starts, today) }
+  }
+
+  // No window grows, and a published calendar that worked still does.
+  claim every id, job in field.jobs {
+    (old field).jobs[id].window.start <= job.window.start
+      and job.window.end <= (old field).jobs[id].window.end
+  }
+
+  claim if succeeds and can_keep_published(old field) { can_keep_published(field) }
+
   for id in 0..field.jobs.size {
     job = field.jobs[id]
     window = window_left(job, today)
