@@ -1,5 +1,5 @@
 #!/usr/bin/env python3
-"""Schedules a year's 210 jobs on 180 wells, and checks the printed report against the field."""
+"""Schedules a year's 210 jobs on 180 wells, checks the report against the field, and revises it."""
 import collections
 import datetime
 import json
@@ -50,7 +50,7 @@ field = {
               for name in sorted({job["crew"] for job in jobs.values()})],
     "jobs": list(jobs.values()),
 }
-command = [os.environ["PROGRAM"], "-"] + [f"--flows={date}" for date in dates]
+command = [os.environ["PROGRAM"], "-", "--save=calendar.json"] + [f"--flows={date}" for date in dates]
 report = subprocess.check_output(command, input=json.dumps(field), text=True)
 
 
@@ -91,3 +91,39 @@ floor = sum(520 * jobs[f"K{pad}"]["days"] for pad in range(PADS))
 print(f"lost {total[3]}, against a floor of {floor}")
 assert floor <= int(total[3]) <= 1.05 * floor
 assert "Every promise is kept" in report
+
+
+def saved():
+    with open("calendar.json") as file:
+        return json.load(file)
+
+
+def revise(*options):
+    """Revises the saved calendar, checks CHANGES against the file, and returns the moved jobs."""
+    global report
+    before = saved()
+    field["jobs"] = list(jobs.values())
+    report = subprocess.check_output([*command[:3], "--published=calendar.json", *options],
+                                     input=json.dumps(field), text=True)
+    after = saved()
+    assert after == {name: first for name, first, *_ in rows("CALENDAR")}
+    changed = {name for name in after if after[name] != before.get(name)}
+    assert sorted(row[0] for row in rows("CHANGES")[:-1]) == sorted(changed)
+    assert "Every promise is kept" in report
+    return changed & before.keys()
+
+
+add_job("X0", 3, "mechanics0")
+assert not revise()
+
+# A crew is called away for a month, on the day that it was to begin a compressor's job.
+published = saved()
+today = min(published[f"K{pad}"] for pad in range(0, PADS, HUBS))
+field["crews"][0]["away"] = [{"from": today, "to": dates[dates.index(today) + 30]}]
+moved = revise(f"--today={today}")
+# Three of its jobs have to move, and what's left of K0's window is full, so one more makes way.
+assert len(moved) == 4 and moved > {"K0", "K6", "K24"}
+
+sheltering = revise(f"--today={today}", "--move-cost=10")
+assert sheltering
+assert all(published[name] >= today and saved()[name] >= today for name in moved | sheltering)
