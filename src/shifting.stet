@@ -33,6 +33,8 @@ pub fn improve(edit draft: Draft, rounds: Int) {
   search.settle(edit draft)
   is_revision = draft.field.is_revision()
   for round in 0..rounds {
+    invariant search.has_improved(draft, old draft)
+
     if is_revision and round % 2 == 0 {
       search.revisit(edit draft)
     } else {
