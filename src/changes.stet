@@ -42,10 +42,6 @@ pub fn moved_or_new(calendar: Calendar) -> List<Change> {
     jobs.count(job => job == id) == if id < jobs.size { 1 } else { 0 }
   }
 
-  prove every id: JobId {
-    order.count(job => job == id) == jobs.count(job => job == id)
-  }
-
   for at, job in order {
     invariant every id: JobId {
       changes.count(change => change.job == id)

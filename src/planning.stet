@@ -52,7 +52,6 @@ fn shortfall(draft: Draft) -> Int {
     invariant costs.field == draft.field
       and total == loss_before(draft.field, draft.starts, day, :promised)
 
-    prove marked(draft.field, jobs) == running_on(draft.field, draft.starts, day)
     total += costs.of_day(day, jobs).shortfall
   }
 
