@@ -42,3 +42,6 @@ None.
 - A job that's published for the `--today` date itself hasn't begun.
 - A job that has begun can't move even if its day is outside the plan or its window, so then there's no calendar. One that's no longer in the field is just dropped.
 - A job that's longer than its whole window is bad input (exit 2), even if it has begun and overrun.
+- A blank name in a published calendar counts as unprintable, as it does in a field.
+- `--save` lists the jobs in the field's order, one on each line. It exits with 2 if it names the field's own file.
+- A Shift has no commas, however many days it is.

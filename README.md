@@ -7,7 +7,7 @@ Schedules a gas field's maintenance. It overlaps shutdowns that cost nothing ext
     tmp/outages examples/ridge.json --flows 2027-06-02    # also show that day's routing
     tmp/outages examples/ridge.json --effort 10           # search ten times as long
 
-It exits with 0 if it prints a calendar, even one with short days, 1 if it finds none, 2 for bad input and 3 if the report was lost. A closed pipe ends it with 141.
+It exits with 0 if it prints a calendar, even one with short days, 1 if it finds none, 2 for bad input and 3 if the report was lost or the calendar couldn't be saved. A closed pipe ends it with 141.
 
 ## The report
 In the example, compressor K1's overhaul idles three wells, so they're serviced in the same week. Here are some lines of its report.
@@ -36,6 +36,27 @@ In the example, compressor K1's overhaul idles three wells, so they're serviced 
 - **Normal** is what the day could deliver with nothing out, and **Lost** is that less **Deliverable**.
 - **Short** is promised gas that can't be delivered. The **bottleneck** is the equipment, full or out, that stands between the wells and those who go short. If there are several in a row, it's the one nearest to those customers. A dead end that no gas could come from isn't named, even while it's out. An outlet that's promised gas but has no route from any well is named after the equipment.
 
+## Revising a published calendar
+`--save` also writes the calendar to a file, as one JSON object of every job's first day, such as `{"K1 overhaul": "2027-06-02"}`. `--published` replans from such a file, and both may name the same one. Here K3's service began on May 24, and turns out to need four days and not two.
+
+    tmp/outages examples/ridge.json --save tmp/calendar.json
+    sed '/K3 service/s/"days": 2/"days": 4/' examples/ridge.json > tmp/overrun.json
+    tmp/outages tmp/overrun.json --published tmp/calendar.json --today 2027-05-25 --save tmp/calendar.json
+
+The report then has one more section.
+
+    CHANGES
+    Job        Published   Now         Shift  Why
+    K2 valves  2027-05-26  2027-05-28     +2  backup
+    Kept 7, moved 1, new 0, dropped 0.
+
+- **Why** is `new` for a job that wasn't published, and `dropped` for a name that's no longer a job. For a moved job, it's the first thing that would go wrong if that job alone went back: its `window`, its `crew`, a `backup`, more shortfall (`promises`) or more lost `gas`.
+- **The least shortfall still comes first.** Then come the fewest moved jobs, and then the least lost gas. New and dropped jobs aren't moves. Among equally good starts, a moved job gets the nearest to its published day, and then the earlier.
+- **`--move-cost N`** lets jobs move to save gas. After the shortfall, it looks for the least sum of lost gas and N for each moved job, and then the fewest moves. N is from 0 to 1000000000000.
+- **`--today DATE`** keeps each job that was published for a day before DATE where it is, and starts no other before DATE. Windows, crews and backups still bind every job, so an overrun may need its window widened. If jobs that have begun break a rule, or a job has too little window left, it exits with 1 and names them.
+
+Those two options need `--published`. The saved file is replaced whole, after the report is printed. It keeps what it held after exit 1 or 2, if it can't be written, or if the report was lost. A closed pipe, as with `| head`, doesn't stop the save.
+
 ## The field's file
 It's one JSON object, as in [examples/ridge.json](examples/ridge.json). Volumes are whole numbers per day, in any one unit. Every range of dates includes both ends. Members in *italics* may be left out.
 
@@ -54,6 +75,8 @@ A season that ends on `"02-28"` runs to the end of February, so `"03-01"` to `"0
 ## The search
 It looks for the least shortfall, and then the least lost gas. It moves single jobs, small groups and whole shutdowns, and no single job could be moved for a better calendar. But it may miss the very best, so a short day doesn't show that every calendar has one. If the work only just fits between the promises, try a higher `--effort`. The same file always gives the same calendar. A year with 210 jobs takes about 6 seconds, and two years with 500 about a minute.
 
+A revision starts from the published days, and is usually no slower. If its jobs leave a day short, the field is also planned afresh, which can double the time, and that calendar is the starting point if it's less short. A revision may also find a way to keep a promise that the first search missed, so a calendar with short days can change even though the field hasn't.
+
 If there's no calendar, it names an overbooked crew or the jobs that clash. It may find neither a calendar nor a reason, and then says that one may exist. That can happen if there's hardly a day to spare, or if the spare days are of no use, as with seven 3-day jobs in six 5-day weeks.
 
 ## What's proved, checked and tested
@@ -71,7 +94,13 @@ Except for the one about overlapping seasons, the proofs begin with the field as
 - The bottleneck holds the gas back: no more promised gas would get through if all other equipment were in service and of any size. A well's gas has a way to each piece of it that passes none of the others.
 
 **Proved of the search** (`improve` in src/shifting.stet):
-- Neither the whole search nor any round of it raises the plan's total shortfall, however much other gas that would save, or loses more gas unless it lowers the shortfall. The costs that it remembers are the true ones, and their total size has a limit. This relies on one check at run time, that a job which is lifted could go back where it was. A search that moved nothing would keep this rule too, so how good its calendars are is only tested.
+- Neither the whole search nor any round of it raises the plan's total shortfall, however much other gas or however many moves that would save. Unless it lowers the shortfall, it doesn't lose more gas, or in a revision, do worse by the order of moves and gas above. The costs that it remembers are the true ones, and their total size has a limit. This relies on one check at run time, that a job which is lifted could go back where it was. A search that moved nothing would keep this rule too, so how good its calendars are is only tested.
+
+**Proved of a revision** (src/revision.stet, `plan` in src/planning.stet, and src/changes.stet):
+- Each job's published day is the date under its name in the calendar that was read.
+- If the published calendar has every job and still keeps the rules, the search finds a calendar, and it's no worse than the published one.
+- `--today` only narrows windows, and every calendar that fits the narrowed ones leaves the jobs that have begun where they were and starts no other before that date. So the check below covers that rule on every run. That it refuses only a field with no calendar is only tested.
+- The changes that the report is given are exactly the jobs that moved or are new, each once, and the names that were dropped.
 
 **Checked on every run,** before anything is printed, by a check that's proved to accept just the calendars that keep these rules:
 - Equipment and its backup are never out together.
@@ -84,3 +113,5 @@ Except for the one about overlapping seasons, the proofs begin with the field as
 - That every piece of a bottleneck is needed to hold back gas from those who go short, is full or out, and is the nearest to them, and which outlets have no route. These are tested on random fields.
 - That the order of the commitments doesn't affect the calendar, on random fields.
 - That the search finds a calendar, that no single job could be moved for a better one, and its reasons for refusing a field. These are compared with trying every calendar, on small fields. Large shutdowns are tested on fields that are built around their best calendar.
+- That in a revision no single job has a better or a nearer start, that one added job which fits moves none, and the printing, order and reasons of CHANGES. These are compared with a slow model on random fields. How few jobs move is compared with trying every calendar, on small fields.
+- That the command passes its options to those steps, and reading and saving a calendar's file. Saving is tried with crashes, power cuts and a failing disk.

@@ -22,6 +22,13 @@ examples=$(dirname "$0")/../examples
 expect_exit 0 "$PROGRAM" "$examples/ridge.json"
 expect_text out 'Bottleneck: Trunk (out), Loop (full at 160)'
 
+# This is the revision that README.md shows.
+expect_exit 0 "$PROGRAM" "$examples/ridge.json" --save calendar.json
+sed '/K3 service/s/"days": 2/"days": 4/' "$examples/ridge.json" > overrun.json
+expect_exit 0 "$PROGRAM" overrun.json --published calendar.json --today 2027-05-25 --save calendar.json
+expect_text out 'K2 valves  2027-05-26  2027-05-28     +2  backup'
+expect_text calendar.json '"K2 valves": "2027-05-28"'
+
 expect_exit 2 "$PROGRAM" missing
 expect_text err 'no such file or folder'
 
