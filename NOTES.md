@@ -1,7 +1,7 @@
 # Notes
 
 ## Open questions about the spec
-None.
+- Should a run of short days go on when its bottleneck changes? The ticket that added runs calls days alike whatever their bottlenecks, and gives a run one Bottleneck line. But if a pipe is out for two days and then its well for two, no one line is true of all four, which breaks rule 6. So for now a run also ends where the Bottleneck line would change. That includes a change in just a "full at" figure, or to a bottleneck nearer the customers, since SPEC.md asks for each short day's bottleneck. To send fewer notices, an entry could have a dated Bottleneck line for each stretch.
 
 ## Rules that must always hold
 1. All the gas that enters a junction leaves it, in whole units.
@@ -19,6 +19,8 @@ None.
 13. Moving one job alone never gives a better calendar.
 14. Without `--move-cost`, adding one job that fits among the published ones, with no day short, moves none.
 15. The `--save` file holds what it held or the whole new calendar. After exit 1 or 2, or if it can't be written, it holds what it held.
+16. Every short day is in exactly one entry of SHORT DAYS, and no other day is in any.
+17. The entries' shortfalls add up to the total of Short in DAILY VOLUMES.
 
 ## Other rules
 - Every job is scheduled, even if a promise must be broken. The least total shortfall comes first, so any amount of unpromised gas is given up to deliver one more promised unit.
@@ -36,6 +38,7 @@ None.
 - A bottleneck leaves out equipment that no well's gas could get to, except through the rest of the bottleneck. It includes what supplies a customer who's served in full, if more from there would free gas for one who's short.
 - Of the starts that cost the same, given the other jobs, a published job gets the nearest to its published day, and then the earlier. Any other job gets the earliest.
 - `--flows` shows one of the best routings, and there may be others.
+- Consecutive short days are one entry if the same commitments go short, each getting the same amount of the same promise, and the "even with nothing out" figure and the Bottleneck line are the same. Nothing else ends a run.
 - The chart leaves out months that have no job. Their short days are still listed.
 - A file is refused for an unknown member, a repeated name, or volumes whose sum over the plan could pass 2^62.
 - Jobs are matched to a published calendar by their exact names, so a renamed job is one dropped and one new.
