@@ -218,11 +218,8 @@ test "the leap day has winter's capacities in every part of the report" with sce
     Total          255          255     0       180     20
 
     SHORT DAYS
-    2028-02-28 is short by 10 (10 even with nothing out)
-      Town gets 80 of 90
-      Bottleneck: W1 (full at 80)
-    2028-02-29 is short by 10 (10 even with nothing out)
-      Town gets 80 of 90
+    2028-02-28 to 2028-02-29 is short by 10 a day (10 even with nothing out), 20 in all
+      Town gets 80 of 90 a day, 20 short in all
       Bottleneck: W1 (full at 80)
 
     FLOWS ON 2028-02-29

@@ -5,9 +5,10 @@ import ./calendar { Calendar }
 import ./calendar_file { Published }
 import ./changes
 import ./chart
-import ./field { EquipmentId, Field, JobId }
+import ./field { Days, EquipmentId, Field, JobId }
 import ./fitting { NoCalendar, Overbooking }
 import ./forecast { Forecast }
+import ./shortages { Holdup, Shortage }
 
 // For each of `flow_days`, the report also shows what every piece of equipment carries.
 pub fn render(calendar: Calendar, flow_days: List<Int> = [], published: Published? = none) -> Text {
@@ -144,38 +145,49 @@ fn volume_row(label: Str, days: [Forecast]) -> List<Text> {
 }
 
 fn short_days(field: Field, days: [Forecast]) -> Text {
-  var text = ""
-  for number, day in days {
-    if day.shortfall() == 0 { continue }
+  runs = shortages.runs(days)
+  if runs.is_empty() { return "None. Every promise is kept.\n" }
 
-    text.add("{field.date(number)} is short by {day.shortfall().with_commas()}")
-    if day.normal_shortfall() > 0 {
-      text.add(" ({day.normal_shortfall().with_commas()} even with nothing out)")
+  runs.map(run => short_entry(field, run.days, run.shortage)).join("")
+}
+
+fn short_entry(field: Field, days: Days, shortage: Shortage) -> Text {
+  count = days.count()
+  var text = "{field.date(days.start)}"
+  if count > 1 { text.add(" to {field.date(days.end - 1)}") }
+  text.add(" is short by {shortage.shortfall.with_commas()}")
+  if count > 1 { text.add(" a day") }
+  if shortage.normal_shortfall > 0 {
+    text.add(" ({shortage.normal_shortfall.with_commas()} even with nothing out)")
+  }
+
+  if count > 1 {
+    text.add(", {(shortage.shortfall * count).with_commas()} in all")
+  }
+
+  text.add("\n")
+
+  for short in shortage.commitments {
+    name = field.commitments[short.id].name
+    text.add("  {name} gets {short.served.with_commas()} of {short.promised.with_commas()}")
+    if count > 1 {
+      text.add(" a day, {((short.promised - short.served) * count).with_commas()} short in all")
     }
 
     text.add("\n")
-    for id, served in day.planned.served {
-      promised = day.conditions.promises[id]
-      if served == promised { continue }
-      name = field.commitments[id].name
-      text.add("  {name} gets {served.with_commas()} of {promised.with_commas()}\n")
-    }
-
-    text.add("  Bottleneck: {bottleneck(field, day)}\n")
   }
 
-  if text.is_empty() { "None. Every promise is kept.\n" } else { text }
+  text + "  Bottleneck: {bottleneck(field, shortage.bottleneck)}\n"
 }
 
-fn bottleneck(field: Field, day: Forecast) -> Text {
-  limits = day.planned.bottleneck.map(id => {
-    name = field.equipment[id].name
-    capacity = day.conditions.capacities[id].with_commas()
-    if day.out.has(id) { "{name} (out)" } else { "{name} (full at {capacity})" }
+fn bottleneck(field: Field, holdups: [Holdup]) -> Text {
+  causes = holdups.map(holdup => match holdup {
+    :out(id) => "{field.equipment[id].name} (out)"
+    :full(id, capacity) => "{field.equipment[id].name} (full at {capacity.with_commas()})"
+    :no_route(id) => "no route from any well to {field.equipment[id].name}"
   })
 
-  gaps = day.cut_off_outlets.map(id => "no route from any well to {field.equipment[id].name}")
-  (limits + gaps).join(", ")
+  causes.join(", ")
 }
 
 fn flow_table(field: Field, day: Forecast) -> Text {

@@ -1,5 +1,4 @@
 import random
-import ./field { Days }
 import ./model
 import ./shifting
 import ./samples { add_job, field_of, random_field, random_revision, random_workload }
@@ -17,11 +16,24 @@ test "a field with nothing to do and nothing short says so" {
 test "a shortfall that no job causes is marked" {
   expect without_jobs(field_of([(:well(0), 5_000), (:outlet(0), 9_000)], [(1, 7_000)]))
     .ends_with("""
-      2027-06-05 is short by 2,000 (2,000 even with nothing out)
-        Buyer 0 gets 5,000 of 7,000
+      SHORT DAYS
+      2027-05-27 to 2027-06-05 is short by 2,000 a day (2,000 even with nothing out), 20,000 in all
+        Buyer 0 gets 5,000 of 7,000 a day, 20,000 short in all
         Bottleneck: E0 (full at 5,000)
 
       """)
+}
+
+test "a single short day has no daily rate or total" {
+  var field = field_of([(:well(0), 5_000), (:outlet(0), 9_000)], [(1, 7_000)])
+  field.commitments[0].days.start = 9
+  expect without_jobs(field).ends_with("""
+    SHORT DAYS
+    2027-06-05 is short by 2,000 (2,000 even with nothing out)
+      Buyer 0 gets 5,000 of 7,000
+      Bottleneck: E0 (full at 5,000)
+
+    """)
 }
 
 test "an outlet that's joined to no well still has its bottleneck explained" {
@@ -56,6 +68,51 @@ test "a two-way pipe is shown in the direction that the gas goes" {
 fn section(report: Str, title: Str) -> List<Text> {
   rest = report.cut_text("{title}\n").1 else panic("the report has that section")
   rest.cut_text("\n\n").0.lines().map(line => line.words().list().join(" "))
+}
+
+fn short_days_of(field: Field, starts: [Int]) -> List<Text> {
+  section(render(Calendar.of(field, starts) else panic("that keeps the rules")), "SHORT DAYS")
+}
+
+test "a run ends where other equipment becomes the bottleneck" {
+  var field = field_of([(:well(0), 300), (:pipe(0, 1, false), 400), (:outlet(1), 400)], [(2, 200)])
+  add_job(edit field, 1, days: 2, crew: 0)
+  add_job(edit field, 0, days: 2, crew: 0)
+  expect short_days_of(field, [0, 2]) == [
+    "2027-05-27 to 2027-05-28 is short by 200 a day, 400 in all",
+    "Buyer 0 gets 0 of 200 a day, 400 short in all",
+    "Bottleneck: E1 (out)",
+    "2027-05-29 to 2027-05-30 is short by 200 a day, 400 in all",
+    "Buyer 0 gets 0 of 200 a day, 400 short in all",
+    "Bottleneck: E0 (out)",
+  ]
+}
+
+test "a run ends where the same pieces trade places, or are full at other figures" {
+  var field = field_of([(:well(0), 60), (:well(0), 60), (:outlet(0), 400)], [(2, 100)])
+  add_job(edit field, 0, days: 1, crew: 0)
+  add_job(edit field, 1, days: 1, crew: 0)
+  expect short_days_of(field, [0, 1]).filter(line => line.starts_with("Bottleneck"))
+    == ["Bottleneck: E0 (out), E1 (full at 60)", "Bottleneck: E0 (full at 60), E1 (out)"]
+
+  var derated = field_of([(:well(0), 60), (:well(0), 30), (:outlet(0), 400)], [(2, 100)])
+  derated.equipment[0].capacity.seasonal.push((samples.summer(), 50))
+  derated.equipment[1].capacity.seasonal.push((samples.summer(), 40))
+  expect short_days_of(derated, []).filter(line => line.starts_with("Bottleneck")) == [
+    "Bottleneck: E0 (full at 60), E1 (full at 30)",
+    "Bottleneck: E0 (full at 50), E1 (full at 40)",
+  ]
+}
+
+test "a run goes on when a season changes the capacity of a piece that's out" {
+  var field = field_of([(:well(0), 300), (:outlet(0), 400)], [(1, 200)])
+  field.equipment[0].capacity.seasonal.push((samples.summer(), 250))
+  add_job(edit field, 0, days: 2, crew: 0)
+  expect short_days_of(field, [4]) == [
+    "2027-05-31 to 2027-06-01 is short by 200 a day, 400 in all",
+    "Buyer 0 gets 0 of 200 a day, 400 short in all",
+    "Bottleneck: E0 (out)",
+  ]
 }
 
 fn modeled_gas(field: Field, starts: [Int], day: Int) -> Int {
@@ -108,46 +165,77 @@ test "each job's printed days and losses are the model's" (seed: Int) {
   }
 }
 
-test "a short day names just those who go short, and a bottleneck that's full or out" (seed: Int) {
-  field = random_workload(seed, 4)
-  draft = fitting.first_draft(field) catch _ { return }
-  calendar = draft.finish()
-  var expected = List<Text>()
-  for day, today in forecast.each_day(calendar) {
-    conditions = field.conditions(day)
-    out = model.out_on(field, calendar.starts, day)
-    count = field.commitments.size
-    most =
-      List.filled_by(count + 1, first => model.most_promised_gas(field, conditions, out, first))
-    short = conditions.promises.sum() - most[count]
-    if short == 0 { continue }
+// What the model says of one day. Each buyer has a number, what it gets and what it was promised.
+data ModeledDay { short: Int, anyway: Int, buyers: List<(Int, Int, Int)>, bottleneck: Text }
 
-    anyway = conditions.promises.sum() - model.most_promised_gas(field, conditions, [], count)
-    remark: Text = if anyway > 0 { " ({anyway} even with nothing out)" } else { "" }
-    expected.push("{field.date(day)} is short by {short}{remark}")
-    for id, promise in conditions.promises {
-      served = most[id + 1] - most[id]
-      if served < promise { expected.push("Buyer {id} gets {served} of {promise}") }
+fn modeled_day(calendar: Calendar, day: Int, today: Forecast) -> ModeledDay {
+  field = calendar.field
+  conditions = field.conditions(day)
+  out = model.out_on(field, calendar.starts, day)
+  count = field.commitments.size
+  most = List.filled_by(count + 1, first => model.most_promised_gas(field, conditions, out, first))
+  var buyers = List<(Int, Int, Int)>()
+  for id, promise in conditions.promises {
+    served = most[id + 1] - most[id]
+    if served < promise { buyers.push((id, served, promise)) }
+  }
+
+  // What a piece is said to be full at has to be what it carries.
+  var causes = today.planned.bottleneck.map(id => if out.has(id) {
+    "E{id} (out)"
+  } else {
+    "E{id} (full at {today.planned.carried[id].abs()})"
+  })
+
+  for outlet in 0..2 {
+    if model.is_beyond_help(field, conditions, outlet) {
+      causes.push("no route from any well to E{outlet}")
     }
+  }
 
-    // What a piece is said to be full at has to be what it carries.
-    var causes = today.planned.bottleneck.map(id => if out.has(id) {
-      "E{id} (out)"
+  ModeledDay {
+    short: conditions.promises.sum() - most[count],
+    anyway: conditions.promises.sum() - model.most_promised_gas(field, conditions, [], count),
+    buyers,
+    bottleneck: causes.join(", "),
+  }
+}
+
+fn modeled_short_days(calendar: Calendar) -> List<Text> {
+  field = calendar.field
+  forecasts = forecast.each_day(calendar)
+  days = List.filled_by(field.day_count, day => modeled_day(calendar, day, forecasts[day]))
+  var lines = List<Text>()
+  for first, day in days {
+    if day.short == 0 or days.get(first - 1) == day { continue }
+
+    count = days[first..].find_where(later => later != day) else (days.size - first)
+    remark: Text = if day.anyway > 0 { " ({day.anyway} even with nothing out)" } else { "" }
+    if count == 1 {
+      lines.push("{field.date(first)} is short by {day.short}{remark}")
+      for (id, served, promise) in day.buyers {
+        lines.push("Buyer {id} gets {served} of {promise}")
+      }
     } else {
-      "E{id} (full at {today.planned.carried[id].abs()})"
-    })
-
-    for outlet in 0..2 {
-      if model.is_beyond_help(field, conditions, outlet) {
-        causes.push("no route from any well to E{outlet}")
+      dates = "{field.date(first)} to {field.date(first + count - 1)}"
+      lines.push("{dates} is short by {day.short} a day{remark}, {day.short * count} in all")
+      for (id, served, promise) in day.buyers {
+        missing = (promise - served) * count
+        lines.push("Buyer {id} gets {served} of {promise} a day, {missing} short in all")
       }
     }
 
-    expected.push("Bottleneck: {causes.join(", ")}")
+    lines.push("Bottleneck: {day.bottleneck}")
   }
 
-  if expected.is_empty() { expected.push("None. Every promise is kept.") }
-  expect section(render(calendar), "SHORT DAYS") == expected
+  if lines.is_empty() { ["None. Every promise is kept."] } else { lines }
+}
+
+test "each run names just those who go short, and a bottleneck that's full or out" (seed: Int) {
+  field = random_workload(seed, 4)
+  draft = fitting.first_draft(field) catch _ { return }
+  calendar = draft.finish()
+  expect section(render(calendar), "SHORT DAYS") == modeled_short_days(calendar)
 }
 
 test "an outlet is said to have no route just when no larger equipment could serve it" (seed: Int) {
