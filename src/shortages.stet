@@ -15,7 +15,42 @@ pub data Shortage {
   bottleneck: List<Holdup>,
 }
 
+spec fn shortfall_on(day: Forecast) -> Int {
+  day.conditions.promises.sum() - day.planned.served.sum()
+}
+
+// The figures are the day's, and it lists just the commitments that go short, in their order.
+spec fn Shortage.is_true_of(self, day: Forecast) -> Bool {
+  promises = day.conditions.promises
+  @shortfall == shortfall_on(day)
+    and @normal_shortfall == promises.sum() - day.normal.served.sum()
+    and @commitments.map(short => Int(short.id)) == range_list(0, day.planned.served.size)
+      .filter(id => day.planned.served.get(id) != promises.get(id).map(p => Int(p)))
+    and (every short in @commitments {
+      day.planned.served.get(short.id) == short.served
+        and promises.get(short.id) is some(promised)
+        and promised == short.promised
+    })
+    and names_bottleneck(@bottleneck, day)
+}
+
+spec fn names_bottleneck(holdups: [Holdup], day: Forecast) -> Bool {
+  pieces = day.planned.bottleneck
+  holdups.size == pieces.size + day.cut_off_outlets.size and every at, holdup in holdups {
+    match holdup {
+      :out(id) => pieces.get(at) == id and day.out.has(id)
+      :full(id, capacity) => pieces.get(at) == id
+        and not day.out.has(id)
+        and day.conditions.capacities.get(id) is some(limit)
+        and limit == capacity
+      :no_route(id) => day.cut_off_outlets.get(at - pieces.size) == id
+    }
+  }
+}
+
 fn Shortage.of(day: Forecast) -> Shortage {
+  claim result.is_true_of(day)
+
   var commitments = List<ShortCommitment>()
   for id, served in day.planned.served {
     promised = day.conditions.promises[id]
@@ -39,7 +74,30 @@ fn Shortage.of(day: Forecast) -> Shortage {
 // Consecutive days that each have this shortage.
 pub data Run { days: Days, shortage: Shortage }
 
+spec fn Run.total(self) -> Int { @shortage.shortfall * (@days.end - @days.start) }
+
 pub fn runs(forecasts: [Forecast]) -> List<Run> {
+  // Every short day is in exactly one run, and no other day is in any.
+  claim every day: Int {
+    result.count(run => run.days.has(day))
+      == if forecasts.get(day) is some(today) and shortfall_on(today) != 0 { 1 } else { 0 }
+  }
+
+  claim result.sum(run => run.total()) == forecasts.sum(today => shortfall_on(today))
+
+  // A run says nothing that's untrue of any of its days.
+  claim every run in result {
+    0 <= run.days.start < run.days.end <= forecasts.size
+      and every day in run.days.start..run.days.end { run.shortage.is_true_of(forecasts[day]) }
+  }
+
+  // The runs are in date order, and two that touch have something different to say.
+  claim every at in 1..result.size {
+    result[at - 1].days.end < result[at].days.start
+      or (result[at - 1].days.end == result[at].days.start
+        and result[at - 1].shortage != result[at].shortage)
+  }
+
   var found = List<Run>()
   for day, today in forecasts {
     if today.shortfall() == 0 { continue }
