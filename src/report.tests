@@ -238,6 +238,61 @@ test "each run names just those who go short, and a bottleneck that's full or ou
   expect section(render(calendar), "SHORT DAYS") == modeled_short_days(calendar)
 }
 
+fn number_in(line: Str, position: Int) -> Int {
+  line.words().list()[position].replace(",", "").to_int() else panic("that word is a number")
+}
+
+// Whether a day would be as short if all but the named equipment were in service and had no limits.
+fn explains_shortfall(bottleneck: Str, calendar: Calendar, day: Int) -> Bool {
+  field = calendar.field
+  conditions = field.conditions(day)
+  var larger = copy conditions
+  for id, item in field.equipment {
+    if not bottleneck.contains(" {item.name} (") { larger.capacities[id] = 1_000 }
+  }
+
+  out = model.out_on(field, calendar.starts, day)
+  named_out = out.filter(id => bottleneck.contains(" E{id} ("))
+  model.most_promised_gas(field, larger, named_out, field.commitments.size)
+    == model.most_promised_gas(field, conditions, out, field.commitments.size)
+}
+
+test "the printed entries agree with DAILY VOLUMES, and explain each of their days" (seed: Int) {
+  var field = random_workload(seed, 4), rng = random.stream(seed, 2)
+  for edit commitment in field.commitments {
+    commitment.days = Days { start: rng.between(-3, 4), end: rng.between(6, 13) }
+    if rng.chance(0.3) {
+      commitment.volume.seasonal.push((samples.summer(), rng.below(12)))
+    }
+  }
+
+  draft = fitting.first_draft(field) catch _ { return }
+  calendar = draft.finish()
+  report = render(calendar)
+  lines = section(report, "SHORT DAYS")
+  expect lines == modeled_short_days(calendar)
+
+  var listed = List.filled(field.day_count, 0), total = 0
+  for at, line in lines {
+    if not line.contains(" is short by ") { continue }
+
+    words = line.words().list()
+    is_run = words[1] == "to"
+    last = words[if is_run { 2 } else { 0 }]
+    daily = number_in(line, if is_run { 6 } else { 4 })
+    total += if is_run { number_in(line, words.size - 3) } else { daily }
+    bottleneck = lines[at..].first_where(later => later.starts_with("Bottleneck"))
+      else panic("an entry has a bottleneck")
+    for day in 0..field.day_count {
+      if not words[0] <= "{field.date(day)}" <= last { continue }
+      expect daily > 0 and listed[day] == 0 and explains_shortfall(bottleneck, calendar, day)
+      listed[day] = daily
+    }
+  }
+
+  expect section(report, "DAILY VOLUMES")[1..].map(row => number_in(row, 5)) == listed + [total]
+}
+
 test "an outlet is said to have no route just when no larger equipment could serve it" (seed: Int) {
   var field = random_field(seed), rng = random.stream(seed, 1)
   field.day_count = 1
