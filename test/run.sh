@@ -22,6 +22,22 @@ examples=$(dirname "$0")/../examples
 expect_exit 0 "$PROGRAM" "$examples/ridge.json"
 expect_text out 'Bottleneck: Trunk (out), Loop (full at 160)'
 
+# This is the run that README.md shows.
+sed '/Trunk tie-in/s/"days": 1/"days": 3/' "$examples/ridge.json" > longer.json
+expect_exit 0 "$PROGRAM" longer.json
+expect_text out '2027-06-01 to 2027-06-03 is short by 40 a day, 120 in all'
+
+# Four centuries are one run, whose total is close to the largest that a file may have.
+cat > centuries.json << 'END'
+{"from": "2000-01-01", "to": "2399-12-31", "junctions": ["pad"],
+ "equipment": [{"name": "Gate", "kind": "outlet", "from": "pad", "capacity": 1}],
+ "commitments": [{"name": "Town", "outlet": "Gate", "volume": 31000000000000}]}
+END
+expect_exit 0 "$PROGRAM" centuries.json
+expect_text out '2000-01-01 to 2399-12-31 is short by 31,000,000,000,000 a day'
+expect_text out 'nothing out), 4,529,007,000,000,000,000 in all'
+expect_text out 'a day, 4,529,007,000,000,000,000 short in all'
+
 # This is the revision that README.md shows.
 expect_exit 0 "$PROGRAM" "$examples/ridge.json" --save calendar.json
 sed '/K3 service/s/"days": 2/"days": 4/' "$examples/ridge.json" > overrun.json
