@@ -38,7 +38,6 @@
 - A bottleneck leaves out equipment that no well's gas could get to, except through the rest of the bottleneck. It includes what supplies a customer who's served in full, if more from there would free gas for one who's short.
 - Of the starts that cost the same, given the other jobs, a published job gets the nearest to its published day, and then the earlier. Any other job gets the earliest.
 - `--flows` shows one of the best routings, and there may be others.
-- Consecutive short days are one entry if the same commitments go short, each getting the same amount of the same promise, and the "even with nothing out" figure and the Bottleneck line are the same. Nothing else ends a run.
 - The chart leaves out months that have no job. Their short days are still listed.
 - A file is refused for an unknown member, a repeated name, or volumes whose sum over the plan could pass 2^62.
 - Jobs are matched to a published calendar by their exact names, so a renamed job is one dropped and one new.

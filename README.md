@@ -36,6 +36,14 @@ In the example, compressor K1's overhaul idles three wells, so they're serviced 
 - **Normal** is what the day could deliver with nothing out, and **Lost** is that less **Deliverable**.
 - **Short** is promised gas that can't be delivered. The **bottleneck** is the equipment, full or out, that stands between the wells and those who go short. If there are several in a row, it's the one nearest to those customers. A dead end that no gas could come from isn't named, even while it's out. An outlet that's promised gas but has no route from any well is named after the equipment.
 
+Consecutive short days that are alike are listed once, as a run. If the example's tie-in took three days, its entry would be:
+
+    2027-06-01 to 2027-06-03 is short by 40 a day, 120 in all
+      Town gets 160 of 200 a day, 120 short in all
+      Bottleneck: Trunk (out), Loop (full at 160)
+
+Both dates are included. Days are alike if the same commitments go short, each getting the same amount of the same promise. Any shortfall that they'd have with nothing out must be the same too, and it follows "a day", as in `(10 even with nothing out)`. A run also ends where its Bottleneck line would change, so that the line is true of every day in it. A new month, a season, `--today`, a job or a promise that's kept doesn't in itself end one.
+
 ## Revising a published calendar
 `--save` also writes the calendar to a file, as one JSON object of every job's first day, such as `{"K1 overhaul": "2027-06-02"}`. `--published` replans from such a file, and both may name the same one. Here K3's service began on May 24, and turns out to need four days and not two.
 
@@ -93,6 +101,11 @@ Except for the one about overlapping seasons, the proofs begin with the field as
 - Overlapping losses count once. Lost is Normal less the most that can flow with all of the day's jobs running together, and is between 0 and Normal. A job adds nothing to it if the other jobs already idle its equipment. Loss alone and Extra loss are as defined above.
 - The bottleneck holds the gas back: no more promised gas would get through if all other equipment were in service and of any size. A well's gas has a way to each piece of it that passes none of the others.
 
+**Proved of the entries under SHORT DAYS** (`runs` in src/shortages.stet):
+- Every short day is in exactly one entry, and no other day is in any. The entries are in date order.
+- Each entry's daily shortfall, times its days, adds up to the sum of every day's Short.
+- An entry's daily figures, its commitments and its bottleneck are those of each of its days. Two entries with no day between them differ in one of those.
+
 **Proved of the search** (`improve` in src/shifting.stet):
 - Neither the whole search nor any round of it raises the plan's total shortfall, however much other gas or however many moves that would save. Unless it lowers the shortfall, it doesn't lose more gas, or in a revision, do worse by the order of moves and gas above. The costs that it remembers are the true ones, and their total size has a limit. This relies on one check at run time, that a job which is lifted could go back where it was. A search that moved nothing would keep this rule too, so how good its calendars are is only tested.
 
@@ -109,7 +122,7 @@ Except for the one about overlapping seasons, the proofs begin with the field as
 
 **Only tested:**
 - The rest of reading the file. Random fields are written out and read back.
-- Printing the report, and adding up its totals. Its tables and short days are compared with a slow model on random fields, and its chart with examples.
+- Printing the report, and working out its totals, including each "in all". Its tables and short days are compared with a slow model on random fields, and its chart with examples.
 - That every piece of a bottleneck is needed to hold back gas from those who go short, is full or out, and is the nearest to them, and which outlets have no route. These are tested on random fields.
 - That the order of the commitments doesn't affect the calendar, on random fields.
 - That the search finds a calendar, that no single job could be moved for a better one, and its reasons for refusing a field. These are compared with trying every calendar, on small fields. Large shutdowns are tested on fields that are built around their best calendar.
