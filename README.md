@@ -88,7 +88,7 @@ A revision starts from the published days, and is usually no slower. If its jobs
 If there's no calendar, it names an overbooked crew or the jobs that clash. It may find neither a calendar nor a reason, and then says that one may exist. That can happen if there's hardly a day to spare, or if the spare days are of no use, as with seven 3-day jobs in six 5-day weeks.
 
 ## What's proved, checked and tested
-Except for the one about overlapping seasons, the proofs begin with the field as it was read. They end with the figures that the report is given. They cover every run that ends normally, and don't show that a run does end.
+The proofs begin with the field as it was read, and end with the figures that the report is given. So reading and printing are only tested, apart from the rule on overlapping seasons. The proofs cover every run that ends normally, and don't show that a run does end, or how soon.
 
 **Proved of seasons** (src/seasons.stet, and `parse` in src/field_file.stet):
 - A seasonal volume applies on just its season's days, in any year. Those include February 29 if the season ends on 02-28. So seasons give a leap day the same volume as February 28, unless one of them begins on 02-29.
@@ -97,23 +97,26 @@ Except for the one about overlapping seasons, the proofs begin with the field as
 **Proved of each day,** with its seasonal volumes (`each_day` and `each_job` in src/forecast.stet, in the terms of src/routing.stet and src/losses.stet):
 - Gas balances at each of the field's junctions. No equipment carries more than its capacity, or anything during a job that takes it out, and only a two-way pipe runs backward.
 - Deliverable is what the outlets carry, and no routing delivers more. The same goes for Normal, with nothing out.
-- Promised is the sum of the day's commitments. No commitment gets more than it was promised, and those at an outlet get no more than it carries. No routing gives more to the first commitment, to the first two together, and so on. So Short is just what no routing could deliver.
+- Promised is the sum of the day's commitments. No commitment gets more than it was promised, and those at an outlet get no more than it carries. No routing gives more to the first commitment, to the first two together, and so on. So Short is just what no routing could deliver with that day's equipment out.
 - Overlapping losses count once. Lost is Normal less the most that can flow with all of the day's jobs running together, and is between 0 and Normal. A job adds nothing to it if the other jobs already idle its equipment. Loss alone and Extra loss are as defined above.
-- The bottleneck holds the gas back: no more promised gas would get through if all other equipment were in service and of any size. A well's gas has a way to each piece of it that passes none of the others.
+- The bottleneck holds the gas back: no more promised gas would get through if all other equipment were in service and of any size. Each piece of it can be reached from a well without passing another. Clearing it may not be enough, since another bottleneck can lie behind it.
 
 **Proved of the entries under SHORT DAYS** (`runs` in src/shortages.stet):
 - Every short day is in exactly one entry, and no other day is in any. The entries are in date order.
-- Each entry's daily shortfall, times its days, adds up to the sum of every day's Short.
+- The entries' shortfalls, over all of their days, add up to the sum of every day's Short.
 - An entry's daily figures, its commitments and its bottleneck are those of each of its days. Two entries with no day between them differ in one of those.
 
 **Proved of the search** (`improve` in src/shifting.stet):
-- Neither the whole search nor any round of it raises the plan's total shortfall, however much other gas or however many moves that would save. Unless it lowers the shortfall, it doesn't lose more gas, or in a revision, do worse by the order of moves and gas above. The costs that it remembers are the true ones, and their total size has a limit. This relies on one check at run time, that a job which is lifted could go back where it was. A search that moved nothing would keep this rule too, so how good its calendars are is only tested.
+- Shifting jobs never leaves the plan more short than the calendar that it started from, however much other gas or however many moves that would save.
+- Unless it lowers the shortfall, it loses no more gas than that calendar. In a revision, it does no worse by the order of moves and gas above.
+
+Both rely on one check as the search runs, that a job could go back where it was. It isn't proved that the shortfall or the loss is the least possible, since a search that moved nothing would keep both rules. Even on a small field, it can break promises that another calendar would keep.
 
 **Proved of a revision** (src/revision.stet, `plan` in src/planning.stet, and src/changes.stet):
 - Each job's published day is the date under its name in the calendar that was read.
-- If the published calendar has every job and still keeps the rules, the search finds a calendar, and it's no worse than the published one.
-- `--today` only narrows windows, and every calendar that fits the narrowed ones leaves the jobs that have begun where they were and starts no other before that date. So the check below covers that rule on every run. That it refuses only a field with no calendar is only tested.
-- The changes that the report is given are exactly the jobs that moved or are new, each once, and the names that were dropped.
+- If the published calendar has every job and still keeps the rules, the search finds a calendar, and it's no worse than the published one would be for the field as it is now.
+- With `--today`, a job that has begun keeps its first day, and no other job starts before that date. The option narrows the jobs' windows, and this is proved of any calendar that then passes the check below. That `--today` refuses a field only when it has no calendar is only tested.
+- The changes are exactly the jobs that moved or are new, each once, and the names that were dropped.
 
 **Checked on every run,** before anything is printed, by a check that's proved to accept just the calendars that keep these rules:
 - Equipment and its backup are never out together.
@@ -125,6 +128,6 @@ Except for the one about overlapping seasons, the proofs begin with the field as
 - Printing the report, and working out its totals, including each "in all". Its tables and short days are compared with a slow model on random fields, and its chart with examples.
 - That every piece of a bottleneck is needed to hold back gas from those who go short, is full or out, and is the nearest to them, and which outlets have no route. These are tested on random fields.
 - That the order of the commitments doesn't affect the calendar, on random fields.
-- That the search finds a calendar, that no single job could be moved for a better one, and its reasons for refusing a field. These are compared with trying every calendar, on small fields. Large shutdowns are tested on fields that are built around their best calendar.
+- That the search finds a calendar, how good it is, that no single job could be moved for a better one, and its reasons for refusing a field. These are compared with trying every calendar, on small fields. Large shutdowns are tested on fields that are built around their best calendar.
 - That in a revision no single job has a better or a nearer start, that one added job which fits moves none, and the printing, order and reasons of CHANGES. These are compared with a slow model on random fields. How few jobs move is compared with trying every calendar, on small fields.
 - That the command passes its options to those steps, and reading and saving a calendar's file. Saving is tried with crashes, power cuts and a failing disk.
