@@ -49,3 +49,41 @@ These gaps are named in README.md or NOTES.md, or may be meant, but could hurt a
 - **Should `--save` refuse a published file that changed during the run?** Start a slow revision of the example with `--published c.json --save c.json`, and meanwhile run README.md's overrun on the same file, which moves K2 valves to 05-28. The slow run then puts it back on 05-26, says `Kept 8, moved 0` and exits with 0. The other revision is lost without warning.
 - **Should work that has begun be refused for what has already happened?** With `--today 2027-06-01`, README.md's overrun exits with 1, since K3's four days now overlap K2's, though both jobs are over. Moving the plan's `from` past a begun job's first day exits with 1 too. The planner has to drop those jobs, or change their record, to replan the rest.
 - **Should dropping a job that has begun get a warning?** Respell `K3 service` as `K3 Service` and revise with `--today 2027-05-29`. The finished job is booked again for that day, and CHANGES shows only one new job and one dropped.
+
+## 2027-01-08, of 68afa43
+
+The code is the same as above, so this review looked where that one didn't.
+
+### What was tried
+- Work that can't fit, set among a year's 210 jobs: over a shared crew, a pair of backups, and weekends.
+- How many jobs large revisions move. In 900 with a known remedy, none moved more than that or was short. Another 644 had an overrun, an absence, an urgent job, a new promise or a derated compressor in one of two unconnected fields. See the first question below.
+- 6,000 one-day meshes of up to 14 junctions and 5 outlets, against a separate flow model. Each of the 4,784 bottlenecks held the gas back, needed all of its pieces, and was full or out in `--flows`.
+- The year with monthly seasons, a flowline for each well, 90-day jobs, 100 more outlets, volumes 10^10 times as large, and last year's calendar as the published one.
+- Saving through dangling and hard links, to devices, to odd spellings of the field's path, and when a signal comes during the report. Reading a byte-order mark, CRLF, UTF-16, fractions, nulls, and one kind of file in place of the other. I saw no panic, and no wrong figure.
+
+### Bugs, worst first
+**1. One job too many in a month takes over three minutes to refuse, in a year that's otherwise planned in a second or two.** Take the field that test/large.py builds. Give all of its wells to one crew that has weekends off, and put nine 3-day jobs in four weeks, which have room for eight:
+
+    field["crews"].append({"name": "wireline", "jobs_at_once": 2,
+        "away": [{"from": dates[d], "to": dates[d + 1]} for d in range(1, 364, 7)]})
+    wells = [job for job in field["jobs"] if job["name"][0] == "W"]
+    for job in wells:
+        job["crew"] = "wireline"
+    for job in wells[:9]:
+        job.update({"days": 3, "from": "2027-05-31", "to": "2027-06-25"})
+
+It should exit with 1 in seconds. With just those nine jobs in the file, it does so in 0.3 s. With `wells[:8]`, or with one more week in the windows, it plans the whole year in 1.4 s. As given, it printed nothing for 197 s, and then `found no calendar, though one may exist: raise --effort, or widen some windows`. As a revision of the calendar for eight, it took 180 s, and with `--effort 2`, as the message advises, 350 s. README.md allows that answer, but doesn't warn of the wait. Seven such jobs in three weeks are named as a clash, but that takes 64 s, against 0.1 s alone.
+
+**2. Small customers with outlets of their own make a year ten times as slow.** This may be the earlier review's third bug, but these commitments can't be summed into one. Add to the same field of test/large.py, with its own crews:
+
+    for n in range(100):
+        field["equipment"].append({"name": f"tap{n}", "kind": "outlet", "from": f"hub{n % 6}", "capacity": 10})
+        field["commitments"].append({"name": f"farm{n}", "outlet": f"tap{n}", "volume": 2})
+
+It should take seconds, as README.md says of a year with 210 jobs. It took 101 s, against 8 to 10 s without the taps.
+
+### For the owner to decide
+- **Should a revision move jobs that the change can't affect?** In 5 of the 644 revisions above, it moved from 9 to 46 jobs in the other field, which shared no pipe, crew or customer with the changed one. Putting all of those back kept every rule, with no more shortfall. In one, an urgent job moved 14 of 44 jobs where 5 would do, and CHANGES gave `crew` as the reason for each, so nothing shows that nine were needless. `--effort 10` gave the same, and `--effort 100` moved 5. The ticket allows the search to miss the best, but these are booked contractors. It's rare: about 20,000 revisions of simpler fields, each starting from the program's own calendar, showed none.
+- **Should a refusal that has no reason say where the trouble is?** The first bug's message names no crew, job or date, so a planner has 210 windows to choose from. It's the same when 12 jobs on a compressor and its backup can't fit in four weeks. In both cases no calendar exists, so raising `--effort` only lengthens the wait.
+- **Should `--flows` send gas round in a circle?** Give junctions a and b a well of 10 each (b's listed first) and an outlet of 10 each, with a compressor from a to b, a pipe from b to a, and 10 promised at a's outlet. Each well could feed its own outlet, but the table shows the compressor and the pipe both full, carrying 10 each way. The figures balance, and NOTES.md promises only one of the best routings, but idle equipment looks busy. 74 of the 6,000 meshes had such a circle.
+- **Should `--save` refuse the file that the report is going to?** `--published c.json --save out.txt > out.txt` exits with 0, and out.txt holds only the calendar. README.md says that a lost report is exit 3, but this takes a slip by the planner.
