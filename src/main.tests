@@ -440,6 +440,30 @@ test "--save leaves its file alone with exit 1 or 2, and never replaces the fiel
   })
 }
 
+fn not_replaced(file: Str) -> CommandResult {
+  CommandResult {
+    exit_code: 2,
+    stderr: "outages: --save: \"{file}\" isn't a calendar that --published could read, "
+      + "so it's left alone\n",
+  }
+}
+
+test "--save replaces last year's calendar, but not a field or a note" with scenarios {
+  with_tool(() => {
+    write_file("other.json", overhaul)
+    write_file("notes.txt", "Ring the pipeline crew.\n")
+    expect run_command("- --save small.json", input: small) == not_replaced("small.json")
+    expect run_command("small.json --save other.json") == not_replaced("other.json")
+    expect run_command("small.json --save notes.txt") == not_replaced("notes.txt")
+    expect read_file("small.json") == small and read_file("other.json") == overhaul
+    expect read_file("notes.txt") == "Ring the pipeline crew.\n"
+
+    write_file("calendar.json", `{"Last year's overhaul": "2026-06-01"}`)
+    expect run_command("small.json --save calendar.json") == run_command("small.json")
+    expect read_file("calendar.json") is some(saved) and saved.contains("Survey")
+  })
+}
+
 test "exits with 3 if the calendar can't be saved" with scenarios {
   with_tool(() => {
     expect run_command("small.json --save x/y") == CommandResult {

@@ -45,6 +45,11 @@ expect_exit 0 "$PROGRAM" overrun.json --published calendar.json --today 2027-05-
 expect_text out 'K2 valves  2027-05-26  2027-05-28     +2  backup'
 expect_text calendar.json '"K2 valves": "2027-05-28"'
 
+cp "$examples/ridge.json" field.json
+expect_exit 2 "$PROGRAM" - --save field.json < field.json
+expect_text err --save
+cmp field.json "$examples/ridge.json"
+
 expect_exit 2 "$PROGRAM" missing
 expect_text err 'no such file or folder'
 
