@@ -48,6 +48,22 @@ fn stop(exit: Exit, message: Str) -> u8 {
   exit.code
 }
 
+// The only file that's ever changed is one that was last seen to be empty, missing or no ordinary
+// file, or whose contents were then read as a calendar.
+claim never uses files except [files.read, io.save_with]
+
+claim before io.save_with(path, _, _) {
+  last io.stat(seen) returned found
+    and seen == path
+    and if found is some(stat) {
+      stat.kind is not :file
+        or stat.size == 0
+        or (last io.read(from, _) returned contents
+          and from == path
+          and calendar_file.parse(contents) returned _)
+    }
+}
+
 fn main() -> u8 {
   options = cli.read<Options>("outages") catch e { return cli.report(e) }
   if options.would_overwrite_field() {

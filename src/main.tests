@@ -1,4 +1,5 @@
 // These tests run the real main on a simulated machine.
+import tasks
 import server/scenarios {
   CommandResult, check_all_or_nothing, read_file, run_command, start_command, write_file,
 }
@@ -461,6 +462,44 @@ test "--save replaces last year's calendar, but not a field or a note" with scen
     write_file("calendar.json", `{"Last year's overhaul": "2026-06-01"}`)
     expect run_command("small.json --save calendar.json") == run_command("small.json")
     expect read_file("calendar.json") is some(saved) and saved.contains("Survey")
+  })
+}
+
+// A text that's a calendar or nearly one, and whether --save may replace it.
+fn file_contents(kind: u8, cut: u8) -> (Text, Bool) {
+  calendar = `{"Survey": "2027-05-02", "Gone": "1999-12-31"}`
+  samples: List<(Text, Bool)> = [
+    ("", true),
+    ("\{}", true),
+    (calendar, true),
+    (calendar[..1 + cut % (calendar.size - 1)], false),
+    (calendar + calendar, false),
+    (calendar.replace("Gone", "Survey"), false),
+    (calendar.replace("12-31", "12-32"), false),
+    ("\n", false),
+    ("[]", false),
+    (small, false),
+  ]
+  samples[kind % samples.size]
+}
+
+test "--save replaces just an empty file or a calendar, even if it's written during the run" (
+  kind: u8,
+  cut: u8,
+  is_written_late: Bool,
+) with scenarios {
+  (contents, is_replaceable) = file_contents(kind, cut)
+  with_tool(() => {
+    saving = run_command("small.json --save new.json")
+    if not is_written_late { write_file("old.json", contents) }
+    process = start_command("- --save old.json")
+    _ = tasks.sleep(1s)  // It's now waiting for the field.
+    write_file("old.json", contents)
+    process.type_text(small)
+    process.close_input()
+    expect process.wait_for_exit(1m) == if is_replaceable { 0 } else { 2 }
+    expect process.stdout() == if is_replaceable { saving.stdout } else { "" }
+    expect read_file("old.json") == if is_replaceable { read_file("new.json") } else { contents }
   })
 }
 
