@@ -21,6 +21,7 @@
 15. The `--save` file holds what it held or the whole new calendar. After exit 1 or 2, or if it can't be written, it holds what it held.
 16. Every short day is in exactly one entry of SHORT DAYS, and no other day is in any.
 17. The entries' shortfalls add up to the total of Short in DAILY VOLUMES.
+18. `--save` never replaces a file that holds anything but a calendar.
 
 ## Other rules
 - Every job is scheduled, even if a promise must be broken. The least total shortfall comes first, so any amount of unpromised gas is given up to deliver one more promised unit.
@@ -45,5 +46,6 @@
 - A job that has begun can't move even if its day is outside the plan or its window, so then there's no calendar. One that's no longer in the field is just dropped.
 - A job that's longer than its whole window is bad input (exit 2), even if it has begun and overrun.
 - A blank name in a published calendar counts as unprintable, as it does in a field.
-- `--save` lists the jobs in the field's order, one on each line. It exits with 2 if it names the field's own file.
+- `--save` lists the jobs in the field's order, one on each line.
+- The `--save` file is checked before planning, and again just before the report is printed. One that can't be read, or holds only white space, isn't a calendar.
 - A Shift has no commas, however many days it is.

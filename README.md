@@ -65,6 +65,8 @@ The report then has one more section.
 
 Those two options need `--published`. The saved file is replaced whole, after the report is printed. It keeps what it held after exit 1 or 2, if it can't be written, or if the report was lost. A closed pipe, as with `| head`, doesn't stop the save.
 
+`--save` replaces an ordinary file only if it's empty or holds a calendar, for any jobs. For any other it exits with 2 and prints no report, so a damaged calendar has to be deleted first.
+
 ## The field's file
 It's one JSON object, as in [examples/ridge.json](examples/ridge.json). Volumes are whole numbers per day, in any one unit. Every range of dates includes both ends. Members in *italics* may be left out.
 
@@ -117,6 +119,9 @@ Both rely on one check as the search runs, that a job could go back where it was
 - If the published calendar has every job and still keeps the rules, the search finds a calendar, and it's no worse than the published one would be for the field as it is now.
 - With `--today`, a job that has begun keeps its first day, and no other job starts before that date. The option narrows the jobs' windows, and this is proved of any calendar that then passes the check below. That `--today` refuses a field only when it has no calendar is only tested.
 - The changes are exactly the jobs that moved or are new, each once, and the names that were dropped.
+
+**Proved of `--save`** (src/main.stet):
+- No other file is changed. Before the save begins, its path was last seen to be missing, empty or no ordinary file, or its contents were read as a calendar. What's written to it after that, while the report is printed, is still replaced.
 
 **Checked on every run,** before anything is printed, by a check that's proved to accept just the calendars that keep these rules:
 - Equipment and its backup are never out together.

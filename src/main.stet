@@ -1,6 +1,7 @@
 // The command: reads a field's file, schedules its jobs and prints the report.
 import cli
 import io
+import json
 import time
 import ./calendar { Calendar }
 import ./calendar_file { InvalidCalendar, Published }
@@ -70,6 +71,13 @@ fn main() -> u8 {
     return stop(:bad_input, "--save names the field's own file")
   }
 
+  if options.save is some(file) {
+    // A path that can't be looked at is reported when it's written.
+    check_replaceable(file.path()) catch e {
+      if e is NotACalendar(refusal) { return stop(:bad_input, refusal.message) }
+    }
+  }
+
   input = io.reader_or_stdin(options.field.path()).read_all() catch e {
     return stop(:bad_input, "{e}")
   }
@@ -102,6 +110,7 @@ fn main() -> u8 {
   text = report.render(calendar, flow_days, published)
   print_and_save(text, calendar, options.save?.path()) catch e {
     match e {
+      NotACalendar(refusal) => stop(:bad_input, refusal.message)
       LostReport(lost) => stop(:lost_output, "the output is incomplete: {lost.cause}")
       io.Error(cause) => stop(:lost_output, "the calendar wasn't saved: {cause}")
     }
@@ -120,10 +129,27 @@ fn Options.would_overwrite_field(self) -> Bool {
   io.is_same_file(field, save.path()) catch _ { false }
 }
 
+data NotACalendar { message: Text }
+
+// An ordinary file may only be replaced if it's empty or holds a calendar.
+fn check_replaceable(path: Path) {
+  stat = io.stat(path) else return
+  if stat.kind is not :file or stat.size == 0 { return }
+
+  _ = calendar_file.parse(io.read(path)) catch _ {
+    name = json.quote(path.display())
+    fail NotACalendar {
+      message: "--save: {name} isn't a calendar that --published could read, so it's left alone",
+    }
+  }
+}
+
 // The report is printed between beginning the new file and putting it in place. Once a published
 // calendar is replaced, its changes can't be listed again, so a lost report has to leave it alone.
 fn print_and_save(text: Str, calendar: Calendar, save: Path?) -> u8 {
   path = save else return print_report(text)
+  check_replaceable(path)  // It may have changed during the search.
+
   var code: u8 = 0
   io.save_with(path, add => {
     add(calendar_file.encode(calendar))

@@ -428,13 +428,15 @@ test "--save writes every job's first day, and prints the same report" with scen
   })
 }
 
+const old_calendar = `{"Last year's overhaul": "2026-06-01"}`
+
 test "--save leaves its file alone with exit 1 or 2, and never replaces the field" with scenarios {
   with_tool(() => {
-    write_file("calendar.json", "old")
+    write_file("calendar.json", old_calendar)
     no_room = small.replace("05-02", "05-01")
     expect run_command("- --save calendar.json", input: no_room).exit_code == 1
     expect run_command("small.json --save calendar.json --flows 2020-01-01").exit_code == 2
-    expect read_file("calendar.json") == "old"
+    expect read_file("calendar.json") == old_calendar
     expect run_command("small.json --save ./small.json")
       == CommandResult { exit_code: 2, stderr: "outages: --save names the field's own file\n" }
     expect read_file("small.json") == small
@@ -456,10 +458,12 @@ test "--save replaces last year's calendar, but not a field or a note" with scen
     expect run_command("- --save small.json", input: small) == not_replaced("small.json")
     expect run_command("small.json --save other.json") == not_replaced("other.json")
     expect run_command("small.json --save notes.txt") == not_replaced("notes.txt")
+    no_room = small.replace("05-02", "05-01")  // Planning this would end with 1.
+    expect run_command("- --save notes.txt", input: no_room) == not_replaced("notes.txt")
     expect read_file("small.json") == small and read_file("other.json") == overhaul
     expect read_file("notes.txt") == "Ring the pipeline crew.\n"
 
-    write_file("calendar.json", `{"Last year's overhaul": "2026-06-01"}`)
+    write_file("calendar.json", old_calendar)
     expect run_command("small.json --save calendar.json") == run_command("small.json")
     expect read_file("calendar.json") is some(saved) and saved.contains("Survey")
   })
@@ -523,7 +527,7 @@ test "the calendar is saved even if the report's reader goes away" with scenario
 
 test "a crash or a failing disk leaves the old calendar or the new one" with scenarios {
   with_tool(() => {
-    write_file("calendar.json", "old")
+    write_file("calendar.json", old_calendar)
     check_all_or_nothing("small.json --save calendar.json")
   })
 }

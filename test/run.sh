@@ -57,7 +57,7 @@ if [ -c /dev/full ]; then
   expect_exit 3 sh -c '"$PROGRAM" "$1" > /dev/full' sh "$examples/ridge.json"
   expect_text err 'the output is incomplete'
 
-  echo old > calendar.json
+  echo '{"old": "2026-06-01"}' > calendar.json
   expect_exit 3 sh -c '"$PROGRAM" "$1" --save calendar.json > /dev/full' sh "$examples/ridge.json"
   expect_text calendar.json old
 fi
@@ -67,6 +67,8 @@ for path in folder missing/calendar.json out/calendar.json; do
   expect_exit 3 "$PROGRAM" "$examples/ridge.json" --save "$path"
   expect_text err "the calendar wasn't saved"
 done
+
+expect_exit 0 "$PROGRAM" "$examples/ridge.json" --save /dev/null
 
 expect_exit 0 "$PROGRAM" --help
 expect_text out usage
