@@ -1,5 +1,5 @@
 import random
-import ./field { Connection }
+import ./field { Connection, Days, EquipmentId, Positive }
 import ./flow { Volume }
 import ./model
 import ./samples { add_job, field_of, random_revision, random_workload }
@@ -107,4 +107,19 @@ test "one job moves to keep a promise, sooner than the twelve that share its day
   add_job(edit field, 1, days: 12, crew: 1, end: field.day_count)
   field.jobs[12].published = 0
   expect plan(field).changed_jobs() == [12]
+}
+
+test "four jobs that fill two weeks keep their promise, in any order" {
+  set_time_limit(120s)
+  var field = field_of([(:well(0), 300), (:well(0), 100), (:outlet(0), 400)], [(2, 300)])
+  field.day_count = 12
+  field.commitments[0].days = Days { start: 7, end: 12 }
+  field.crews[0].away.push(Days { start: 5, end: 7 })
+  var left: List<(EquipmentId, Positive)> = [(1, 4), (1, 1), (0, 3), (0, 2)]
+  for at in [each(0..4), each(0..3), each(0..2), 0] {
+    (well, days) = left.remove(at)
+    add_job(edit field, well, days, crew: 0, end: field.day_count)
+  }
+
+  expect model.cost(field, plan(field).finish().starts) == (0, 2_000)
 }
