@@ -67,16 +67,17 @@ pub fn is_beyond_help(field: Field, conditions: Conditions, outlet: EquipmentId)
 // The start days of every calendar that keeps the rules.
 pub fn all_calendars(field: Field) -> List<List<Int>> {
   var all: List<List<Int>> = [[]]
-  for job in field.jobs {
+  for id, job in field.jobs {
     var longer = List<List<Int>>()
     for starts in all {
       for start in job.window.start..job.window.end { longer.push(starts + [start]) }
     }
 
-    all = longer
+    so_far = with_only(field, field.job_ids()[..id + 1])
+    all = longer.filter(starts => Calendar.of(so_far, starts) is not none)
   }
 
-  all.filter(starts => Calendar.of(field, starts) is not none)
+  all
 }
 
 pub fn with_only(field: Field, jobs: [JobId]) -> Field {
@@ -105,6 +106,12 @@ pub fn cost(field: Field, starts: [Int]) -> (Int, Int) {
   }
 
   (shortfall, lost)
+}
+
+// None if there's no calendar. With the longest jobs first, there are fewer to try.
+pub fn least_shortfall(field: Field) -> Int? {
+  sorted = with_only(field, field.job_ids().sorted_by(id => -field.jobs[id].duration))
+  all_calendars(sorted).map(starts => cost(sorted, starts).0).min()
 }
 
 // Of two calendars, the one with the lower rank is the better.

@@ -2,7 +2,7 @@ import random
 import ./field { Connection, Days, EquipmentId, Positive }
 import ./flow { Volume }
 import ./model
-import ./samples { add_job, field_of, random_revision, random_workload }
+import ./samples { add_job, field_of, random_revision, random_workload, tight_month }
 
 // Any of the field's calendars, however poor.
 fn some_calendar(field: Field, seed: Int) -> List<Int>? {
@@ -122,4 +122,13 @@ test "four jobs that fill two weeks keep their promise, in any order" {
   }
 
   expect model.cost(field, plan(field).finish().starts) == (0, 2_000)
+}
+
+test "no calendar for five jobs in 31 days has less shortfall than the one that's planned" {
+  set_time_limit(120s)
+  seed = each(0..100)
+  field = if seed % 10 == 0 { random_revision(seed, 5) } else { tight_month(seed) }
+  expect field.jobs.size <= 5 and field.day_count <= 31
+  least = model.least_shortfall(field) else return
+  expect model.cost(field, plan(field).finish().starts).0 == least
 }

@@ -144,3 +144,40 @@ pub fn random_revision(seed: Int, job_count: Int) -> Field {
   if rng.chance(0.5) { field.move_cost = MoveCost(rng.below(6)) }
   field
 }
+
+// Four or five jobs in up to 31 days. They fill two spells of the same length, each with its own
+// promise. Another crew may have one of them, and they may have been published for any days.
+pub fn tight_month(seed: Int) -> Field {
+  var rng = random.new(seed)
+  third = rng.between(1, 20)
+  var field = field_of([(:well(0), 30), (:well(0), 10), (:well(0), third), (:outlet(0), 99)])
+  field.junction_names.truncate(1)  // The model tries every set of them.
+  length = if rng.chance(0.1) { 15 } else { rng.between(4, 8) }
+  field.day_count = 2 * length + 1
+  field.crews[0].away.push(Days { start: length, end: length + 1 })
+  for (start, count) in [(0, 2), (length + 1, rng.between(2, 3))] {
+    var left = length, well = rng.below(3)
+    for later in reverse 0..count {
+      days = if later == 0 { left } else { rng.between(1, left - later) }
+      add_job(edit field, well, days, crew: 0, end: field.day_count)
+      if rng.chance(0.3) { well = rng.below(3) }
+      left -= days
+    }
+
+    field.commitments.push(Commitment {
+      name: "Buyer {start}",
+      outlet: 3,
+      volume: Rate { usual: rng.below(50) },
+      days: Days { start, end: start + length },
+    })
+  }
+
+  rng.shuffle(edit field.jobs)
+  if rng.chance(0.2) { field.jobs[0].crew = 1 }
+  if rng.chance(0.3) { field.equipment[1].backup = 2 }
+  if rng.chance(0.5) {
+    for edit job in field.jobs { job.published = rng.below(field.day_count) }
+  }
+
+  field
+}
