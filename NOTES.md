@@ -22,6 +22,7 @@
 16. Every short day is in exactly one entry of SHORT DAYS, and no other day is in any.
 17. The entries' shortfalls add up to the total of Short in DAILY VOLUMES.
 18. `--save` never replaces a file that holds anything but a calendar.
+19. With at most five jobs and at most 31 days, no calendar that keeps the rules has less shortfall than the one printed, in a revision too.
 
 ## Other rules
 - Every job is scheduled, even if a promise must be broken. The least total shortfall comes first, so any amount of unpromised gas is given up to deliver one more promised unit.

@@ -83,7 +83,9 @@ It's one JSON object, as in [examples/ridge.json](examples/ridge.json). Volumes 
 A season that ends on `"02-28"` runs to the end of February, so `"03-01"` to `"02-28"` is the whole year, as is `"02-29"` to `"02-28"`. Such a season overlaps one that begins on `"02-29"`. If a piece of equipment or a commitment has volumes for two seasons that overlap, the file is refused, whatever the plan's dates. A full date means just that date, so a plan, a window, a commitment or an absence that ends on `"2028-02-28"` doesn't reach the day after.
 
 ## The search
-It looks for the least shortfall, and then the least lost gas. It moves single jobs, small groups and whole shutdowns, and no single job could be moved for a better calendar. But it may miss the very best, so a short day doesn't show that every calendar has one. If the work only just fits between the promises, try a higher `--effort`. The same file always gives the same calendar. A year with 210 jobs takes about 6 seconds, and two years with 500 about a minute.
+It looks for the least shortfall, and then the least lost gas. It moves single jobs, small groups and whole shutdowns, and no single job could be moved for a better calendar. The same file always gives the same calendar. A year with 210 jobs takes about 6 seconds, and two years with 500 about a minute.
+
+**With at most five jobs and at most 31 days, no calendar has less shortfall,** in a revision too. If the jobs leave a day short, every calendar is tried, which can take a second or two. Beyond that size, it tries every arrangement of up to five jobs around each one that runs on a short day, and fewer if their windows are long. So it may miss the best, and a short day doesn't show that every calendar has one. If the work only just fits between the promises, try a higher `--effort`.
 
 A revision starts from the published days, and is usually no slower. If its jobs leave a day short, the field is also planned afresh, which can double the time, and that calendar is the starting point if it's less short. A revision may also find a way to keep a promise that the first search missed, so a calendar with short days can change even though the field hasn't.
 
@@ -112,7 +114,7 @@ The proofs begin with the field as it was read, and end with the figures that th
 - Shifting jobs never leaves the plan more short than the calendar that it started from, however much other gas or however many moves that would save.
 - Unless it lowers the shortfall, it loses no more gas than that calendar. In a revision, it does no worse by the order of moves and gas above.
 
-Both rely on one check as the search runs, that a job could go back where it was. It isn't proved that the shortfall or the loss is the least possible, since a search that moved nothing would keep both rules. Even on a small field, it can break promises that another calendar would keep.
+Both rely on one check as the search runs, that a job could go back where it was. It isn't proved that the shortfall or the loss is the least possible, since a search that moved nothing would keep both rules.
 
 **Proved of a revision** (src/revision.stet, `plan` in src/planning.stet, and src/changes.stet):
 - Each job's published day is the date under its name in the calendar that was read.

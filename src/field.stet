@@ -56,6 +56,8 @@ pub fn Job.run_from(self, start: Int) -> Days { Days { start, end: start + @dura
 
 pub fn Job.last_start(self) -> Int { @window.end - @duration }
 
+pub fn Job.start_count(self) -> Int { @last_start() - @window.start + 1 }
+
 pub fn Job.published_run(self) -> Days? { @run_from(try @published) }
 
 // A job that was never published isn't moved, wherever it starts.

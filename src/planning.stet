@@ -5,6 +5,7 @@ import ./draft { Draft }
 import ./field { Field }
 import ./fitting
 import ./losses { is_no_worse, loss_before, marked, plan_loss, running_on }
+import ./rearranging
 import ./shifting
 
 fn shifting_rounds(job_count: Size) -> Int { 2_000 + 20 * job_count }
@@ -17,7 +18,9 @@ pub fn plan(field: Field, effort: Int = 1) -> Draft {
   claim if can_keep_published(field) { succeeds and is_no_worse_than_published(field, result) }
 
   draft = fit_and_shift(field, effort)
-  if not field.is_revision() or shortfall(draft) == 0 { return draft }
+  if not field.is_revision() or rearranging.is_small(field) or shortfall(draft) == 0 {
+    return draft
+  }
 
   // Promises come before moves, and a search that avoids moves can miss a way to keep them.
   var fresh = Draft.of(field, starts_afresh(field, effort) else return draft)
@@ -32,6 +35,7 @@ fn fit_and_shift(field: Field, effort: Int) -> Draft {
 
   var draft = fitting.first_draft(field, effort)
   shifting.improve(edit draft, effort * shifting_rounds(field.jobs.size))
+  if rearranging.lessen_shortfall(edit draft, effort) { shifting.improve(edit draft, rounds: 0) }
   draft
 }
 

@@ -130,7 +130,7 @@ fn Search.regroup(edit self, edit draft: Draft, group: [JobId], target: Int?) {
   for job in group {
     invariant is_gap(budget, draft.field, old draft.starts, draft.starts)
 
-    budget = budget.plus(@cost_in_place(draft, job))
+    budget = budget.plus(cost_in_place(edit @costs, draft, job))
     draft.lift(job)
   }
 
@@ -224,7 +224,7 @@ fn Search.refit(edit self, edit draft: Draft, group: [JobId], target: Int?, budg
     }
 
     draft.place(job, start else return false)
-    spent = spent.plus(@cost_in_place(draft, job))
+    spent = spent.plus(cost_in_place(edit @costs, draft, job))
     if spent.rank(draft.field.move_cost) > budget.rank(draft.field.move_cost) { return false }
   }
 
@@ -293,13 +293,13 @@ fn Search.cheapest_starts(edit self, draft: Draft, id: JobId, open: [Int]) -> Li
   cheapest
 }
 
-fn Search.cost_in_place(edit self, draft: Draft, job: JobId) -> Price {
-  proved require @costs.field == draft.field
-  claim @costs.field == draft.field
+pub fn cost_in_place(edit costs: Costs, draft: Draft, job: JobId) -> Price {
+  proved require costs.field == draft.field
+  claim costs.field == draft.field
   claim is_gap(result, draft.field, draft.starts, draft.starts.with_item_at(job, none))
 
   run = placed_run(draft, job)
-  cost = @costs.of_run(job, run, draft.running)
+  cost = costs.of_run(job, run, draft.running)
   proof a_job_adds_its_own_days(draft, job, run.start, :promised, draft.field.day_count)
   proof a_job_adds_its_own_days(draft, job, run.start, :all, draft.field.day_count)
   proof a_job_adds_its_own_move(draft, job, run.start)
@@ -307,7 +307,9 @@ fn Search.cost_in_place(edit self, draft: Draft, job: JobId) -> Price {
   Price.of(draft.field.jobs[job], run.start, cost)
 }
 
-fn placed_run(draft: Draft, job: JobId) -> Days { draft.run(job) else panic("the job is placed") }
+pub fn placed_run(draft: Draft, job: JobId) -> Days {
+  draft.run(job) else panic("the job is placed")
+}
 
 fn jobs_during(draft: Draft, days: Days) -> Set<JobId> {
   var jobs = Set<JobId>()

@@ -41,7 +41,7 @@ spec fn is_affordable(budget: Price, field: Field, more: [Int?], less: [Int?]) -
   is_no_harm(field, shortfall - budget.shortfall, lost - budget.lost, moves - budget.moves)
 }
 
-spec fn moves_only(group: [JobId], before: [Int?], after: [Int?]) -> Bool {
+pub spec fn moves_only(group: [JobId], before: [Int?], after: [Int?]) -> Bool {
   before.size == after.size and every job, start in after { group.has(job) or start == before[job] }
 }
 
@@ -80,7 +80,7 @@ spec fn ends_with_days(daily: [Cost], draft: Draft, job: JobId, start: Int, end:
   }
 }
 
-proof fn days_add_up(draft: Draft, job: JobId, start: Int, daily: [Cost]) {
+pub proof fn days_add_up(draft: Draft, job: JobId, start: Int, daily: [Cost]) {
   spec field = draft.field
 
   require job < field.jobs.size and daily.size == field.jobs[job].duration

@@ -1,0 +1,152 @@
+// Tries every arrangement of a few jobs at a time, to keep promises that shifting has broken. Jobs
+// that leave their crew no day to spare may have to move all at once, which shifting seldom finds.
+import ./costs { Cost, Costs }
+import ./draft { Draft }
+import ./field { Field, JobId }
+import ./losses { plan_loss }
+import ./prices { Price }
+import ./shifting { cost_in_place, days_add_up, moves_only, placed_run }
+
+const max_jobs = 5
+const max_days = 31
+
+// A large field may have hundreds of groups. At an effort of 1, each has at most as many
+// arrangements as five jobs in twelve days.
+const max_arrangements = 250_000
+
+// Every calendar for such a field is tried.
+pub fn is_small(field: Field) -> Bool {
+  field.jobs.size <= max_jobs and field.day_count <= max_days
+}
+
+// Returns whether the draft changed, which it does only for less shortfall.
+pub fn lessen_shortfall(edit draft: Draft, effort: Int) -> Bool {
+  claim draft.field == old draft.field and is_unchanged_or_less_short(draft, old draft.starts)
+
+  before = copy draft.starts
+  var costs = Costs(draft.field)
+  if is_small(draft.field) {
+    rearrange(edit draft, edit costs, draft.field.job_ids())
+  } else {
+    for group in groups_on_short_days(draft, edit costs, effort * max_arrangements) {
+      invariant costs.field == draft.field == old draft.field
+        and is_unchanged_or_less_short(draft, before)
+
+      rearrange(edit draft, edit costs, group)
+    }
+  }
+
+  draft.starts != before
+}
+
+spec fn shortfall(field: Field, starts: [Int?]) -> Int { plan_loss(field, starts, :promised) }
+
+spec fn is_unchanged_or_less_short(draft: Draft, before: [Int?]) -> Bool {
+  draft.starts == before or shortfall(draft.field, draft.starts) < shortfall(draft.field, before)
+}
+
+fn groups_on_short_days(draft: Draft, edit costs: Costs, limit: Int) -> List<List<JobId>> {
+  claim costs.field == old costs.field
+
+  var leaders = Set<JobId>(), groups = Set<List<JobId>>()
+  for day, jobs in draft.running {
+    if costs.of_day(day, jobs).shortfall > 0 { leaders.extend(jobs) }
+  }
+
+  for leader in leaders { _ = groups.add(group_around(draft, leader, limit)) }
+  groups.keys()
+}
+
+// The leader, and a few of the jobs that run beside it or may hold days that it could use. Those
+// with the fewest starts come first, as they add the fewest arrangements.
+fn group_around(draft: Draft, leader: JobId, limit: Int) -> List<JobId> {
+  jobs = draft.field.jobs
+  others = draft.field.job_ids().filter(id => {
+    run = placed_run(draft, id)
+    is_beside = run.overlaps(placed_run(draft, leader))
+    is_in_way = draft.can_obstruct(id, leader) and run.overlaps(jobs[leader].window)
+    id != leader and jobs[id].start_count() > 1 and (is_beside or is_in_way)
+  })
+
+  var group: List<JobId> = [leader], room = limit / jobs[leader].start_count()
+  for id in others.sorted_by(other => jobs[other].start_count()).first_items(max_jobs - 1) {
+    room /= jobs[id].start_count()
+    if room > 0 { group.push(id) }
+  }
+
+  group.sorted()
+}
+
+data Arrangement { starts: List<Int?>, price: Price }
+
+// The two prices differ by just what the two calendars' shortfalls do.
+spec fn Arrangement.is_priced_like(self, draft: Draft, price: Price) -> Bool {
+  @price.shortfall - price.shortfall
+    == shortfall(draft.field, @starts) - shortfall(draft.field, draft.starts)
+}
+
+// Gives the group its best arrangement among the other jobs, if that has less shortfall.
+fn rearrange(edit draft: Draft, edit costs: Costs, group: [JobId]) {
+  proved require costs.field == draft.field
+  claim costs.field == draft.field == old draft.field
+  claim is_unchanged_or_less_short(draft, old draft.starts)
+
+  before = copy draft.starts
+  var to_beat = 0
+  for job in group {
+    invariant costs.field == draft.field == old draft.field
+      and moves_only(group, before, draft.starts)
+      and to_beat == shortfall(draft.field, before) - shortfall(draft.field, draft.starts)
+
+    to_beat += cost_in_place(edit costs, draft, job).shortfall
+    draft.lift(job)
+  }
+
+  var best = Arrangement { starts: before, price: Price { shortfall: to_beat } }
+  try_all(edit draft, edit costs, group, Price {}, edit best)
+  starts = if best.price.shortfall < to_beat { best.starts } else { before }
+  for at, job in group {
+    invariant draft.field == old draft.field and moves_only(group[at..], starts, draft.starts)
+
+    draft.place(job, starts[job] else panic("an arrangement has every job"))
+  }
+}
+
+// Tries the lifted jobs at all of their starts, and leaves the draft as it was. No job can lower
+// the price, so an arrangement is dropped as soon as it's no cheaper than the best.
+fn try_all(
+  edit draft: Draft,
+  edit costs: Costs,
+  jobs: [JobId],
+  spent: Price,
+  edit best: Arrangement,
+) {
+  proved require costs.field == draft.field
+  proved require best.is_priced_like(draft, spent)
+  claim costs.field == draft.field == old draft.field and draft.starts == old draft.starts
+  claim best.is_priced_like(draft, spent)
+  claim best == old best or moves_only(jobs, draft.starts, best.starts)
+
+  id = jobs.first() else {
+    best = Arrangement { starts: draft.starts, price: spent }
+    return
+  }
+
+  job = draft.field.jobs[id]
+  move_cost = draft.field.move_cost
+  daily = costs.added_by(id, job.window, draft.running)
+  for start in draft.open_starts(id) {
+    invariant costs.field == draft.field == old draft.field and draft.starts == old draft.starts
+    invariant best.is_priced_like(draft, spent)
+    invariant best == old best or moves_only(jobs, draft.starts, best.starts)
+
+    run = daily[start - job.window.start..][..job.duration]
+    proof days_add_up(old draft, id, start, run)
+    price = spent.plus(Price.of(job, start, Cost.total(run)))
+    if price.rank(move_cost) < best.price.rank(move_cost) {
+      draft.place(id, start)
+      try_all(edit draft, edit costs, jobs[1..], price, edit best)
+      draft.lift(id)
+    }
+  }
+}
