@@ -110,11 +110,12 @@ The proofs begin with the field as it was read, and end with the figures that th
 - The entries' shortfalls, over all of their days, add up to the sum of every day's Short.
 - An entry's daily figures, its commitments and its bottleneck are those of each of its days. Two entries with no day between them differ in one of those.
 
-**Proved of the search** (`improve` in src/shifting.stet):
+**Proved of the search** (`plan` in src/planning.stet, and `improve` in src/shifting.stet):
+- With at most five jobs and at most 31 days, no calendar that keeps the rules has less shortfall than the one that's found, in a revision too. That one is found is only tested.
 - Shifting jobs never leaves the plan more short than the calendar that it started from, however much other gas or however many moves that would save.
 - Unless it lowers the shortfall, it loses no more gas than that calendar. In a revision, it does no worse by the order of moves and gas above.
 
-Both rely on one check as the search runs, that a job could go back where it was. It isn't proved that the shortfall or the loss is the least possible, since a search that moved nothing would keep both rules.
+These rely on one check as the search runs, that a job could go back where it was. It isn't proved that the loss is the least possible, or the shortfall of a larger field, since a search that moved nothing would keep the last two rules.
 
 **Proved of a revision** (src/revision.stet, `plan` in src/planning.stet, and src/changes.stet):
 - Each job's published day is the date under its name in the calendar that was read.

@@ -38,6 +38,8 @@ type Search {
 
 // Places the rest of the jobs, or returns false with the draft as it was.
 fn Search.extend(edit self, edit draft: Draft, jobs: [JobId]) -> Bool {
+  claim draft.field == old draft.field
+
   job = @hardest(draft, jobs) else return true
   _ = @involved.add(job)
   if @choices[job] == 0 {

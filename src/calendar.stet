@@ -27,7 +27,7 @@ spec fn is_running(field: Field, starts: [Int], id: Int, day: Int) -> Bool {
     and starts[id] <= day < starts[id] + field.jobs[id].duration
 }
 
-spec fn is_out(field: Field, starts: [Int], equipment: EquipmentId, day: Int) -> Bool {
+pub spec fn is_out(field: Field, starts: [Int], equipment: EquipmentId, day: Int) -> Bool {
   any id, job in field.jobs {
     is_running(field, starts, id, day) and job.equipment.has(equipment)
   }
@@ -41,7 +41,7 @@ spec fn keeps_backups(field: Field, starts: [Int], day: Int) -> Bool {
   }
 }
 
-spec fn workload(field: Field, starts: [Int], crew: Int, day: Int) -> Int {
+pub spec fn workload(field: Field, starts: [Int], crew: Int, day: Int) -> Int {
   range_list(0, field.jobs.size)
     .count(id => is_running(field, starts, id, day) and field.jobs[id].crew == crew)
 }

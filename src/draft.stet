@@ -1,7 +1,9 @@
 // A calendar in the making, which jobs are placed on and lifted from.
-import ./calendar { Calendar }
+import ./calendar { Calendar, is_out, keeps_rules, workload }
 import ./field { Days, Field, Job, JobId }
-import ./losses { running_on, runs_on }
+import ./losses { is_part_of, running_on, runs_on }
+
+part proofs/draft
 
 pub type Draft {
   pub readonly field: read Field,
@@ -13,6 +15,16 @@ pub type Draft {
   claim @starts.size == @field.jobs.size and @running.size == @field.day_count
   claim every day, jobs in @running {
     every id: JobId { jobs.has(id) == runs_on(@field, @starts, id, day) }
+  }
+
+  claim every id, others in @rivals {
+    every other in others { can_never_overlap(@field, id, other) }
+  }
+
+  claim every crew, days in @spare {
+    crew < @field.crews.size and every day, spare in days {
+      spare == @field.crews[crew].capacity(day) - in_hand(@field, @starts, crew, day)
+    }
   }
 
 // Returns a draft with no job placed.
@@ -60,6 +72,11 @@ pub fn Draft.open_starts(self, id: JobId) -> List<Int> {
   claim every start in result { start >= @field.jobs[id].window.start }
   claim every at in 1..result.size { result[at - 1] < result[at] }
 
+  // No calendar that keeps the placed jobs where they are has any other start for it.
+  claim every full: [Int] {
+    if keeps_rules(@field, full) and is_part_of(@starts, full) { result.has(full[id]) }
+  }
+
   job = @field.jobs[id]
   spare = @spare[job.crew]
   rival_runs = @rivals[id].filter_map(rival => @run(rival))
@@ -68,7 +85,27 @@ pub fn Draft.open_starts(self, id: JobId) -> List<Int> {
     invariant free_days <= day - job.window.start
     invariant every start in starts { job.window.start <= start <= day - job.duration }
 
+    invariant every full: [Int] {
+      if keeps_rules(@field, full) and is_part_of(@starts, full) {
+        if day < full[id] + job.duration {
+          free_days >= day - full[id]
+        } else {
+          starts.has(full[id])
+        }
+      }
+    }
+
     is_free = spare[day] > 0 and not rival_runs.any(run => run.has(day))
+    prove every full: [Int] {
+      if keeps_rules(@field, full)
+          and is_part_of(@starts, full)
+          and full[id] <= day < full[id] + job.duration {
+        is_free
+      }
+    } by {
+      a_calendar_uses_free_days(self, full, id, day)
+    }
+
     free_days = if is_free { free_days + 1 } else { 0 }
     if free_days >= job.duration { starts.push(day + 1 - job.duration) }
   }
@@ -113,10 +150,14 @@ pub fn Draft.place(edit self, id: JobId, start: Int) {
 
   @starts[id] = start
   for day in start..start + @field.jobs[id].duration {
+    invariant is_changed_by(-1, old @spare, @spare, @field.jobs[id].crew, start, day)
+
     @spare[@field.jobs[id].crew][day] -= 1
     at = @running[day].partition_point(other => other < id)
     @running[day].insert(at, id)
   }
+
+  proof a_job_takes_one_hand(@field, old @starts, id, start)
 }
 
 pub fn Draft.lift(edit self, id: JobId) {
@@ -125,9 +166,14 @@ pub fn Draft.lift(edit self, id: JobId) {
   run = @run(id) else panic("only a placed job is lifted")
   @starts[id] = none
   for day in run.start..run.end {
+    invariant is_changed_by(1, old @spare, @spare, @field.jobs[id].crew, run.start, day)
+
     @spare[@field.jobs[id].crew][day] += 1
     @running[day].retain(other => other != id)
   }
+
+  prove old @starts == @starts.with_item_at(id, run.start)
+  proof a_job_takes_one_hand(@field, @starts, id, run.start)
 }
 
 pub fn Draft.finish(self) -> Calendar {

@@ -24,8 +24,9 @@ pub data Overbooking { crew: CrewId, days: Days, needed: Int, available: Int }
 
 // A revision starts from as much of the published calendar as it can.
 pub fn first_draft(field: Field, effort: Int = 1) -> Draft {
+  claim if succeeds { result.field == field }
   claim if can_keep_published(field) {
-    succeeds and result.field == field and result.starts == field.jobs.map(job => job.published)
+    succeeds and result.starts == field.jobs.map(job => job.published)
   }
 
   if as_published(field) is some(draft) { return draft }

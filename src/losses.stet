@@ -66,6 +66,11 @@ pub spec fn runs_on(field: Field, starts: [Int?], job: Int, day: Int) -> Bool {
     and start <= day < start + field.jobs[job].duration
 }
 
+// Every job that has a start so far has the same one in the full calendar.
+pub spec fn is_part_of(starts: [Int?], full: [Int]) -> Bool {
+  starts.size == full.size and every job, start in starts { start is none or start == full[job] }
+}
+
 pub spec fn running_on(field: Field, starts: [Int?], day: Int) -> [Bool] {
   range_list(0, field.jobs.size).map(job => runs_on(field, starts, job, day))
 }

@@ -13,6 +13,8 @@ data Opening { start: Int, bumped: List<JobId> }
 
 // Keeps the attempt that changes the fewest jobs. The attempts share `max_turns` between them.
 pub fn mend(field: Field, max_turns: Int) -> Draft? {
+  claim if result is some(draft) { draft.field == field }
+
   var kept = Draft(field)
   for id, job in field.jobs {
     if job.published is some(day) and kept.open_starts(id).has(day) { kept.place(id, day) }

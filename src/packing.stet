@@ -6,6 +6,8 @@ import ./field { Field }
 
 // Gives each job in turn its earliest start. One that finds no room comes sooner in the next try.
 pub fn pack(field: Field, max_tries: Int) -> Draft? {
+  claim if result is some(packed) { packed.field == field }
+
   var draft = Draft(field), rng = random.new(1)
   var due = field.jobs.map(job => job.window.end)
   for _ in 0..max_tries {

@@ -5,7 +5,7 @@ import ./draft { Draft }
 import ./field { Field }
 import ./fitting
 import ./losses { is_no_worse, loss_before, marked, plan_loss, running_on }
-import ./rearranging
+import ./rearranging { is_least_short }
 import ./shifting
 
 fn shifting_rounds(job_count: Size) -> Int { 2_000 + 20 * job_count }
@@ -14,8 +14,14 @@ spec fn is_no_worse_than_published(field: Field, draft: Draft) -> Bool {
   draft.field == field and is_no_worse(field, draft.starts, field.jobs.map(job => job.published))
 }
 
+spec fn is_least_short_if_small(field: Field, draft: Draft) -> Bool {
+  draft.field == field
+    and if field.jobs.size <= 5 and field.day_count <= 31 { is_least_short(field, draft.starts) }
+}
+
 pub fn plan(field: Field, effort: Int = 1) -> Draft {
   claim if can_keep_published(field) { succeeds and is_no_worse_than_published(field, result) }
+  claim if succeeds { is_least_short_if_small(field, result) }
 
   draft = fit_and_shift(field, effort)
   if not field.is_revision() or rearranging.is_small(field) or shortfall(draft) == 0 {
@@ -32,6 +38,7 @@ pub fn plan(field: Field, effort: Int = 1) -> Draft {
 
 fn fit_and_shift(field: Field, effort: Int) -> Draft {
   claim if can_keep_published(field) { succeeds and is_no_worse_than_published(field, result) }
+  claim if succeeds { is_least_short_if_small(field, result) }
 
   var draft = fitting.first_draft(field, effort)
   shifting.improve(edit draft, effort * shifting_rounds(field.jobs.size))

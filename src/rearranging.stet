@@ -1,9 +1,10 @@
 // Tries every arrangement of a few jobs at a time, to keep promises that shifting has broken. Jobs
 // that leave their crew no day to spare may have to move all at once, which shifting seldom finds.
+import ./calendar { keeps_rules }
 import ./costs { Cost, Costs }
 import ./draft { Draft }
 import ./field { Field, JobId }
-import ./losses { plan_loss }
+import ./losses { is_part_of, more_jobs_lose_no_less, plan_loss }
 import ./prices { Price }
 import ./shifting { cost_in_place, days_add_up, moves_only, placed_run }
 
@@ -22,6 +23,7 @@ pub fn is_small(field: Field) -> Bool {
 // Returns whether the draft changed, which it does only for less shortfall.
 pub fn lessen_shortfall(edit draft: Draft, effort: Int) -> Bool {
   claim draft.field == old draft.field and is_unchanged_or_less_short(draft, old draft.starts)
+  claim if is_small(draft.field) { is_least_short(draft.field, draft.starts) }
 
   before = copy draft.starts
   var costs = Costs(draft.field)
@@ -40,6 +42,17 @@ pub fn lessen_shortfall(edit draft: Draft, effort: Int) -> Bool {
 }
 
 spec fn shortfall(field: Field, starts: [Int?]) -> Int { plan_loss(field, starts, :promised) }
+
+// No calendar that keeps the rules has less shortfall.
+pub spec fn is_least_short(field: Field, starts: [Int?]) -> Bool {
+  every other: [Int] {
+    if keeps_rules(field, other) { is_no_more_short(field, starts, other) }
+  }
+}
+
+spec fn is_no_more_short(field: Field, starts: [Int?], other: [Int]) -> Bool {
+  shortfall(field, starts) <= shortfall(field, other.map(start => some(start)))
+}
 
 spec fn is_unchanged_or_less_short(draft: Draft, before: [Int?]) -> Bool {
   draft.starts == before or shortfall(draft.field, draft.starts) < shortfall(draft.field, before)
@@ -90,10 +103,14 @@ fn rearrange(edit draft: Draft, edit costs: Costs, group: [JobId]) {
   proved require costs.field == draft.field
   claim costs.field == draft.field == old draft.field
   claim is_unchanged_or_less_short(draft, old draft.starts)
+  claim if every id in 0..draft.starts.size { group.has(id) } {
+    is_least_short(draft.field, draft.starts)
+  }
 
   before = copy draft.starts
   var to_beat = 0
-  for job in group {
+  for at, job in group {
+    invariant every id in group[..at] { draft.starts.get(id) == some(none) }
     invariant costs.field == draft.field == old draft.field
       and moves_only(group, before, draft.starts)
       and to_beat == shortfall(draft.field, before) - shortfall(draft.field, draft.starts)
@@ -102,6 +119,7 @@ fn rearrange(edit draft: Draft, edit costs: Costs, group: [JobId]) {
     draft.lift(job)
   }
 
+  // With no lost gas or moves in this price, a tie for shortfall is dropped too.
   var best = Arrangement { starts: before, price: Price { shortfall: to_beat } }
   try_all(edit draft, edit costs, group, Price {}, edit best)
   starts = if best.price.shortfall < to_beat { best.starts } else { before }
@@ -110,6 +128,13 @@ fn rearrange(edit draft: Draft, edit costs: Costs, group: [JobId]) {
 
     draft.place(job, starts[job] else panic("an arrangement has every job"))
   }
+}
+
+// The calendar keeps the rules, and differs from the draft just by placing these jobs.
+spec fn completes(draft: Draft, jobs: [JobId], full: [Int]) -> Bool {
+  keeps_rules(draft.field, full)
+    and is_part_of(draft.starts, full)
+    and every id, start in draft.starts { start is not none or jobs.has(id) }
 }
 
 // Tries the lifted jobs at all of their starts, and leaves the draft as it was. No job can lower
@@ -123,11 +148,20 @@ fn try_all(
 ) {
   proved require costs.field == draft.field
   proved require best.is_priced_like(draft, spent)
+  proved require if jobs.is_empty() { spent.shortfall <= best.price.shortfall }
   claim costs.field == draft.field == old draft.field and draft.starts == old draft.starts
   claim best.is_priced_like(draft, spent)
   claim best == old best or moves_only(jobs, draft.starts, best.starts)
+  claim best.price.shortfall <= old best.price.shortfall
+  claim every full: [Int] {
+    if completes(draft, jobs, full) { is_no_more_short(draft.field, best.starts, full) }
+  }
 
   id = jobs.first() else {
+    prove every full: [Int] {
+      if completes(draft, jobs, full) { draft.starts == full.map(start => some(start)) }
+    }
+
     best = Arrangement { starts: draft.starts, price: spent }
     return
   }
@@ -135,7 +169,15 @@ fn try_all(
   job = draft.field.jobs[id]
   move_cost = draft.field.move_cost
   daily = costs.added_by(id, job.window, draft.running)
-  for start in draft.open_starts(id) {
+  open = draft.open_starts(id)
+  for at, start in open {
+    invariant best.price.shortfall <= old best.price.shortfall
+    invariant every full: [Int] {
+      if completes(old draft, jobs, full) and open[..at].has(full[id]) {
+        is_no_more_short(draft.field, best.starts, full)
+      }
+    }
+
     invariant costs.field == draft.field == old draft.field and draft.starts == old draft.starts
     invariant best.is_priced_like(draft, spent)
     invariant best == old best or moves_only(jobs, draft.starts, best.starts)
@@ -147,6 +189,13 @@ fn try_all(
       draft.place(id, start)
       try_all(edit draft, edit costs, jobs[1..], price, edit best)
       draft.lift(id)
+    } else {
+      spec placed = draft.starts.with_item_at(id, start)
+      prove every full: [Int] {
+        if is_part_of(placed, full) { is_no_more_short(draft.field, best.starts, full) }
+      } by {
+        more_jobs_lose_no_less(draft.field, placed, full, :promised, draft.field.day_count)
+      }
     }
   }
 }

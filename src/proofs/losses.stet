@@ -31,3 +31,20 @@ pub proof fn like_days_lose_alike(
 
   prove limits_on(field, day, is_running) == limits_on(field, other, is_running)
 }
+
+// Adding jobs to a plan never lowers what it loses.
+pub proof fn more_jobs_lose_no_less(field: Field, starts: [Int?], full: [Int], gas: Gas, end: Int) {
+  require is_part_of(starts, full)
+
+  spec all = full.map(start => some(start))
+  claim loss_before(field, starts, end, gas) <= loss_before(field, all, end, gas)
+
+  if end > 0 {
+    more_jobs_lose_no_less(field, starts, full, gas, end - 1)
+    spec fewer = limits_on(field, end - 1, running_on(field, starts, end - 1))
+    spec more = limits_on(field, end - 1, running_on(field, all, end - 1))
+    prove every routing: Routing {
+      if routing.is_possible(field, more) { routing.is_possible(field, fewer) }
+    }
+  }
+}
