@@ -1,0 +1,66 @@
+#!/usr/bin/env python3
+"""Sets a few jobs that can't all fit among the year's 210. They're named in seconds, and no others."""
+import copy
+import json
+import os
+import re
+import resource
+import subprocess
+
+import year
+from year import dates
+
+# Each run gets this many seconds of processor time, and takes one or two.
+resource.setrlimit(resource.RLIMIT_CPU, (20, 20))
+
+
+def run(field, *options):
+    command = [os.environ["PROGRAM"], "-", *options]
+    return subprocess.run(command, input=json.dumps(field), text=True, capture_output=True)
+
+
+def expect_refusal(field, crowd, *options):
+    result = run(field, *options)
+    assert (result.returncode, result.stdout) == (1, ""), (result.returncode, result.stderr)
+    named = set(re.findall('"(.*?)"', result.stderr))
+    assert named and named <= {job["name"] for job in crowd}, result.stderr
+    return named
+
+
+def with_weekends_off(count, first, last):
+    """One crew has all of the wells, and can do two of the first few in each week."""
+    field = copy.deepcopy(year.field)
+    weekends = [{"from": dates[day], "to": dates[day + 1]} for day in range(1, 364, 7)]
+    field["crews"].append({"name": "wireline", "jobs_at_once": 2, "away": weekends})
+    wells = [job for job in field["jobs"] if job["name"][0] == "W"]
+    for job in wells:
+        job["crew"] = "wireline"
+    for job in wells[:count]:
+        job.update({"days": 3, "from": first, "to": last})
+    return field, wells[:count]
+
+
+eight, _ = with_weekends_off(8, "2027-05-31", "2027-06-25")
+assert run(eight, "--save=eight.json").returncode == 0
+
+nine = with_weekends_off(9, "2027-05-31", "2027-06-25")
+expect_refusal(*nine)
+expect_refusal(*nine, "--published=eight.json")
+expect_refusal(*nine, "--published=eight.json", "--today=2027-05-24")
+assert len(expect_refusal(*with_weekends_off(7, "2027-05-31", "2027-06-18"))) == 7
+
+# The same nine in a small field, beside one job that has room to spare.
+wells = [f"W{n}" for n in range(1, 10)]
+workovers = [{"name": f"{well} workover", "equipment": [well], "days": 3, "crew": "workover rigs",
+              "to": "2027-06-25"} for well in wells]
+expect_refusal({
+    "from": "2027-05-31",
+    "to": "2027-07-09",
+    "junctions": ["pad"],
+    "equipment": [{"name": well, "kind": "well", "to": "pad", "capacity": 100} for well in wells]
+    + [{"name": "Gate", "kind": "outlet", "from": "pad", "capacity": 900}],
+    "crews": [{"name": "workover rigs", "jobs_at_once": 2,
+               "away": [{"from": dates[day], "to": dates[day + 1]} for day in range(155, 184, 7)]}],
+    "jobs": workovers
+    + [{"name": "Gate meter", "equipment": ["Gate"], "days": 1, "crew": "workover rigs"}],
+}, workovers)
