@@ -1,5 +1,6 @@
 import ./model
-import ./samples { add_job, field_of, random_workload }
+import ./report
+import ./samples { add_job, field_of, random_revision, random_workload }
 
 fn can_fit(field: Field, jobs: [JobId]) -> Bool {
   not model.all_calendars(model.with_only(field, jobs)).is_empty()
@@ -40,4 +41,18 @@ test "backtracking takes over from packing, and says so if it gives up too" {
   add_job(edit field, 0, days: 4, crew: 0, end: 9)
   expect search(field, max_packing_tries: 0, max_dead_ends: 100).finish().starts == [4, 0]
   expect search(field, max_packing_tries: 0, max_dead_ends: 0) fails :gave_up
+}
+
+type Budget = Int where 0 <= it <= 20
+
+test "every refusal names a job or a crew, however soon the search gives up" (
+  seed: Int,
+  max_dead_ends: Budget,
+) {
+  field = random_revision(seed, 8)
+  _ = search(field, max_packing_tries: 0, max_dead_ends) catch reason {
+    message = report.refusal(field, reason)
+    expect field.jobs.any(job => message.contains(job.name))
+      or field.crews.any(crew => message.contains(crew.name))
+  }
 }

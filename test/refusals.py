@@ -3,6 +3,7 @@
 import copy
 import json
 import os
+import random
 import re
 import resource
 import subprocess
@@ -48,6 +49,20 @@ expect_refusal(*nine)
 expect_refusal(*nine, "--published=eight.json")
 expect_refusal(*nine, "--published=eight.json", "--today=2027-05-24")
 assert len(expect_refusal(*with_weekends_off(7, "2027-05-31", "2027-06-18"))) == 7
+
+# One job too many in any month, over a crew or a pair of backups, with the jobs in any order.
+rng = random.Random(1)
+for is_over_backups in [False, True] * 3:
+    weeks = rng.randint(3, 6)
+    monday = 3 + 7 * rng.randrange(45)
+    count = 7 * weeks // 3 + 1 if is_over_backups else 2 * weeks + 1
+    field, crowd = with_weekends_off(count, dates[monday], dates[monday + 7 * weeks - 1])
+    if is_over_backups:
+        for at, job in enumerate(crowd):
+            job.update({"equipment": [f"K{at % 2}"], "crew": f"fitters{at % 2}"})
+        field["crews"] += [{"name": "fitters0"}, {"name": "fitters1"}]
+    rng.shuffle(field["jobs"])
+    expect_refusal(field, crowd)
 
 # The same nine in a small field, beside one job that has room to spare.
 wells = [f"W{n}" for n in range(1, 10)]
