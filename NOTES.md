@@ -23,6 +23,7 @@
 17. The entries' shortfalls add up to the total of Short in DAILY VOLUMES.
 18. `--save` never replaces a file that holds anything but a calendar.
 19. With at most five jobs and at most 31 days, no calendar that keeps the rules has less shortfall than the one printed, in a revision too.
+20. Whenever no calendar is found, the message names a job or a crew.
 
 ## Other rules
 - Every job is scheduled, even if a promise must be broken. The least total shortfall comes first, so any amount of unpromised gas is given up to deliver one more promised unit.

@@ -89,7 +89,7 @@ It looks for the least shortfall, and then the least lost gas. It moves single j
 
 A revision starts from the published days, and is usually no slower. If its jobs leave a day short, the field is also planned afresh, which can double the time, and that calendar is the starting point if it's less short. A revision may also find a way to keep a promise that the first search missed, so a calendar with short days can change even though the field hasn't.
 
-If there's no calendar, it names an overbooked crew or the jobs that clash. It may find neither a calendar nor a reason, and then says that one may exist. That can happen if there's hardly a day to spare, or if the spare days are of no use, as with seven 3-day jobs in six 5-day weeks.
+If there's no calendar, it names an overbooked crew or the jobs that clash. It may find neither a calendar nor a reason, and then says that one may exist, and names the jobs that it couldn't fit together. That can happen if there's hardly a day to spare, or if the spare days are of no use, as with seven 3-day jobs in six 5-day weeks. A crowded month in a year of 210 jobs is refused in a second or two.
 
 ## What's proved, checked and tested
 The proofs begin with the field as it was read, and end with the figures that the report is given. So reading and printing are only tested, apart from the rule on overlapping seasons. The proofs cover every run that ends normally, and don't show that a run does end, or how soon.

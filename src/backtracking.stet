@@ -2,14 +2,16 @@
 import ./draft { Draft }
 import ./field { JobId }
 
-// `impossible` holds jobs that can't all be placed, even without the rest.
-pub type Outcome = placed | impossible(List<JobId>) | gave_up
+// `impossible` holds jobs that can't all be placed, even without the rest. `gave_up` holds those
+// that the last attempt was stuck on, which never got as far as the rest.
+pub type Outcome = placed | impossible(List<JobId>) | gave_up(List<JobId>)
 
 // Places the jobs, or else leaves the draft as it was. It gives up after about `max_dead_ends`.
 pub fn place_all(edit draft: Draft, jobs: [JobId], max_dead_ends: Int) -> Outcome {
   var search = Search {
     choices: List.filled(draft.starts.size, 0),
     blame: List.filled(draft.starts.size, 1),
+    involved: Set.of(jobs),
   }
 
   for job in jobs { search.choices[job] = draft.open_starts(job).size }
@@ -26,13 +28,13 @@ pub fn place_all(edit draft: Draft, jobs: [JobId], max_dead_ends: Int) -> Outcom
     allowance += allowance / 4
   }
 
-  :gave_up
+  :gave_up(search.involved.keys().sorted())
 }
 
 type Search {
   choices: List<Int>,  // How many open starts each unplaced job has.
   blame: List<Int>,    // One more than the dead ends that each job has caused.
-  involved: Set<JobId> = Set(),
+  involved: Set<JobId>,
   dead_ends_left: Int = 0,
 }
 

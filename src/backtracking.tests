@@ -12,7 +12,7 @@ test "jobs are placed whenever they can be, and those that are blamed really don
       expect model.all_calendars(model.with_only(field, jobs)).is_empty()
       expect draft.starts.all(start => start is none)
     }
-    :gave_up => panic("four jobs have few arrangements")
+    :gave_up(_) => panic("four jobs have few arrangements")
   }
 }
 
@@ -22,6 +22,6 @@ test "a clash is found among many unrelated jobs" {
   for _ in 0..40 { add_job(edit field, 0, days: 1, crew: 0, end: 2) }
   for _ in 0..3 { add_job(edit field, 0, days: 4, crew: 1) }
   var draft = Draft(field)
-  expect place_all(edit draft, field.job_ids(), 1) == :gave_up
+  expect place_all(edit draft, field.job_ids(), 1) is :gave_up(_)
   expect place_all(edit draft, field.job_ids(), 1_000) == :impossible([40, 41, 42])
 }

@@ -1,5 +1,5 @@
 // Finds a first calendar that keeps the rules, whatever it costs, or says why there's none.
-import ./backtracking
+import ./backtracking { Outcome }
 import ./calendar { Calendar, can_keep_published }
 import ./draft { Draft }
 import ./field { CrewId, Days, Field, JobId }
@@ -13,11 +13,14 @@ const dead_ends = 1_000_000
 
 pub type NoCalendar =
   | overbooked(Overbooking)
-  | clash(List<JobId>)  // These jobs can't all be done, even without the rest.
-  | gave_up             // There may still be a calendar.
-  | too_late(JobId)     // Too little of its window is left.
+  | clash(SomeJobs)    // These jobs can't all be done, even without the rest.
+  | gave_up(SomeJobs)  // No way was found to fit these jobs, but there may still be one.
+  | too_late(JobId)    // Too little of its window is left.
   | begun_outside_window(JobId)
-  | begun_clash(List<JobId>)  // These jobs have begun, and break a rule between them.
+  | begun_clash(SomeJobs)  // These jobs have begun, and break a rule between them.
+
+// Every refusal names a job or a crew.
+pub type SomeJobs = List<JobId> where not it.is_empty()
 
 // The jobs whose windows lie within `days` need more days of work than their crew has then.
 pub data Overbooking { crew: CrewId, days: Days, needed: Int, available: Int }
@@ -59,11 +62,28 @@ fn search(field: Field, max_packing_tries: Int, max_dead_ends: Int, max_turns: I
   if packing.pack(field, max_packing_tries) is some(packed) { return packed }
 
   var draft = Draft(field)
-  match backtracking.place_all(edit draft, field.job_ids(), max_dead_ends) {
+  match backtrack(edit draft, max_dead_ends) {
     :placed => draft
     :impossible(jobs) => fail NoCalendar.clash(narrow_clash(field, jobs, max_dead_ends))
-    :gave_up => fail NoCalendar.gave_up
+    :gave_up(jobs) => fail NoCalendar.gave_up(jobs)
   }
+}
+
+// Every job that's waiting makes a dead end slower. So if a short search is stuck on some jobs,
+// they get a full one to themselves, and the search for all only goes on if they fit.
+fn backtrack(edit draft: Draft, max_dead_ends: Int) -> Outcome {
+  jobs = draft.field.job_ids()
+  for share in [1_000, 100, 10] {
+    outcome = backtracking.place_all(edit draft, jobs, max_dead_ends / share)
+    :gave_up(stuck) = outcome else return outcome
+    if stuck.size == jobs.size { continue }
+
+    var empty = copy draft
+    alone = backtracking.place_all(edit empty, stuck, max_dead_ends)
+    if alone is not :placed { return alone }
+  }
+
+  backtracking.place_all(edit draft, jobs, max_dead_ends)
 }
 
 // Of the spans in which a crew is overbooked, finds the shortest that begins last.

@@ -11,7 +11,7 @@ test "a field is refused only if it has no calendar, and a clash needs each of i
 ) {
   field = random_workload(seed, 4)
   _ = first_draft(field) catch reason {
-    expect reason is not :gave_up and not can_fit(field, field.job_ids())
+    expect reason is not :gave_up(_) and not can_fit(field, field.job_ids())
     if reason is :clash(jobs) {
       expect not can_fit(field, jobs)
       for job in jobs { expect can_fit(field, jobs.filter(other => other != job)) }
@@ -40,7 +40,7 @@ test "backtracking takes over from packing, and says so if it gives up too" {
   add_job(edit field, 0, days: 6, crew: 0)
   add_job(edit field, 0, days: 4, crew: 0, end: 9)
   expect search(field, max_packing_tries: 0, max_dead_ends: 100).finish().starts == [4, 0]
-  expect search(field, max_packing_tries: 0, max_dead_ends: 0) fails :gave_up
+  expect search(field, max_packing_tries: 0, max_dead_ends: 0) fails :gave_up([0, 1])
 }
 
 type Budget = Int where 0 <= it <= 20

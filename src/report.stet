@@ -44,7 +44,10 @@ pub fn refusal(field: Field, reason: NoCalendar) -> Text {
       names = job_names(field, jobs)
       "no calendar exists: their windows, crews and backups leave no room for all of {names}"
     }
-    :gave_up => "found no calendar, though one may exist: raise --effort, or widen some windows"
+    :gave_up(jobs) => {
+      advice = "widen their windows, or raise --effort"
+      "found no calendar, though one may exist: couldn't fit all of {job_names(field, jobs)}: {advice}"
+    }
     :too_late(job) => "no calendar exists: {job_names(field, [job])} has too little window left"
     :begun_outside_window(job) => {
       "no calendar exists: {job_names(field, [job])} has begun, and runs outside its window"

@@ -55,7 +55,9 @@ test "a refusal says what to change, and whether a calendar might exist" {
     == `no calendar exists: crew "Crew 1" has 4 days of work from 2027-05-27 to 2027-05-29, and can do 3`
   expect refusal(field, :clash([0]))
     == `no calendar exists: "Job 0" doesn't fit around its crew's days away`
-  expect refusal(field, :gave_up).contains("one may exist")
+  expect refusal(field, :gave_up([0]))
+    == `found no calendar, though one may exist: couldn't fit all of "Job 0": `
+      + "widen their windows, or raise --effort"
 }
 
 test "a two-way pipe is shown in the direction that the gas goes" {
