@@ -1,6 +1,10 @@
 """A year's 210 jobs on 180 wells, for the scripts beside this one."""
 import datetime
+import json
+import os
 import random
+import resource
+import subprocess
 
 PADS = 30
 HUBS = 6
@@ -45,3 +49,17 @@ field = {
               for name in sorted({job["crew"] for job in jobs.values()})],
     "jobs": list(jobs.values()),
 }
+
+
+def timed_plan(**members):
+    """Plans the year with these members changed, and returns its report and processor time."""
+    resource.setrlimit(resource.RLIMIT_CPU, (90, 90))
+    before = os.times().children_user
+    changed = json.dumps({**field, **members})
+    report = subprocess.check_output([os.environ["PROGRAM"], "-"], input=changed, text=True)
+    return report, os.times().children_user - before
+
+
+def lost(report):
+    total = next(line for line in report.splitlines() if line.startswith("Total"))
+    return int(total.split()[3].replace(",", ""))
