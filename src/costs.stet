@@ -1,9 +1,8 @@
 // What each combination of jobs costs on each day. A search asks about the same ones many times, so
 // the answers are remembered.
-import ./delivery { Piping, Totals }
-import ./field { Conditions, Days, EquipmentId, Field, JobId }
-import ./losses { Gas, added_loss, deliverable, describes, like_days_lose_alike, loss, marked }
-import ./routing { Limits }
+import ./field { Days, Field, JobId }
+import ./losses { Gas, added_loss, limits_on, loss, marked }
+import ./throughput { Capacities, Grid, Totals }
 
 // Costs compare by shortfall first, so no amount of lost gas outweighs a broken promise.
 pub data Cost { shortfall: Int = 0, lost: Int = 0 }
@@ -39,13 +38,12 @@ const default_max_words = 12_000_000  // A word is 8 bytes, so this is about 100
 // Roughly what an answer takes, apart from a word for each of its jobs.
 const words_per_answer = 12
 
-// All the days that have the same conditions. `normal` is what they deliver with nothing out.
-data Period { conditions: Conditions, normal: Totals, known: Map<List<JobId>, Cost> = Map() }
+// All the days that have the same capacities. `normal` is what they deliver with nothing out.
+data Period { capacities: Capacities, normal: Totals, known: Map<List<JobId>, Cost> = Map() }
 
 spec fn Period.is_right_for(self, field: Field, day: Int) -> Bool {
-  describes(field, day, @conditions)
-    and @normal.served == deliverable(field, day, [], :promised)
-    and @normal.total == deliverable(field, day, [], :all)
+  @capacities.describe(field, day)
+    and @normal.are_right_for(field, day, marked(field, []))
     and every jobs, cost in @known { cost.is_loss(field, day, jobs) }
 }
 
@@ -53,13 +51,13 @@ spec fn Period.words(self) -> Int { @known.keys().sum(jobs => words_per_answer +
 
 pub type Costs {
   pub readonly field: read Field,
-  piping: Piping,
+  grid: Grid,
   periods: List<Period>,
   period_of_day: List<Size>,
   max_words: Size,  // Past this, all answers are forgotten, which bounds a long search's memory.
   words: Int = 0,
 }
-  claim @piping.field == @field
+  claim @grid.field == @field
   claim @words == @periods.sum(period => period.words()) <= @max_words
   // Nothing that's remembered is wrong for any day that shares it.
   claim every day, id in @period_of_day {
@@ -69,33 +67,37 @@ pub type Costs {
 pub fn Costs.new(field: Field, max_words: Size = default_max_words) -> Costs {
   claim result.field == field
 
-  piping = Piping(field)
-  var ids = Map<Conditions, Size>(), period_of_day = List<Size>()
+  grid = Grid(field)
+  var ids = Map<Capacities, Size>(), period_of_day = List<Size>()
   for day in 0..field.day_count {
     invariant period_of_day.size == day
     invariant every earlier, id in period_of_day {
-      id < ids.size and describes(field, earlier, ids.entry_list()[id].key)
+      id < ids.size and ids.entry_list()[id].key.describe(field, earlier)
     }
 
     invariant every id, entry in ids.entry_list() { entry.value == id }
 
     next_id = ids.size
-    period_of_day.push(ids.get_or_insert(field.conditions(day), next_id))
+    period_of_day.push(ids.get_or_insert(Capacities.on(field, day), next_id))
   }
 
-  periods = ids.map((conditions, _) => Period { conditions, normal: piping.totals(conditions, []) })
-  Costs { field, piping, periods, period_of_day, max_words }
+  periods = ids.map((capacities, _) => Period { capacities, normal: grid.totals(capacities, []) })
+  Costs { field, grid, periods, period_of_day, max_words }
 }
 
 // What a day loses to these jobs together.
 pub fn Costs.of_day(edit self, day: Int, jobs: [JobId]) -> Cost {
   claim result.is_loss(@field, day, jobs)
+  claim every other, period in @period_of_day {
+    if period == @period_of_day[day] { result.is_loss(@field, other, jobs) }
+  }
+
   claim @field == old @field and @period_of_day == old @period_of_day
 
   id = @period_of_day[day]
   if @periods[id].known.get(jobs) is some(cost) { return cost }
 
-  cost = @periods[id].price(@piping, jobs)
+  cost = @periods[id].price(@grid, jobs)
   @periods[id].known[jobs] = cost
   @words += words_per_answer + jobs.size
   if @words > @max_words {
@@ -106,23 +108,17 @@ pub fn Costs.of_day(edit self, day: Int, jobs: [JobId]) -> Cost {
   cost
 }
 
-fn Period.price(self, piping: Piping, jobs: [JobId]) -> Cost {
-  spec field = piping.field
+fn Period.price(self, grid: Grid, jobs: [JobId]) -> Cost {
+  spec field = grid.field
   claim every day: Int {
     if @is_right_for(field, day) { result.is_loss(field, day, jobs) }
   }
 
-  out = jobs.flat_map(job => piping.field.jobs[job].equipment)
-
+  left = grid.totals(@capacities, jobs)
   prove every day: Int {
-    if describes(field, day, @conditions) {
-      Limits.of(@conditions, out) == losses.limits_on(field, day, marked(field, jobs))
-    }
-  } by {
-    losses.taking_equipment_out(field, day, marked(field, jobs), @conditions, out)
+    limits_on(field, day, marked(field, [])) == limits_on(field, day, [])
   }
 
-  left = piping.totals(@conditions, out)
   Cost { shortfall: @normal.served - left.served, lost: @normal.total - left.total }
 }
 
@@ -148,7 +144,12 @@ pub fn Costs.added_by(edit self, job: JobId, days: Days, running: [List<JobId>])
   for day in days.start..days.end {
     invariant @field == old @field and added.size == day - days.start
 
-    invariant day == days.start or cost.is_added_by(@field, job, day - 1, running)
+    invariant @period_of_day == old @period_of_day
+    invariant day == days.start or every other, period in @period_of_day {
+      if @period_of_day.get(day - 1) == period and running.get(other) == running.get(day - 1) {
+        cost.is_added_by(@field, job, other, running)
+      }
+    }
 
     spec with_job = marked(@field, running.get(day) else []).with_item_at(job, true)
     spec without_job = marked(@field, running.get(day) else []).with_item_at(job, false)
@@ -164,10 +165,6 @@ pub fn Costs.added_by(edit self, job: JobId, days: Days, running: [List<JobId>])
       jobs.insert(jobs.partition_point(other => other < job), job)
       prove marked(@field, jobs) == with_job
       cost = @of_day(day, jobs).minus(without)
-    } else {
-      spec conditions = @periods[@period_of_day[day]].conditions
-      proof like_days_lose_alike(@field, day, day - 1, conditions, with_job)
-      proof like_days_lose_alike(@field, day, day - 1, conditions, without_job)
     }
 
     added.push(cost)

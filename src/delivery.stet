@@ -18,7 +18,7 @@ part proofs/bottleneck, proofs/delivery
 pub type Piping { pub readonly field: read Field, network: Network, outlets: List<EquipmentId> }
   claim is_layout(@field, @network.links, @outlets)
 
-fn node_of(field: Field, junction: JunctionId) -> Size {
+pub fn node_of(field: Field, junction: JunctionId) -> Size {
   require junction < field.junction_names.size
 
   sink + 1 + junction
@@ -134,34 +134,16 @@ fn Piping.serve_in_order(
   var is_downstream = flow.fill()
   for id, promise in promises {
     spec before = flow.amounts
-    flow.widen(@field.equipment.size + id, promise)
-    is_downstream = flow.fill()
+    if promise > 0 {
+      flow.widen(@field.equipment.size + id, promise)
+      is_downstream = flow.fill()
+    }
+
     proof filling_keeps_the_order(self, limits, before, flow.amounts, id)
     proof a_full_flow_serves_most(self, flow, limits, is_downstream, id + 1)
   }
 
   is_downstream
-}
-
-pub data Totals { served: Int, total: Int }
-
-// The totals of `deliver`, found sooner by serving all of the commitments at once.
-pub fn Piping.totals(self, conditions: Conditions, out: [EquipmentId]) -> Totals {
-  require conditions.capacities.size == @field.equipment.size
-  require conditions.promises.size == @field.commitments.size
-
-  spec limits = Limits.of(conditions, out)
-  claim result.served == most_gas(@field, limits, :first_promises(@field.commitments.size))
-  claim result.total == most_gas(@field, limits, :all_gas)
-
-  var flow = @closed_flow(conditions, out)
-  for id, promise in conditions.promises { flow.widen(conditions.capacities.size + id, promise) }
-
-  is_downstream = flow.fill()
-  proof a_full_flow_serves_most(self, flow, limits, is_downstream, conditions.promises.size)
-  served = flow.total()
-  @send_unpromised(edit flow, proof_only(limits))
-  Totals { served, total: flow.total() }
 }
 
 // Returns a flow with the day's capacities, in which every link to the sink is still closed.
@@ -172,7 +154,7 @@ fn Piping.closed_flow(self, conditions: Conditions, out: [EquipmentId]) -> Flow 
 }
 
 // It only matters whether equipment is out, and not how many jobs have it out.
-fn available(capacities: [Volume], out: [EquipmentId]) -> List<Volume> {
+pub fn available(capacities: [Volume], out: [EquipmentId]) -> List<Volume> {
   claim result.size == capacities.size
   claim every id, capacity in result {
     capacity == if out.has(id) { 0 } else { capacities[id] }

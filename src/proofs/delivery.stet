@@ -18,7 +18,7 @@ spec fn junction_node(junction: Int) -> Int { sink + 1 + junction }
 
 spec fn outlet_node(field: Field, at: Int) -> Int { junction_node(field.junction_names.size) + at }
 
-spec fn is_outlet(field: Field, id: Int) -> Bool {
+pub spec fn is_outlet(field: Field, id: Int) -> Bool {
   0 <= id < field.equipment.size and field.equipment[id].connection is :outlet(_)
 }
 
@@ -36,7 +36,7 @@ spec fn has_equipment_links(
     }
 }
 
-spec fn is_node_of(field: Field, node: Int, junction: Int) -> Bool {
+pub spec fn is_node_of(field: Field, node: Int, junction: Int) -> Bool {
   junction < field.junction_names.size and node == junction_node(junction)
 }
 

@@ -17,21 +17,6 @@ pub proof fn taking_equipment_out(
   claim Limits.of(conditions, out) == limits_on(field, day, is_running)
 }
 
-pub proof fn like_days_lose_alike(
-  field: Field,
-  day: Int,
-  other: Int,
-  conditions: Conditions,
-  is_running: [Bool],
-) {
-  require describes(field, day, conditions) and describes(field, other, conditions)
-  claim every gas: Gas {
-    loss(field, day, is_running, gas) == loss(field, other, is_running, gas)
-  }
-
-  prove limits_on(field, day, is_running) == limits_on(field, other, is_running)
-}
-
 // Adding jobs to a plan never lowers what it loses.
 pub proof fn more_jobs_lose_no_less(field: Field, starts: [Int?], full: [Int], gas: Gas, end: Int) {
   require is_part_of(starts, full)
