@@ -83,7 +83,7 @@ It's one JSON object, as in [examples/ridge.json](examples/ridge.json). Volumes 
 A season that ends on `"02-28"` runs to the end of February, so `"03-01"` to `"02-28"` is the whole year, as is `"02-29"` to `"02-28"`. Such a season overlaps one that begins on `"02-29"`. If a piece of equipment or a commitment has volumes for two seasons that overlap, the file is refused, whatever the plan's dates. A full date means just that date, so a plan, a window, a commitment or an absence that ends on `"2028-02-28"` doesn't reach the day after.
 
 ## The search
-It looks for the least shortfall, and then the least lost gas. It moves single jobs, small groups and whole shutdowns, and no single job could be moved for a better calendar. The same file always gives the same calendar. A year with 210 jobs takes about 6 seconds, and two years with 500 about a minute.
+It looks for the least shortfall, and then the least lost gas. It moves single jobs, small groups and whole shutdowns, and no single job could be moved for a better calendar. The same file always gives the same calendar. A year with 210 jobs takes about 5 seconds, and two years with 500 about a minute. Commitments that are set week by week, or 100 small outlets, about double that, and more junctions add to it too.
 
 **With at most five jobs and at most 31 days, no calendar has less shortfall,** in a revision too. If the jobs leave a day short, every calendar is tried, which can take a second or two. Beyond that size, it tries every arrangement of up to five jobs around each one that runs on a short day, and fewer if their windows are long. So it may miss the best, and a short day doesn't show that every calendar has one. If the work only just fits between the promises, try a higher `--effort`.
 

@@ -228,7 +228,10 @@ pub fn Flow.total(self) -> Int {
 //
 // Returns whether each node could still pass more to the sink. The links into those nodes from the
 // others are the bottleneck that's nearest to the sink.
-pub fn Flow.fill(edit self) -> List<Bool> {
+//
+// With `takes_detours`, it needs far fewer searches if many small links fill up one after another.
+// It sends as much either way, but may send it by other routes.
+pub fn Flow.fill(edit self, takes_detours: Bool = false) -> List<Bool> {
   claim @capacities == old @capacities and @network.links == old @network.links
   claim keeps_deliveries(@network.links, old @amounts, @amounts)
   claim is_bottleneck(@network.links, @capacities, @amounts, result)
@@ -244,7 +247,7 @@ pub fn Flow.fill(edit self) -> List<Bool> {
   }
 
   loop {
-    routes = @find_routes()
+    var routes = @find_routes()
     inlets = @network.links_at[source]
     if not inlets.any(id => @can_send(id, routes)) { return routes.map(route => route is not none) }
 
@@ -252,7 +255,55 @@ pub fn Flow.fill(edit self) -> List<Bool> {
     for id in inlets {
       if @can_send(id, routes) { @send(id, routes) }
     }
+
+    if takes_detours { @send_by_detours(edit routes) }
   }
+}
+
+// Goes on sending around the links that have filled, by other routes that are just as short. This
+// is the blocking flow of Dinic's algorithm.
+fn Flow.send_by_detours(edit self, edit routes: List<Route?>) {
+  proved require leads_to_sink(@network.links, routes)
+  claim @capacities == old @capacities and @network.links == old @network.links
+  claim keeps_deliveries(@network.links, old @amounts, @amounts)
+
+  var tried = List<Size>.filled(routes.size, 0)
+  for id in @network.links_at[source] {
+    start = @network.links[id].other_end(source)
+    while @can_send(id, routes) and @find_detour(start, edit routes, edit tried) {
+      @send(id, routes)
+    }
+  }
+}
+
+// Changes routes so that the one from `start` has room, or returns false. `tried` counts each
+// node's links that are known to be no use, and a node that has no others is a dead end.
+fn Flow.find_detour(self, start: Size, edit routes: List<Route?>, edit tried: List<Size>) -> Bool {
+  proved require leads_to_sink(@network.links, routes)
+  claim leads_to_sink(@network.links, routes)
+
+  var node = start, behind = List<Size>()
+  while node != sink {
+    invariant leads_to_sink(@network.links, routes)
+
+    length = (routes[node] else panic("a route leads to the sink")).length
+    id = @network.links_at[node].get(tried[node]) else {
+      node = behind.pop() else return false
+      continue
+    }
+
+    next = @network.links[id].other_end(node)
+    is_nearer = routes[next] is some(onward) and onward.length == length - 1
+    if is_nearer and tried[next] < @network.links_at[next].size and @room(id, node) > 0 {
+      routes[node] = Route { first_link: id, length }
+      behind.push(node)
+      node = next
+    } else {
+      tried[node] += 1
+    }
+  }
+
+  true
 }
 
 fn Flow.can_send(self, inlet: Size, routes: [Route?]) -> Bool {

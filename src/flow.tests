@@ -55,11 +55,21 @@ test "a filled flow is as large as the narrowest of all cuts" (drawn: [Drawn; 12
   }))
 
   var flow = Flow(network, links.map(link => Volume(link.capacity)))
-  is_downstream = flow.fill()
+  is_downstream = flow.fill(takes_detours: each(false, true))
 
   // Each number's bits are a set of nodes that has the sink and not the source.
   cuts = List.filled_by(1 << (node_count - 2), others => others * 4 + 2)
   narrowest = cuts.map(bits => capacity_into(links, node => ((bits >> node) & 1) == 1)).min()
   expect flow.total() == narrowest
   expect flow.total() == capacity_into(links, node => is_downstream[node])
+}
+
+test "with detours, one search fills every spur" {
+  var ends: List<(Size, Size)> = [(source, 2)]
+  for spur in 3..23 { ends.extend([(2, spur), (spur, sink)]) }
+  network = one_way(23, ends)
+  var flow = Flow(network, [99] + List<Volume>.filled(40, 2))
+  var routes = flow.find_routes()
+  flow.send_by_detours(edit routes)
+  expect flow.total() == 40
 }

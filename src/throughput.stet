@@ -157,7 +157,7 @@ fn Grid.fill(self, edit flow: Flow, capacities: ProofOnly<List<Int>>) -> Int {
   proved require @holds(flow, capacities)
   claim flow.network.links == @network.links and is_throughput(@field, capacities, result)
 
-  is_downstream = flow.fill()
+  is_downstream = flow.fill(takes_detours: true)
   proof a_full_flow_is_the_throughput(self, flow, capacities, is_downstream)
   flow.total()
 }
