@@ -1,8 +1,5 @@
 # Notes
 
-## Open questions about the spec
-- Should a run of short days go on when its bottleneck changes? The ticket that added runs calls days alike whatever their bottlenecks, and gives a run one Bottleneck line. But if a pipe is out for two days and then its well for two, no one line is true of all four, which breaks rule 6. So for now a run also ends where the Bottleneck line would change. That includes a change in just a "full at" figure, or to a bottleneck nearer the customers, since SPEC.md asks for each short day's bottleneck. To send fewer notices, an entry could have a dated Bottleneck line for each stretch.
-
 ## Rules that must always hold
 1. All the gas that enters a junction leaves it, in whole units.
 2. Nothing carries more than its capacity for the day, and equipment that's out carries nothing.

@@ -42,7 +42,7 @@ Consecutive short days that are alike are listed once, as a run. If the example'
       Town gets 160 of 200 a day, 120 short in all
       Bottleneck: Trunk (out), Loop (full at 160)
 
-Both dates are included. Days are alike if the same commitments go short, each getting the same amount of the same promise. Any shortfall that they'd have with nothing out must be the same too, and it follows "a day", as in `(10 even with nothing out)`. A run also ends where its Bottleneck line would change, so that the line is true of every day in it. A new month, a season, `--today`, a job or a promise that's kept doesn't in itself end one.
+Both dates are included. Days are alike if the same commitments go short, each getting the same amount of the same promise. Any shortfall that they'd have with nothing out must be the same too, and it follows "a day", as in `(10 even with nothing out)`. A run also ends where its Bottleneck line would change, even for a job that costs nothing, so that the line is true of every day in it. Otherwise a new month, a season, `--today`, a job or a promise that's kept doesn't end one.
 
 ## Revising a published calendar
 `--save` also writes the calendar to a file, as one JSON object of every job's first day, such as `{"K1 overhaul": "2027-06-02"}`. `--published` replans from such a file, and both may name the same one. Here K3's service began on May 24, and turns out to need four days and not two.
@@ -67,6 +67,13 @@ Those two options need `--published`. The saved file is replaced whole, after th
 
 `--save` replaces an ordinary file only if it's empty or holds a calendar, for any jobs. For any other it exits with 2 and prints no report, so a damaged calendar has to be deleted first.
 
+## Take care
+- Of two saves to one file at once, the last wins.
+- Saving to the file that the report is going to loses the report.
+- A renamed job is booked again, even if it has begun.
+- A revision may move more jobs than it needs to.
+- `--flows` may show gas going round a loop.
+
 ## The field's file
 It's one JSON object, as in [examples/ridge.json](examples/ridge.json). Volumes are whole numbers per day, in any one unit. Every range of dates includes both ends. Members in *italics* may be left out.
 
@@ -85,7 +92,7 @@ A season that ends on `"02-28"` runs to the end of February, so `"03-01"` to `"0
 ## The search
 It looks for the least shortfall, and then the least lost gas. It moves single jobs, small groups and whole shutdowns, and no single job could be moved for a better calendar. The same file always gives the same calendar. A year with 210 jobs takes about 5 seconds, and two years with 500 about a minute. Commitments that are set week by week, or 100 small outlets, about double that, and more junctions add to it too.
 
-**With at most five jobs and at most 31 days, no calendar has less shortfall,** in a revision too. If the jobs leave a day short, every calendar is tried, which can take a second or two. Beyond that size, it tries every arrangement of up to five jobs around each one that runs on a short day, and fewer if their windows are long. So it may miss the best, and a short day doesn't show that every calendar has one. If the work only just fits between the promises, try a higher `--effort`.
+**With at most five jobs and at most 31 days, no calendar has less shortfall,** in a revision too. If the jobs leave a day short, every calendar is tried, which can take a second or two. Beyond that size, it tries every arrangement of up to five jobs around each one that runs on a short day, and fewer if their windows are long. So it may miss the best, and the report doesn't say whether a short day was avoidable. If the work only just fits between the promises, try a higher `--effort`.
 
 A revision starts from the published days, and is usually no slower. If its jobs leave a day short, the field is also planned afresh, which can double the time, and that calendar is the starting point if it's less short. A revision may also find a way to keep a promise that the first search missed, so a calendar with short days can change even though the field hasn't.
 

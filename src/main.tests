@@ -1354,3 +1354,55 @@ test "five jobs leave the least shortfall, where some can't be avoided" with sce
   field = two_weeks.replace("JOBS", "{b1}, {s1}, {b2}, {s2}, {survey}")
   expect_report("-", field.replace(`"volume": 300`, `"volume": 310`), stdout)
 }
+
+test "a run ends where its bottleneck changes, even for a job that costs nothing" with scenarios {
+  field = """
+    \{"from": "2027-06-01", "to": "2027-06-10", "junctions": ["a", "b"],
+     "equipment": [\{"name": "W", "kind": "well", "to": "a", "capacity": 100},
+                   \{"name": "K", "kind": "compressor", "from": "a", "to": "b", "capacity": 100},
+                   \{"name": "Gate", "kind": "outlet", "from": "b", "capacity": 100}],
+     "commitments": [\{"name": "Town", "outlet": "Gate", "volume": 50}],
+     "crews": [\{"name": "M"}, \{"name": "I"}],
+     "jobs": [\{"name": "K overhaul", "equipment": ["K"], "days": 10, "crew": "M"},
+              \{"name": "Gate meter", "equipment": ["Gate"], "days": 1, "crew": "I",
+               "from": "2027-06-05", "to": "2027-06-05"}]}
+    """
+  stdout = """
+    CALENDAR
+    Job         First day   Last day    Crew  Loss alone  Extra loss  Out
+    K overhaul  2027-06-01  2027-06-10  M          1,000         900  K
+    Gate meter  2027-06-05  2027-06-05  I            100           0  Gate
+
+    2027-06     01 02 03 04 05 06 07 08 09 10
+    K overhaul  ## ## ## ## ## ## ## ## ## ##
+    Gate meter   .  .  .  . ##  .  .  .  .  .
+    Short days  !! !! !! !! !! !! !! !! !! !!
+
+    DAILY VOLUMES
+    Date        Normal  Deliverable   Lost  Promised  Short  Out
+    2027-06-01     100            0    100        50     50  K
+    2027-06-02     100            0    100        50     50  K
+    2027-06-03     100            0    100        50     50  K
+    2027-06-04     100            0    100        50     50  K
+    2027-06-05     100            0    100        50     50  K, Gate
+    2027-06-06     100            0    100        50     50  K
+    2027-06-07     100            0    100        50     50  K
+    2027-06-08     100            0    100        50     50  K
+    2027-06-09     100            0    100        50     50  K
+    2027-06-10     100            0    100        50     50  K
+    Total        1,000            0  1,000       500    500
+
+    SHORT DAYS
+    2027-06-01 to 2027-06-04 is short by 50 a day, 200 in all
+      Town gets 0 of 50 a day, 200 short in all
+      Bottleneck: K (out)
+    2027-06-05 is short by 50
+      Town gets 0 of 50
+      Bottleneck: Gate (out)
+    2027-06-06 to 2027-06-10 is short by 50 a day, 250 in all
+      Town gets 0 of 50 a day, 250 short in all
+      Bottleneck: K (out)
+
+    """
+  expect_report("-", field, stdout)
+}
