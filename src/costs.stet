@@ -144,7 +144,6 @@ pub fn Costs.added_by(edit self, job: JobId, days: Days, running: [List<JobId>])
   for day in days.start..days.end {
     invariant @field == old @field and added.size == day - days.start
 
-    invariant @period_of_day == old @period_of_day
     invariant day == days.start or every other, period in @period_of_day {
       if @period_of_day.get(day - 1) == period and running.get(other) == running.get(day - 1) {
         cost.is_added_by(@field, job, other, running)

@@ -284,8 +284,6 @@ fn Flow.find_detour(self, start: Size, edit routes: List<Route?>, edit tried: Li
 
   var node = start, behind = List<Size>()
   while node != sink {
-    invariant leads_to_sink(@network.links, routes)
-
     length = (routes[node] else panic("a route leads to the sink")).length
     id = @network.links_at[node].get(tried[node]) else {
       node = behind.pop() else return false

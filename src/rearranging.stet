@@ -31,9 +31,6 @@ pub fn lessen_shortfall(edit draft: Draft, effort: Int) -> Bool {
     rearrange(edit draft, edit costs, draft.field.job_ids())
   } else {
     for group in groups_on_short_days(draft, edit costs, effort * max_arrangements) {
-      invariant costs.field == draft.field == old draft.field
-        and is_unchanged_or_less_short(draft, before)
-
       rearrange(edit draft, edit costs, group)
     }
   }

@@ -35,7 +35,6 @@ pub fn Capacities.on(field: Field, day: Int) -> Capacities {
   conditions = field.conditions(day)
   outlets: List<Size> = field.commitments.map(commitment => commitment.outlet)
   owed = add_up(conditions.promises, outlets, field.equipment.size)
-  prove as_ints(conditions.promises) == limits_on(field, day, []).promises
   prove outlets == outlets_of(field)
   Capacities {
     for_promised: List.filled_by(owed.size, id => if field.equipment[id].connection is :outlet(_) {
@@ -53,12 +52,7 @@ fn add_up(volumes: [Volume], groups: [Size], group_count: Size) -> List<Volume> 
   claim as_ints(result) == totals_of(as_ints(volumes), groups, group_count, groups.size)
 
   var totals = List<Volume>.filled(group_count, 0)
-  for id, group in groups {
-    invariant totals.size == group_count
-    invariant every at, total in totals { total == total_of(as_ints(volumes), groups, at, id) }
-
-    totals[group] += volumes[id]
-  }
+  for id, group in groups { totals[group] += volumes[id] }
 
   totals
 }

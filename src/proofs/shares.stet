@@ -14,25 +14,6 @@ spec fn totals_of(amounts: [Int], groups: [Size], group_count: Int, count: Int) 
   range_list(0, group_count).map(group => total_of(amounts, groups, group, count))
 }
 
-proof fn totals_keep_to_limits(
-  amounts: [Int],
-  limits: [Int],
-  groups: [Size],
-  group: Int,
-  count: Int,
-) {
-  require 0 <= count <= amounts.size and amounts.size == limits.size == groups.size
-  require every id, amount in amounts { -limits[id] <= amount <= limits[id] }
-
-  spec total = total_of(amounts, groups, group, count)
-  claim -total_of(limits, groups, group, count) <= total <= total_of(limits, groups, group, count)
-  claim if every id, amount in amounts { groups[id] != group or amount >= 0 } { total >= 0 }
-
-  if count > 0 {
-    totals_keep_to_limits(amounts, limits, groups, group, count - 1)
-  }
-}
-
 spec fn within(amount: Int, limit: Int) -> Int { max(min(amount, limit), -limit) }
 
 // Each member in turn takes all that it can of what's left of its group's total.

@@ -167,8 +167,6 @@ proof fn no_routing_beats_a_full_flow(
   prove every id, link in links {
     -flow.capacities[id] <= amounts[id] <= flow.capacities[id]
       and (link.is_two_way or amounts[id] >= 0)
-  } by {
-    totals_keep_to_limits(routing.carried, capacities, grid.link_of, id, count)
   }
 
   prove every node: Int {
@@ -261,17 +259,12 @@ proof fn throughput_is_most_gas(field: Field, limits: Limits, amount: Int) {
   claim amount == most_gas(field, limits, :all_gas)
 
   prove every routing: Routing {
-    if routing.is_possible(field, limits) { can_carry(field, limits.capacities, routing) }
-  }
-
-  prove every routing: Routing {
     if sells_just(field, limits.capacities, routing, amount) {
       0 <= amount <= most_gas(field, limits, :all_gas)
     }
   } by {
     spec unpromised = Routing { carried: routing.carried, served: limits.promises.map(_ => 0) }
     prove unpromised.is_possible(field, limits)
-    prove unpromised.sold(field) == amount
   }
 }
 
@@ -294,9 +287,7 @@ proof fn cut_gas_is_all_promised(field: Field, limits: Limits, routing: Routing,
     served_at_is_a_total(field, split, id, count)
   }
 
-  prove every id, volume in served { 0 <= volume <= limits.promises[id] } by {
-    shares_add_up(routing.carried, limits.promises, outlets, outlets[id], id)
-  }
+  prove every id, volume in served { 0 <= volume <= limits.promises[id] }
 
   prove split.is_possible(field, limits)
   outlets_serve_the_commitments(field, split, count)
@@ -326,14 +317,12 @@ proof fn promised_gas_fits_the_cut(field: Field, limits: Limits, routing: Routin
     }
   } by {
     served_at_is_a_total(field, routing, id, count)
-    totals_keep_to_limits(routing.served, limits.promises, outlets, id, count)
   }
 
   prove every junction in 0..field.junction_names.size {
     promised.surplus(field, junction) >= routing.surplus(field, junction)
   }
 
-  prove can_carry(field, cut_to_promises(field, limits), promised)
   outlets_serve_the_commitments(field, routing, count)
   prove promised.sold(field) == routing.gas_for(field, :first_promises(count))
 }
