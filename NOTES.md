@@ -18,7 +18,7 @@
 15. The `--save` file holds what it held or the whole new calendar. After exit 1 or 2, or if it can't be written, it holds what it held.
 16. Every short day is in exactly one entry of SHORT DAYS, and no other day is in any.
 17. The entries' shortfalls add up to the total of Short in DAILY VOLUMES.
-18. `--save` never replaces a file that holds anything but a calendar.
+18. `--save` never replaces a file that holds anything but a calendar. The ticket that set this rule allows one exception: the file that the report itself is going to.
 19. With at most five jobs and at most 31 days, no calendar that keeps the rules has less shortfall than the one printed, in a revision too.
 20. Whenever no calendar is found, the message names a job or a crew.
 
@@ -47,4 +47,5 @@
 - A blank name in a published calendar counts as unprintable, as it does in a field.
 - `--save` lists the jobs in the field's order, one on each line.
 - The `--save` file is checked before planning, and again just before the report is printed. One that can't be read, or holds only white space, isn't a calendar.
+- A refusal that says a calendar may exist names the whole set of jobs that the search was stuck on, and not just the one too many.
 - A Shift has no commas, however many days it is.

@@ -90,11 +90,11 @@ It's one JSON object, as in [examples/ridge.json](examples/ridge.json). Volumes 
 A season that ends on `"02-28"` runs to the end of February, so `"03-01"` to `"02-28"` is the whole year, as is `"02-29"` to `"02-28"`. Such a season overlaps one that begins on `"02-29"`. If a piece of equipment or a commitment has volumes for two seasons that overlap, the file is refused, whatever the plan's dates. A full date means just that date, so a plan, a window, a commitment or an absence that ends on `"2028-02-28"` doesn't reach the day after.
 
 ## The search
-It looks for the least shortfall, and then the least lost gas. It moves single jobs, small groups and whole shutdowns, and no single job could be moved for a better calendar. The same file always gives the same calendar. A year with 210 jobs takes about 5 seconds, and two years with 500 about a minute. Commitments that are set week by week, or 100 small outlets, about double that, and more junctions add to it too.
+It looks for the least shortfall, and then the least lost gas. It moves single jobs, small groups and whole shutdowns, and no single job could be moved for a better calendar. The same file always gives the same calendar. A year with 210 jobs takes about 5 seconds, and two years with 500 about 40. Commitments that are set week by week, or 100 small outlets, about double that, and more junctions add to it too.
 
-**With at most five jobs and at most 31 days, no calendar has less shortfall,** in a revision too. If the jobs leave a day short, every calendar is tried, which can take a second or two. Beyond that size, it tries every arrangement of up to five jobs around each one that runs on a short day, and fewer if their windows are long. So it may miss the best, and the report doesn't say whether a short day was avoidable. If the work only just fits between the promises, try a higher `--effort`.
+**With at most five jobs and at most 31 days, no calendar has less shortfall,** in a revision too. If the jobs leave a day short, every calendar is tried, which can take two or three seconds. Beyond that size, it tries every arrangement of up to five jobs around each one that runs on a short day, and fewer if their windows are long. So it may miss the best, and the report doesn't say whether a short day was avoidable. If the work only just fits between the promises, try a higher `--effort`.
 
-A revision starts from the published days, and is usually no slower. If its jobs leave a day short, the field is also planned afresh, which can double the time, and that calendar is the starting point if it's less short. A revision may also find a way to keep a promise that the first search missed, so a calendar with short days can change even though the field hasn't.
+A revision starts from the published days, and is usually no slower. If its jobs leave a day short, a field beyond that size is also planned afresh, which can double the time, and that calendar is the starting point if it's less short. A revision may also find a way to keep a promise that the first search missed, so a calendar with short days can change even though the field hasn't.
 
 If there's no calendar, it names an overbooked crew or the jobs that clash. It may find neither a calendar nor a reason, and then says that one may exist, and names the jobs that it couldn't fit together. That can happen if there's hardly a day to spare, or if the spare days are of no use, as with seven 3-day jobs in six 5-day weeks. A crowded month in a year of 210 jobs is refused in a second or two.
 
@@ -118,7 +118,7 @@ The proofs begin with the field as it was read, and end with the figures that th
 - An entry's daily figures, its commitments and its bottleneck are those of each of its days. Two entries with no day between them differ in one of those.
 
 **Proved of the search** (`plan` in src/planning.stet, and `improve` in src/shifting.stet):
-- With at most five jobs and at most 31 days, no calendar that keeps the rules has less shortfall than the one that's found, in a revision too. That one is found is only tested.
+- With at most five jobs and at most 31 days, no calendar that keeps the rules has less shortfall than the one that's found, in a revision too. That a calendar is found at all, and that `--today` rules out none that it should allow, are only tested.
 - Shifting jobs never leaves the plan more short than the calendar that it started from, however much other gas or however many moves that would save.
 - Unless it lowers the shortfall, it loses no more gas than that calendar. In a revision, it does no worse by the order of moves and gas above.
 
@@ -131,7 +131,7 @@ These rely on one check as the search runs, that a job could go back where it wa
 - The changes are exactly the jobs that moved or are new, each once, and the names that were dropped.
 
 **Proved of `--save`** (src/main.stet):
-- No other file is changed. Before the save begins, its path was last seen to be missing, empty or no ordinary file, or its contents were read as a calendar. What's written to it after that, while the report is printed, is still replaced.
+- A save only begins if its path was last seen to be missing, empty or no ordinary file, or its contents were then read as a calendar. Files are changed in no other way. Telling a calendar from other text is only tested, and what's written to the file while the report is being printed is still replaced.
 
 **Checked on every run,** before anything is printed, by a check that's proved to accept just the calendars that keep these rules:
 - Equipment and its backup are never out together.
@@ -144,5 +144,7 @@ These rely on one check as the search runs, that a job could go back where it wa
 - That every piece of a bottleneck is needed to hold back gas from those who go short, is full or out, and is the nearest to them, and which outlets have no route. These are tested on random fields.
 - That the order of the commitments doesn't affect the calendar, on random fields.
 - That the search finds a calendar, how good it is, that no single job could be moved for a better one, and its reasons for refusing a field. These are compared with trying every calendar, on small fields. Large shutdowns are tested on fields that are built around their best calendar.
+- That a refusal names a job or a crew, on random fields, and that one job too many in a year is refused in seconds, naming no job that has room.
+- That four jobs which fill two weeks keep their promise among a year's 210, and that many commitments or small outlets don't slow that year much.
 - That in a revision no single job has a better or a nearer start, that one added job which fits moves none, and the printing, order and reasons of CHANGES. These are compared with a slow model on random fields. How few jobs move is compared with trying every calendar, on small fields.
 - That the command passes its options to those steps, and reading and saving a calendar's file. Saving is tried with crashes, power cuts and a failing disk.

@@ -8,6 +8,7 @@ import ./losses { is_part_of, more_jobs_lose_no_less, plan_loss }
 import ./prices { Price }
 import ./shifting { cost_in_place, days_add_up, moves_only, placed_run }
 
+// The largest field whose shortfall has to be the least possible. No group has more jobs either.
 const max_jobs = 5
 const max_days = 31
 
