@@ -2,7 +2,7 @@
 // the answers are remembered.
 import ./field { Days, Field, JobId }
 import ./losses { Gas, added_loss, limits_on, loss, marked }
-import ./throughput { Capacities, Grid, Totals }
+import ./throughput { Capacities, SearchNetwork, Totals }
 
 // Costs compare by shortfall first, so no amount of lost gas outweighs a broken promise.
 pub data Cost { shortfall: Int = 0, lost: Int = 0 }
@@ -51,13 +51,13 @@ spec fn Period.words(self) -> Int { @known.keys().sum(jobs => words_per_answer +
 
 pub type Costs {
   pub readonly field: read Field,
-  grid: Grid,
+  network: SearchNetwork,
   periods: List<Period>,
   period_of_day: List<Size>,
   max_words: Size,  // Past this, all answers are forgotten, which bounds a long search's memory.
   words: Int = 0,
 }
-  claim @grid.field == @field
+  claim @network.field == @field
   claim @words == @periods.sum(period => period.words()) <= @max_words
   // Nothing that's remembered is wrong for any day that shares it.
   claim every day, id in @period_of_day {
@@ -67,7 +67,7 @@ pub type Costs {
 pub fn Costs.new(field: Field, max_words: Size = default_max_words) -> Costs {
   claim result.field == field
 
-  grid = Grid(field)
+  network = SearchNetwork(field)
   var ids = Map<Capacities, Size>(), period_of_day = List<Size>()
   for day in 0..field.day_count {
     invariant period_of_day.size == day
@@ -81,8 +81,9 @@ pub fn Costs.new(field: Field, max_words: Size = default_max_words) -> Costs {
     period_of_day.push(ids.get_or_insert(Capacities.on(field, day), next_id))
   }
 
-  periods = ids.map((capacities, _) => Period { capacities, normal: grid.totals(capacities, []) })
-  Costs { field, grid, periods, period_of_day, max_words }
+  periods =
+    ids.map((capacities, _) => Period { capacities, normal: network.totals(capacities, []) })
+  Costs { field, network, periods, period_of_day, max_words }
 }
 
 // What a day loses to these jobs together.
@@ -97,7 +98,7 @@ pub fn Costs.of_day(edit self, day: Int, jobs: [JobId]) -> Cost {
   id = @period_of_day[day]
   if @periods[id].known.get(jobs) is some(cost) { return cost }
 
-  cost = @periods[id].price(@grid, jobs)
+  cost = @periods[id].price(@network, jobs)
   @periods[id].known[jobs] = cost
   @words += words_per_answer + jobs.size
   if @words > @max_words {
@@ -108,13 +109,13 @@ pub fn Costs.of_day(edit self, day: Int, jobs: [JobId]) -> Cost {
   cost
 }
 
-fn Period.price(self, grid: Grid, jobs: [JobId]) -> Cost {
-  spec field = grid.field
+fn Period.price(self, network: SearchNetwork, jobs: [JobId]) -> Cost {
+  spec field = network.field
   claim every day: Int {
     if @is_right_for(field, day) { result.is_loss(field, day, jobs) }
   }
 
-  left = grid.totals(@capacities, jobs)
+  left = network.totals(@capacities, jobs)
   prove every day: Int {
     limits_on(field, day, marked(field, [])) == limits_on(field, day, [])
   }

@@ -1,10 +1,12 @@
-// What a field can deliver in one day, while some of its equipment is out.
+// What a field can deliver in one day, while some of its equipment is out, in the detail that the
+// report needs: who gets the gas, by which routes, and what holds the rest back.
 import ./field { Conditions, EquipmentId, Field, JunctionId }
 import ./flow {
   Flow, Link, Network, Nodes, Volume, all_that_is_delivered_crosses, delivered, inflow_across,
   is_all_reached, is_balanced, is_bottleneck, keeps_deliveries, net_inflow,
   nothing_beats_a_bottleneck, only_the_exits_matter, sink, source, stops_only_at,
 }
+import ./networks { available, is_outlet, junction_node, link_for, shared_node_count, stands_for }
 import ./routing {
   Limits, Routing, brought_to, confines_gas, draws_on, gas_can_get_to_each, holds_gas_back,
   most_gas, most_promised_gas,
@@ -12,43 +14,32 @@ import ./routing {
 
 part proofs/bottleneck, proofs/delivery
 
-// The field as a flow network. Each piece of equipment is the link with its own id, and an outlet
-// leads to a node of its own. From there to the sink run a link for each commitment, numbered after
-// the equipment, and last of all a link for each outlet's unpromised gas.
-pub type Piping { pub readonly field: read Field, network: Network, outlets: List<EquipmentId> }
-  claim is_layout(@field, @network.links, @outlets)
-
-pub fn node_of(field: Field, junction: JunctionId) -> Size {
-  require junction < field.junction_names.size
-
-  sink + 1 + junction
+// Each piece of equipment is the link with its own id, and an outlet leads to a node of its own.
+// From there to the sink run a link for each commitment, numbered after the equipment, and last of
+// all a link for each outlet's unpromised gas.
+pub type ReportNetwork {
+  pub readonly field: read Field,
+  graph: Network,
+  outlets: List<EquipmentId>,
 }
+  claim is_report_layout(@field, @graph.links, @outlets)
 
-pub fn Piping.new(field: Field) -> Piping {
+pub fn ReportNetwork.new(field: Field) -> ReportNetwork {
   claim result.field == field
 
   var links = List<Link>(), outlets = List<EquipmentId>()
-  first_outlet_node = sink + 1 + field.junction_names.size
+  first_outlet_node = shared_node_count(field)
   for id, item in field.equipment {
     invariant links.size == id and has_equipment_links(field, links, outlets, id)
 
-    match item.connection {
-      :well(to) => links.push(Link { from: source, to: node_of(field, to) })
-      :pipe(from, to, is_two_way) =>
-        links.push(Link { from: node_of(field, from), to: node_of(field, to), is_two_way })
-      :compressor(from, to) =>
-        links.push(Link { from: node_of(field, from), to: node_of(field, to) })
-      :outlet(from) => {
-        links.push(Link { from: node_of(field, from), to: first_outlet_node + outlets.size })
-        outlets.push(id)
-      }
-    }
+    links.push(link_for(field, item.connection, outlet_end: first_outlet_node + outlets.size))
+    if item.connection is :outlet(_) { outlets.push(id) }
   }
 
   promised = field.commitments.map(commitment => link_to_sink(field, links, commitment.outlet))
   unpromised = outlets.map(outlet => link_to_sink(field, links, outlet))
-  network = Network(first_outlet_node + outlets.size, links + promised + unpromised)
-  Piping { field, network, outlets }
+  graph = Network(first_outlet_node + outlets.size, links + promised + unpromised)
+  ReportNetwork { field, graph, outlets }
 }
 
 fn link_to_sink(field: Field, links: [Link], outlet: EquipmentId) -> Link {
@@ -58,14 +49,14 @@ fn link_to_sink(field: Field, links: [Link], outlet: EquipmentId) -> Link {
 }
 
 // The outlets that are promised gas but have no route from any well. No equipment is to blame.
-pub fn Piping.cut_off_outlets(self, promises: [Volume]) -> List<EquipmentId> {
+pub fn ReportNetwork.cut_off_outlets(self, promises: [Volume]) -> List<EquipmentId> {
   var is_owed = List.filled(@field.equipment.size, false)
   for id, commitment in @field.commitments {
     if promises[id] > 0 { is_owed[commitment.outlet] = true }
   }
 
-  is_reached = @network.reach(List.filled(@network.node_count(), false))
-  @outlets.filter(outlet => is_owed[outlet] and not is_reached[@network.links[outlet].from])
+  is_reached = @graph.reach(List.filled(@graph.node_count(), false))
+  @outlets.filter(outlet => is_owed[outlet] and not is_reached[@graph.links[outlet].from])
 }
 
 pub data Delivery {
@@ -90,7 +81,7 @@ pub spec fn Delivery.is_best(self, field: Field, limits: Limits) -> Bool {
 }
 
 // Serves each commitment in turn, and then sends all the unpromised gas that still fits.
-pub fn Piping.deliver(self, conditions: Conditions, out: [EquipmentId]) -> Delivery {
+pub fn ReportNetwork.deliver(self, conditions: Conditions, out: [EquipmentId]) -> Delivery {
   require conditions.capacities.size == @field.equipment.size
   require conditions.promises.size == @field.commitments.size
 
@@ -119,7 +110,7 @@ pub fn Piping.deliver(self, conditions: Conditions, out: [EquipmentId]) -> Deliv
 }
 
 // Returns whether each node could still pass more gas to someone who's short.
-fn Piping.serve_in_order(
+fn ReportNetwork.serve_in_order(
   self,
   edit flow: Flow,
   promises: [Volume],
@@ -129,7 +120,7 @@ fn Piping.serve_in_order(
   proved require limits.promises == promises.map(promise => Int(promise))
   claim @holds(flow, limits) and serves_first(flow.capacities, limits, promises.size)
   claim serves_in_order(@field, limits, flow.amounts, promises.size)
-  claim is_bottleneck(@network.links, flow.capacities, flow.amounts, result)
+  claim is_bottleneck(@graph.links, flow.capacities, flow.amounts, result)
 
   var is_downstream = flow.fill()
   for id, promise in promises {
@@ -147,28 +138,16 @@ fn Piping.serve_in_order(
 }
 
 // Returns a flow with the day's capacities, in which every link to the sink is still closed.
-fn Piping.closed_flow(self, conditions: Conditions, out: [EquipmentId]) -> Flow {
+fn ReportNetwork.closed_flow(self, conditions: Conditions, out: [EquipmentId]) -> Flow {
   var capacities = available(conditions.capacities, out)
-  capacities.grow_to(@network.links.size, 0)
-  Flow(@network, capacities)
+  capacities.grow_to(@graph.links.size, 0)
+  Flow(@graph, capacities)
 }
 
-// It only matters whether equipment is out, and not how many jobs have it out.
-pub fn available(capacities: [Volume], out: [EquipmentId]) -> List<Volume> {
-  claim result.size == capacities.size
-  claim every id, capacity in result {
-    capacity == if out.has(id) { 0 } else { capacities[id] }
-  }
-
-  var left = copy capacities
-  for id in out { left[id] = 0 }
-  left
-}
-
-fn Piping.send_unpromised(self, edit flow: Flow, limits: ProofOnly<Limits>) {
+fn ReportNetwork.send_unpromised(self, edit flow: Flow, limits: ProofOnly<Limits>) {
   proved require @holds(flow, limits)
-  claim @holds(flow, limits) and keeps_deliveries(@network.links, old flow.amounts, flow.amounts)
-  claim delivered(@network.links, flow.amounts) == most_gas(@field, limits, :all_gas)
+  claim @holds(flow, limits) and keeps_deliveries(@graph.links, old flow.amounts, flow.amounts)
+  claim delivered(@graph.links, flow.amounts) == most_gas(@field, limits, :all_gas)
 
   first_link = @field.equipment.size + @field.commitments.size
   for at, outlet in @outlets { flow.widen(first_link + at, flow.capacities[outlet]) }
@@ -178,7 +157,7 @@ fn Piping.send_unpromised(self, edit flow: Flow, limits: ProofOnly<Limits>) {
 
 // The equipment by which the wells' gas would first enter the downstream nodes. Other equipment
 // that leads there holds nothing back, even if it's out, since no gas could get to it.
-fn Piping.bottleneck(
+fn ReportNetwork.bottleneck(
   self,
   flow: Flow,
   is_downstream: [Bool],
@@ -186,13 +165,13 @@ fn Piping.bottleneck(
 ) -> List<EquipmentId> {
   proved require @holds(flow, limits)
     and serves_first(flow.capacities, limits, @field.commitments.size)
-  proved require is_bottleneck(@network.links, flow.capacities, flow.amounts, is_downstream)
+  proved require is_bottleneck(@graph.links, flow.capacities, flow.amounts, is_downstream)
   claim holds_gas_back(@field, limits, result) and gas_can_get_to_each(@field, result)
 
   is_upstream = flow.network.reach(is_downstream)
   var named = List<EquipmentId>()
   for id in 0..@field.equipment.size {
-    if @network.links[id].can_leave(is_upstream) { named.push(id) }
+    if @graph.links[id].can_leave(is_upstream) { named.push(id) }
   }
 
   proof the_exits_hold_gas_back(self, flow, limits, is_upstream, is_downstream, named)

@@ -3,7 +3,7 @@ import ./model
 import ./samples { field_of, junction_count, random_field }
 
 fn first_day(field: Field, out: [EquipmentId]) -> Delivery {
-  Piping(field).deliver(field.conditions(0), out)
+  ReportNetwork(field).deliver(field.conditions(0), out)
 }
 
 test "wells behind a compressor that's out lose nothing more by being out too" {

@@ -230,7 +230,9 @@ pub fn Flow.total(self) -> Int {
 // others are the bottleneck that's nearest to the sink.
 //
 // With `takes_detours`, it needs far fewer searches if many small links fill up one after another.
-// It sends as much either way, but may send it by other routes.
+// It sends as much either way, but may send it by other routes. The search only uses the total, so
+// it takes them. The report doesn't, since `--flows` prints the routes, and those would change. It
+// only routes each day twice, so it has little time to save.
 pub fn Flow.fill(edit self, takes_detours: Bool = false) -> List<Bool> {
   claim @capacities == old @capacities and @network.links == old @network.links
   claim keeps_deliveries(@network.links, old @amounts, @amounts)

@@ -1,7 +1,7 @@
 // What a calendar means for each day's gas.
 import ./calendar { Calendar }
 import ./costs { Costs }
-import ./delivery { Delivery, Piping }
+import ./delivery { Delivery, ReportNetwork }
 import ./field { Conditions, EquipmentId, JobId }
 import ./losses {
   added_loss, deliverable, limits_on, loss, marked, takes_out, taking_equipment_out,
@@ -44,12 +44,12 @@ pub fn each_day(calendar: Calendar) -> List<Forecast> {
       == forecast.promised() - deliverable(field, day, calendar.running_on(day), :promised)
   }
 
-  piping = Piping(calendar.field)
-  List.filled_by(calendar.field.day_count, day => one_day(calendar, piping, day))
+  network = ReportNetwork(calendar.field)
+  List.filled_by(calendar.field.day_count, day => one_day(calendar, network, day))
 }
 
-fn one_day(calendar: Calendar, piping: Piping, day: Int) -> Forecast {
-  proved require piping.field == calendar.field and 0 <= day < calendar.field.day_count
+fn one_day(calendar: Calendar, network: ReportNetwork, day: Int) -> Forecast {
+  proved require network.field == calendar.field and 0 <= day < calendar.field.day_count
   claim result.is_right_for(calendar, day)
 
   claim result.planned.served.sum()
@@ -73,11 +73,11 @@ fn one_day(calendar: Calendar, piping: Piping, day: Int) -> Forecast {
   conditions = calendar.field.conditions(day)
   var out = calendar.out_on(day)
   proof taking_equipment_out(calendar.field, day, calendar.running_on(day), conditions, out)
-  planned = piping.deliver(conditions, out)
-  normal = piping.deliver(conditions, [])
+  planned = network.deliver(conditions, out)
+  normal = network.deliver(conditions, [])
   out.sort()
   out.dedup()
-  cut_off_outlets = piping.cut_off_outlets(conditions.promises)
+  cut_off_outlets = network.cut_off_outlets(conditions.promises)
   Forecast { conditions, out, planned, normal, cut_off_outlets }
 }
 

@@ -1,13 +1,11 @@
-// How much gas a day can deliver, without saying who gets it. A search asks this a million times,
-// so the network is kept small: commitments have no links, and equipment that runs between the
-// same two nodes shares one. That includes all of a junction's wells, and all of its outlets.
-import ./delivery { available, is_node_of, is_outlet, node_of }
-import ./field { Connection, EquipmentId, Field, JobId }
+// How much gas a day can deliver, without saying who gets it. That's all that the search needs.
+import ./field { EquipmentId, Field, JobId }
 import ./flow {
   Flow, Link, Network, Volume, delivered, is_bottleneck, net_inflow, nothing_beats_a_bottleneck,
   sink, source,
 }
 import ./losses { deliverable, limits_on, marked, takes_out }
+import ./networks { available, is_outlet, link_for, shared_node_count, stands_for }
 import ./routing { Limits, Routing, brought_to, most_gas, most_promised_gas }
 
 part proofs/shares, proofs/throughput
@@ -57,11 +55,13 @@ fn add_up(volumes: [Volume], groups: [Size], group_count: Size) -> List<Volume> 
   totals
 }
 
+// Commitments have no links, and outlets lead straight to the sink. Equipment that runs between the
+// same two nodes shares one link, which includes all of a junction's wells, and all of its outlets.
 // `link_of` has each piece of equipment's link.
-pub type Grid { pub readonly field: read Field, network: Network, link_of: List<Size> }
-  claim is_layout(@field, @network.links, @link_of)
+pub type SearchNetwork { pub readonly field: read Field, graph: Network, link_of: List<Size> }
+  claim is_search_layout(@field, @graph.links, @link_of)
 
-pub fn Grid.new(field: Field) -> Grid {
+pub fn SearchNetwork.new(field: Field) -> SearchNetwork {
   claim result.field == field
 
   var ids = Map<Link, Size>(), link_of = List<Size>()
@@ -69,31 +69,16 @@ pub fn Grid.new(field: Field) -> Grid {
     invariant link_of.size == at
     invariant every earlier, id in link_of {
       id < ids.size
-        and stands_for(field, ids.entry_list()[id].key, field.equipment[earlier].connection)
+        and stands_for(field, ids.entry_list()[id].key, field.equipment[earlier].connection, sink)
     }
 
     invariant every id, entry in ids.entry_list() { entry.value == id }
 
     next_id = ids.size
-    link_of.push(ids.get_or_insert(link_for(field, item.connection), next_id))
+    link_of.push(ids.get_or_insert(link_for(field, item.connection, outlet_end: sink), next_id))
   }
 
-  Grid { field, network: Network(sink + 1 + field.junction_names.size, ids.keys()), link_of }
-}
-
-fn link_for(field: Field, connection: Connection) -> Link {
-  claim stands_for(field, result, connection)
-
-  match connection {
-    :well(to) => Link { from: source, to: node_of(field, to) }
-    :pipe(from, to, is_two_way) => Link {
-      from: node_of(field, from),
-      to: node_of(field, to),
-      is_two_way,
-    }
-    :compressor(from, to) => Link { from: node_of(field, from), to: node_of(field, to) }
-    :outlet(from) => Link { from: node_of(field, from), to: sink }
-  }
+  SearchNetwork { field, graph: Network(shared_node_count(field), ids.keys()), link_of }
 }
 
 // The most promised gas that can be delivered, and the most gas of any kind.
@@ -104,20 +89,20 @@ pub spec fn Totals.are_right_for(self, field: Field, day: Int, is_running: [Bool
     and @total == deliverable(field, day, is_running, :all)
 }
 
-pub fn Grid.totals(self, capacities: Capacities, jobs: [JobId]) -> Totals {
+pub fn SearchNetwork.totals(self, capacities: Capacities, jobs: [JobId]) -> Totals {
   claim every day: Int {
     if capacities.describe(@field, day) { result.are_right_for(@field, day, marked(@field, jobs)) }
   }
 
   out = jobs.flat_map(job => @field.jobs[job].equipment)
   for_promised = available(capacities.for_promised, out)
-  var flow = Flow(@network, add_up(for_promised, @link_of, @network.links.size))
+  var flow = Flow(@graph, add_up(for_promised, @link_of, @graph.links.size))
   served = @fill(edit flow, proof_only(as_ints(for_promised)))
 
   for_all = available(capacities.for_all, out)
-  wider = add_up(for_all, @link_of, @network.links.size)
+  wider = add_up(for_all, @link_of, @graph.links.size)
   for id, capacity in wider {
-    invariant flow.network.links == @network.links
+    invariant flow.network.links == @graph.links
     invariant every done in 0..id { flow.capacities[done] == wider[done] }
 
     flow.widen(id, capacity)
@@ -147,9 +132,9 @@ pub fn Grid.totals(self, capacities: Capacities, jobs: [JobId]) -> Totals {
 }
 
 // Returns how much the flow delivers once it's full.
-fn Grid.fill(self, edit flow: Flow, capacities: ProofOnly<List<Int>>) -> Int {
+fn SearchNetwork.fill(self, edit flow: Flow, capacities: ProofOnly<List<Int>>) -> Int {
   proved require @holds(flow, capacities)
-  claim flow.network.links == @network.links and is_throughput(@field, capacities, result)
+  claim flow.network.links == @graph.links and is_throughput(@field, capacities, result)
 
   is_downstream = flow.fill(takes_detours: true)
   proof a_full_flow_is_the_throughput(self, flow, capacities, is_downstream)

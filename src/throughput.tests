@@ -6,11 +6,11 @@ test "wells at one junction share a link, as do outlets, and commitments have no
     [(:well(0), 30), (:well(0), 40), (:pipe(0, 1, false), 60), (:outlet(1), 9), (:outlet(1), 99)],
     [(3, 5), (4, 20), (3, 5)],
   )
-  grid = Grid(field)
-  expect grid.link_of == [0, 0, 1, 2, 2]
+  network = SearchNetwork(field)
+  expect network.link_of == [0, 0, 1, 2, 2]
 
   // One outlet's spare room is no use to another's customers.
-  expect grid.totals(Capacities.on(field, 0), []) == Totals { served: 29, total: 60 }
+  expect network.totals(Capacities.on(field, 0), []) == Totals { served: 29, total: 60 }
 }
 
 test "the totals match the model's, with each piece of equipment twinned or not" (
@@ -22,7 +22,7 @@ test "the totals match the model's, with each piece of equipment twinned or not"
   day = each(0, field.day_count - 1)
   conditions = field.conditions(day)
   out = field.jobs.flat_map(job => job.equipment)
-  expect Grid(field).totals(Capacities.on(field, day), field.job_ids()) == Totals {
+  expect SearchNetwork(field).totals(Capacities.on(field, day), field.job_ids()) == Totals {
     served: model.most_promised_gas(field, conditions, out, field.commitments.size),
     total: model.deliverable(field, conditions, out),
   }

@@ -2,8 +2,8 @@
 // routing, and every routing can be laid on the network, where nothing beats a full flow.
 part of delivery
 
-// The network is the field's, as the comment on Piping describes it.
-spec fn is_layout(field: Field, links: [Link], outlets: [EquipmentId]) -> Bool {
+// The network is the field's, as the comment on ReportNetwork describes it.
+spec fn is_report_layout(field: Field, links: [Link], outlets: [EquipmentId]) -> Bool {
   links.size == field.equipment.size + field.commitments.size + outlets.size
     and has_equipment_links(field, links, outlets, field.equipment.size)
     and (every id, commitment in field.commitments {
@@ -14,13 +14,7 @@ spec fn is_layout(field: Field, links: [Link], outlets: [EquipmentId]) -> Bool {
     }
 }
 
-spec fn junction_node(junction: Int) -> Int { sink + 1 + junction }
-
 spec fn outlet_node(field: Field, at: Int) -> Int { junction_node(field.junction_names.size) + at }
-
-pub spec fn is_outlet(field: Field, id: Int) -> Bool {
-  0 <= id < field.equipment.size and field.equipment[id].connection is :outlet(_)
-}
 
 spec fn has_equipment_links(
   field: Field,
@@ -30,29 +24,19 @@ spec fn has_equipment_links(
 ) -> Bool {
   count <= links.size
     and count <= field.equipment.size
-    and (every id in 0..count { stands_for(field, links[id], id, outlets) })
+    and (every id in 0..count { is_own_link(field, links[id], id, outlets) })
     and every at, id in outlets {
       id < count and is_outlet(field, id) and links[id].to == outlet_node(field, at)
     }
 }
 
-pub spec fn is_node_of(field: Field, node: Int, junction: Int) -> Bool {
-  junction < field.junction_names.size and node == junction_node(junction)
-}
-
-spec fn stands_for(field: Field, link: Link, id: Int, outlets: [EquipmentId]) -> Bool {
-  0 <= id < field.equipment.size and match field.equipment[id].connection {
-    :well(to) => link.from == source and is_node_of(field, link.to, to) and not link.is_two_way
-    :pipe(from, to, is_two_way) => is_node_of(field, link.from, from)
-      and is_node_of(field, link.to, to)
-      and link.is_two_way == is_two_way
-    :compressor(from, to) =>
-      is_node_of(field, link.from, from) and is_node_of(field, link.to, to) and not link.is_two_way
-    :outlet(from) => is_node_of(field, link.from, from)
-      and outlets.get(link.to - outlet_node(field, 0)) is some(outlet)
-      and outlet == id
-      and not link.is_two_way
-  }
+// The link stands for that piece of equipment, and if it's an outlet, leads to that outlet's node.
+spec fn is_own_link(field: Field, link: Link, id: Int, outlets: [EquipmentId]) -> Bool {
+  0 <= id < field.equipment.size
+    and stands_for(field, link, field.equipment[id].connection, outlet_end: link.to)
+    and if is_outlet(field, id) {
+      outlets.get(link.to - outlet_node(field, 0)) is some(outlet) and outlet == id
+    }
 }
 
 // Whether a link runs from an outlet's node to the sink.
@@ -82,7 +66,7 @@ proof fn inflow_to_junction(
   junction: Int,
   count: Int,
 ) {
-  require is_layout(field, links, outlets) and agrees(field, routing, amounts)
+  require is_report_layout(field, links, outlets) and agrees(field, routing, amounts)
   require 0 <= junction < field.junction_names.size and 0 <= count <= links.size == amounts.size
   claim net_inflow(links, amounts, junction_node(junction), count)
     == range_list(0, min(count, field.equipment.size)).sum(
@@ -96,7 +80,7 @@ proof fn inflow_to_junction(
 }
 
 proof fn later_links_drain_outlets(field: Field, links: [Link], outlets: [EquipmentId], id: Int) {
-  require is_layout(field, links, outlets) and field.equipment.size <= id < links.size
+  require is_report_layout(field, links, outlets) and field.equipment.size <= id < links.size
   claim links[id].to == sink and not links[id].is_two_way
   claim outlet_node(field, 0) <= links[id].from < outlet_node(field, outlets.size)
 }
@@ -110,7 +94,7 @@ proof fn inflow_to_outlet(
   at: Int,
   count: Int,
 ) {
-  require is_layout(field, links, outlets) and agrees(field, routing, amounts)
+  require is_report_layout(field, links, outlets) and agrees(field, routing, amounts)
   require 0 <= at < outlets.size and 0 <= count <= links.size == amounts.size
 
   spec outlet = outlets[at]
@@ -146,8 +130,8 @@ spec fn fits(field: Field, limits: Limits) -> Bool {
   limits.capacities.size == field.equipment.size and limits.promises.size == field.commitments.size
 }
 
-spec fn Piping.holds(self, flow: Flow, limits: Limits) -> Bool {
-  flow.network.links == @network.links and fits(@field, limits) and obeys(flow.capacities, limits)
+spec fn ReportNetwork.holds(self, flow: Flow, limits: Limits) -> Bool {
+  flow.network.links == @graph.links and fits(@field, limits) and obeys(flow.capacities, limits)
 }
 
 spec fn routing_of(field: Field, amounts: [Int]) -> Routing {
@@ -156,11 +140,11 @@ spec fn routing_of(field: Field, amounts: [Int]) -> Routing {
   Routing { carried: amounts[..field.equipment.size], served: amounts[field.equipment.size..end] }
 }
 
-proof fn a_flow_is_a_routing(piping: Piping, flow: Flow, limits: Limits) {
-  require piping.holds(flow, limits)
+proof fn a_flow_is_a_routing(network: ReportNetwork, flow: Flow, limits: Limits) {
+  require network.holds(flow, limits)
 
-  spec field = piping.field
-  spec links = piping.network.links
+  spec field = network.field
+  spec links = network.graph.links
   spec routing = routing_of(field, flow.amounts)
   claim routing.is_possible(field, limits)
   claim routing.sold(field) == delivered(links, flow.amounts)
@@ -170,7 +154,7 @@ proof fn a_flow_is_a_routing(piping: Piping, flow: Flow, limits: Limits) {
   prove every junction in 0..field.junction_names.size {
     routing.surplus(field, junction) == 0
   } by {
-    inflow_to_junction(field, links, piping.outlets, flow.amounts, routing, junction, links.size)
+    inflow_to_junction(field, links, network.outlets, flow.amounts, routing, junction, links.size)
   }
 
   prove every id in 0..field.equipment.size {
@@ -179,7 +163,7 @@ proof fn a_flow_is_a_routing(piping: Piping, flow: Flow, limits: Limits) {
     inflow_to_outlet(
       field,
       links,
-      piping.outlets,
+      network.outlets,
       flow.amounts,
       routing,
       links[id].to - outlet_node(field, 0),
@@ -187,13 +171,13 @@ proof fn a_flow_is_a_routing(piping: Piping, flow: Flow, limits: Limits) {
     )
   }
 
-  the_sink_gets_what_is_sold(piping, flow.amounts, routing)
+  the_sink_gets_what_is_sold(network, flow.amounts, routing)
 }
 
 // The outlets are a cut, with their own nodes and the sink beyond it.
-proof fn the_sink_gets_what_is_sold(piping: Piping, amounts: [Int], routing: Routing) {
-  spec field = piping.field
-  spec links = piping.network.links
+proof fn the_sink_gets_what_is_sold(network: ReportNetwork, amounts: [Int], routing: Routing) {
+  spec field = network.field
+  spec links = network.graph.links
 
   require agrees(field, routing, amounts)
     and amounts.size == links.size
@@ -201,10 +185,10 @@ proof fn the_sink_gets_what_is_sold(piping: Piping, amounts: [Int], routing: Rou
 
   claim routing.sold(field) == delivered(links, amounts)
 
-  spec is_beyond = range_list(0, outlet_node(field, piping.outlets.size))
+  spec is_beyond = range_list(0, outlet_node(field, network.outlets.size))
     .map(node => node == sink or node >= outlet_node(field, 0))
   all_that_is_delivered_crosses(links, amounts, is_beyond)
-  only_outlets_cross(field, links, piping.outlets, amounts, routing, is_beyond, links.size)
+  only_outlets_cross(field, links, network.outlets, amounts, routing, is_beyond, links.size)
 }
 
 proof fn only_outlets_cross(
@@ -216,7 +200,7 @@ proof fn only_outlets_cross(
   is_beyond: [Bool],
   count: Int,
 ) {
-  require is_layout(field, links, outlets) and agrees(field, routing, amounts)
+  require is_report_layout(field, links, outlets) and agrees(field, routing, amounts)
   require 0 <= count <= links.size == amounts.size
     and is_beyond.size == outlet_node(field, outlets.size)
   require every node, mark in is_beyond { mark == (node == sink or node >= outlet_node(field, 0)) }
@@ -259,28 +243,28 @@ spec fn amounts_of(
 }
 
 proof fn a_routing_balances(
-  piping: Piping,
+  network: ReportNetwork,
   limits: Limits,
   routing: Routing,
   sells_spare: Bool,
   node: Int,
 ) {
-  spec field = piping.field
-  spec links = piping.network.links
-  spec amounts = amounts_of(field, piping.outlets, routing, sells_spare)
+  spec field = network.field
+  spec links = network.graph.links
+  spec amounts = amounts_of(field, network.outlets, routing, sells_spare)
 
   require routing.is_possible(field, limits) and node != source and node != sink
 
   claim net_inflow(links, amounts, node, links.size) >= 0
   claim if sells_spare { net_inflow(links, amounts, node, links.size) == 0 }
 
-  if node < 0 or node >= outlet_node(field, piping.outlets.size) {
-    no_inflow_elsewhere(field, links, piping.outlets, amounts, node, links.size)
+  if node < 0 or node >= outlet_node(field, network.outlets.size) {
+    no_inflow_elsewhere(field, links, network.outlets, amounts, node, links.size)
   } else if node < outlet_node(field, 0) {
     inflow_to_junction(
       field,
       links,
-      piping.outlets,
+      network.outlets,
       amounts,
       routing,
       node - junction_node(0),
@@ -290,7 +274,7 @@ proof fn a_routing_balances(
     inflow_to_outlet(
       field,
       links,
-      piping.outlets,
+      network.outlets,
       amounts,
       routing,
       node - outlet_node(field, 0),
@@ -307,7 +291,7 @@ proof fn no_inflow_elsewhere(
   node: Int,
   count: Int,
 ) {
-  require is_layout(field, links, outlets) and count <= links.size
+  require is_report_layout(field, links, outlets) and count <= links.size
   require node < 0 or node >= outlet_node(field, outlets.size)
   claim net_inflow(links, amounts, node, count) == 0
 
@@ -318,14 +302,14 @@ proof fn no_inflow_elsewhere(
 
 // If only the first `promises` commitments get any gas, that's all that the sink gets.
 proof fn inflow_to_sink(
-  piping: Piping,
+  network: ReportNetwork,
   amounts: [Int],
   routing: Routing,
   promises: Int,
   count: Int,
 ) {
-  spec field = piping.field
-  spec links = piping.network.links
+  spec field = network.field
+  spec links = network.graph.links
 
   require agrees(field, routing, amounts) and 0 <= count <= links.size == amounts.size
   require 0 <= promises <= field.commitments.size
@@ -335,7 +319,7 @@ proof fn inflow_to_sink(
     == routing.gas_for(field, :first_promises(max(min(count - field.equipment.size, promises), 0)))
 
   if count > 0 {
-    inflow_to_sink(piping, amounts, routing, promises, count - 1)
+    inflow_to_sink(network, amounts, routing, promises, count - 1)
   }
 }
 
@@ -348,17 +332,17 @@ spec fn serving_only(routing: Routing, count: Int) -> Routing {
 }
 
 proof fn no_routing_serves_more(
-  piping: Piping,
+  network: ReportNetwork,
   flow: Flow,
   limits: Limits,
   is_downstream: [Bool],
   count: Int,
   other: Routing,
 ) {
-  spec field = piping.field
-  spec links = piping.network.links
+  spec field = network.field
+  spec links = network.graph.links
 
-  require piping.holds(flow, limits) and serves_first(flow.capacities, limits, count)
+  require network.holds(flow, limits) and serves_first(flow.capacities, limits, count)
   require is_bottleneck(links, flow.capacities, flow.amounts, is_downstream)
   require other.is_possible(field, limits)
 
@@ -366,47 +350,47 @@ proof fn no_routing_serves_more(
 
   // The later commitments' links are closed, so their gas is left at the outlets.
   spec fewer = serving_only(other, count)
-  spec amounts = amounts_of(field, piping.outlets, fewer, false)
+  spec amounts = amounts_of(field, network.outlets, fewer, false)
   prove every node: Int {
     if node != source and node != sink { net_inflow(links, amounts, node, links.size) >= 0 }
   } by {
-    a_routing_balances(piping, limits, fewer, false, node)
+    a_routing_balances(network, limits, fewer, false, node)
   }
 
   nothing_beats_a_bottleneck(links, flow.capacities, flow.amounts, amounts, is_downstream)
-  inflow_to_sink(piping, amounts, fewer, count, links.size)
+  inflow_to_sink(network, amounts, fewer, count, links.size)
 }
 
 proof fn a_full_flow_serves_most(
-  piping: Piping,
+  network: ReportNetwork,
   flow: Flow,
   limits: Limits,
   is_downstream: [Bool],
   count: Int,
 ) {
-  spec field = piping.field
-  spec links = piping.network.links
+  spec field = network.field
+  spec links = network.graph.links
   spec routing = routing_of(field, flow.amounts)
 
-  require piping.holds(flow, limits) and serves_first(flow.capacities, limits, count)
+  require network.holds(flow, limits) and serves_first(flow.capacities, limits, count)
   require is_bottleneck(links, flow.capacities, flow.amounts, is_downstream)
 
   claim delivered(links, flow.amounts) == most_gas(field, limits, :first_promises(count))
   claim delivered(links, flow.amounts) == routing.gas_for(field, :first_promises(count))
 
-  a_flow_is_a_routing(piping, flow, limits)
-  inflow_to_sink(piping, flow.amounts, routing, count, links.size)
+  a_flow_is_a_routing(network, flow, limits)
+  inflow_to_sink(network, flow.amounts, routing, count, links.size)
   prove every other: Routing {
     if other.is_possible(field, limits) {
       other.gas_for(field, :first_promises(count)) <= delivered(links, flow.amounts)
     }
   } by {
-    no_routing_serves_more(piping, flow, limits, is_downstream, count, other)
+    no_routing_serves_more(network, flow, limits, is_downstream, count, other)
   }
 }
 
 // Each outlet's link for unpromised gas is as wide as the outlet.
-spec fn Piping.sells_spare(self, capacities: [Volume], limits: Limits) -> Bool {
+spec fn ReportNetwork.sells_spare(self, capacities: [Volume], limits: Limits) -> Bool {
   every at, outlet in @outlets {
     capacities.get(limits.capacities.size + limits.promises.size + at) is some(capacity)
       and outlet < limits.capacities.size
@@ -415,16 +399,16 @@ spec fn Piping.sells_spare(self, capacities: [Volume], limits: Limits) -> Bool {
 }
 
 proof fn no_routing_sells_more(
-  piping: Piping,
+  network: ReportNetwork,
   flow: Flow,
   limits: Limits,
   is_downstream: [Bool],
   other: Routing,
 ) {
-  spec field = piping.field
-  spec links = piping.network.links
+  spec field = network.field
+  spec links = network.graph.links
 
-  require piping.holds(flow, limits) and piping.sells_spare(flow.capacities, limits)
+  require network.holds(flow, limits) and network.sells_spare(flow.capacities, limits)
   require is_bottleneck(links, flow.capacities, flow.amounts, is_downstream)
   require other.is_possible(field, limits)
 
@@ -432,31 +416,36 @@ proof fn no_routing_sells_more(
 
   // All that the other routing sells would fit in the links for unpromised gas.
   spec unpromised = serving_only(other, 0)
-  spec amounts = amounts_of(field, piping.outlets, unpromised, true)
+  spec amounts = amounts_of(field, network.outlets, unpromised, true)
   prove every node: Int {
     if node != source and node != sink { net_inflow(links, amounts, node, links.size) == 0 }
   } by {
-    a_routing_balances(piping, limits, unpromised, true, node)
+    a_routing_balances(network, limits, unpromised, true, node)
   }
 
   nothing_beats_a_bottleneck(links, flow.capacities, flow.amounts, amounts, is_downstream)
-  the_sink_gets_what_is_sold(piping, amounts, unpromised)
+  the_sink_gets_what_is_sold(network, amounts, unpromised)
 }
 
-proof fn a_full_flow_sells_most(piping: Piping, flow: Flow, limits: Limits, is_downstream: [Bool]) {
-  spec field = piping.field
-  spec links = piping.network.links
+proof fn a_full_flow_sells_most(
+  network: ReportNetwork,
+  flow: Flow,
+  limits: Limits,
+  is_downstream: [Bool],
+) {
+  spec field = network.field
+  spec links = network.graph.links
 
-  require piping.holds(flow, limits) and piping.sells_spare(flow.capacities, limits)
+  require network.holds(flow, limits) and network.sells_spare(flow.capacities, limits)
   require is_bottleneck(links, flow.capacities, flow.amounts, is_downstream)
 
   claim delivered(links, flow.amounts) == most_gas(field, limits, :all_gas)
 
-  a_flow_is_a_routing(piping, flow, limits)
+  a_flow_is_a_routing(network, flow, limits)
   prove every other: Routing {
     if other.is_possible(field, limits) { other.sold(field) <= delivered(links, flow.amounts) }
   } by {
-    no_routing_sells_more(piping, flow, limits, is_downstream, other)
+    no_routing_sells_more(network, flow, limits, is_downstream, other)
   }
 }
 
@@ -469,14 +458,14 @@ spec fn serves_in_order(field: Field, limits: Limits, amounts: [Int], done: Int)
 }
 
 proof fn filling_keeps_the_order(
-  piping: Piping,
+  network: ReportNetwork,
   limits: Limits,
   before: [Int],
   after: [Int],
   done: Int,
 ) {
-  spec field = piping.field
-  spec links = piping.network.links
+  spec field = network.field
+  spec links = network.graph.links
 
   require keeps_deliveries(links, before, after) and serves_in_order(field, limits, before, done)
 

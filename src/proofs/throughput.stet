@@ -2,27 +2,19 @@
 // commitments, to make a routing. And any routing adds up to a flow, which can't beat a full one.
 part of throughput
 
-spec fn stands_for(field: Field, link: Link, connection: Connection) -> Bool {
-  link.is_two_way == (connection is :pipe(_, _, true)) and match connection {
-    :well(to) => link.from == source and is_node_of(field, link.to, to)
-    :pipe(from, to, _) | :compressor(from, to) =>
-      is_node_of(field, link.from, from) and is_node_of(field, link.to, to)
-    :outlet(from) => is_node_of(field, link.from, from) and link.to == sink
-  }
-}
-
-spec fn is_layout(field: Field, links: [Link], link_of: [Size]) -> Bool {
+// The network is the field's, as the comment on SearchNetwork describes it.
+spec fn is_search_layout(field: Field, links: [Link], link_of: [Size]) -> Bool {
   link_of.size == field.equipment.size and every id, link in link_of {
-    link < links.size and stands_for(field, links[link], field.equipment[id].connection)
+    link < links.size and stands_for(field, links[link], field.equipment[id].connection, sink)
   }
 }
 
-spec fn Grid.holds(self, flow: Flow, capacities: [Int]) -> Bool {
-  flow.network.links == @network.links
+spec fn SearchNetwork.holds(self, flow: Flow, capacities: [Int]) -> Bool {
+  flow.network.links == @graph.links
     and capacities.size == @link_of.size
     and (every capacity in capacities { capacity >= 0 })
     and as_ints(flow.capacities)
-      == totals_of(capacities, @link_of, @network.links.size, @link_of.size)
+      == totals_of(capacities, @link_of, @graph.links.size, @link_of.size)
 }
 
 // The routing keeps to each piece's capacity and direction, and makes no gas. It may leave some at
@@ -78,13 +70,13 @@ proof fn idle_links_bring_nothing(links: [Link], amounts: [Int], node: Int, coun
 }
 
 // A node gets the same from the links as from the first `count` pieces that they stand for.
-proof fn links_bring_the_same(grid: Grid, routing: Routing, node: Int, count: Int) {
-  spec field = grid.field
-  spec links = grid.network.links
+proof fn links_bring_the_same(network: SearchNetwork, routing: Routing, node: Int, count: Int) {
+  spec field = network.field
+  spec links = network.graph.links
 
   require 0 <= count <= routing.carried.size == field.equipment.size and node != source
 
-  spec amounts = totals_of(routing.carried, grid.link_of, links.size, count)
+  spec amounts = totals_of(routing.carried, network.link_of, links.size, count)
   spec inflow = net_inflow(links, amounts, node, links.size)
   spec junction = node - sink - 1
   claim if node == sink {
@@ -104,10 +96,10 @@ proof fn links_bring_the_same(grid: Grid, routing: Routing, node: Int, count: In
   claim if node != sink and not 0 <= junction < field.junction_names.size { inflow == 0 }
 
   if count > 0 {
-    spec link = grid.link_of[count - 1]
+    spec link = network.link_of[count - 1]
     spec more = routing.carried[count - 1]
-    spec before = totals_of(routing.carried, grid.link_of, links.size, count - 1)
-    links_bring_the_same(grid, routing, node, count - 1)
+    spec before = totals_of(routing.carried, network.link_of, links.size, count - 1)
+    links_bring_the_same(network, routing, node, count - 1)
     prove amounts == before.with_item_at(link, before[link] + more)
     one_link_carries_more(links, before, link, more, node, links.size)
   } else {
@@ -115,55 +107,60 @@ proof fn links_bring_the_same(grid: Grid, routing: Routing, node: Int, count: In
   }
 }
 
-proof fn a_flow_can_be_shared_out(grid: Grid, flow: Flow, capacities: [Int], routing: Routing) {
-  spec field = grid.field
-  spec links = grid.network.links
+proof fn a_flow_can_be_shared_out(
+  network: SearchNetwork,
+  flow: Flow,
+  capacities: [Int],
+  routing: Routing,
+) {
+  spec field = network.field
+  spec links = network.graph.links
   spec count = capacities.size
 
-  require grid.holds(flow, capacities)
-  require routing.carried == shares(flow.amounts, capacities, grid.link_of)
+  require network.holds(flow, capacities)
+  require routing.carried == shares(flow.amounts, capacities, network.link_of)
 
   claim sells_just(field, capacities, routing, delivered(links, flow.amounts))
 
   prove every link in 0..links.size {
-    total_of(routing.carried, grid.link_of, link, count) == flow.amounts[link]
+    total_of(routing.carried, network.link_of, link, count) == flow.amounts[link]
   } by {
-    shares_add_up(flow.amounts, capacities, grid.link_of, link, count)
+    shares_add_up(flow.amounts, capacities, network.link_of, link, count)
   }
 
-  prove flow.amounts == totals_of(routing.carried, grid.link_of, links.size, count)
+  prove flow.amounts == totals_of(routing.carried, network.link_of, links.size, count)
   prove every junction in 0..field.junction_names.size {
     routing.surplus(field, junction) == 0
   } by {
-    links_bring_the_same(grid, routing, sink + 1 + junction, count)
+    links_bring_the_same(network, routing, sink + 1 + junction, count)
   }
 
   prove every id, amount in routing.carried {
     -capacities[id] <= amount <= capacities[id]
       and (amount >= 0 or field.equipment[id].connection is :pipe(_, _, true))
   } by {
-    shares_add_up(flow.amounts, capacities, grid.link_of, grid.link_of[id], id)
+    shares_add_up(flow.amounts, capacities, network.link_of, network.link_of[id], id)
   }
 
-  links_bring_the_same(grid, routing, sink, count)
+  links_bring_the_same(network, routing, sink, count)
 }
 
 proof fn no_routing_beats_a_full_flow(
-  grid: Grid,
+  network: SearchNetwork,
   flow: Flow,
   capacities: [Int],
   is_downstream: [Bool],
   routing: Routing,
 ) {
-  spec links = grid.network.links
+  spec links = network.graph.links
   spec count = capacities.size
 
-  require grid.holds(flow, capacities) and can_carry(grid.field, capacities, routing)
+  require network.holds(flow, capacities) and can_carry(network.field, capacities, routing)
   require is_bottleneck(links, flow.capacities, flow.amounts, is_downstream)
 
-  claim routing.sold(grid.field) <= delivered(links, flow.amounts)
+  claim routing.sold(network.field) <= delivered(links, flow.amounts)
 
-  spec amounts = totals_of(routing.carried, grid.link_of, links.size, count)
+  spec amounts = totals_of(routing.carried, network.link_of, links.size, count)
   prove every id, link in links {
     -flow.capacities[id] <= amounts[id] <= flow.capacities[id]
       and (link.is_two_way or amounts[id] >= 0)
@@ -172,35 +169,36 @@ proof fn no_routing_beats_a_full_flow(
   prove every node: Int {
     if node != source and node != sink { net_inflow(links, amounts, node, links.size) >= 0 }
   } by {
-    links_bring_the_same(grid, routing, node, count)
-    prove if 0 <= node - sink - 1 < grid.field.junction_names.size {
-      net_inflow(links, amounts, node, links.size) == routing.surplus(grid.field, node - sink - 1)
+    links_bring_the_same(network, routing, node, count)
+    prove if 0 <= node - sink - 1 < network.field.junction_names.size {
+      net_inflow(links, amounts, node, links.size)
+        == routing.surplus(network.field, node - sink - 1)
     }
   }
 
   nothing_beats_a_bottleneck(links, flow.capacities, flow.amounts, amounts, is_downstream)
-  links_bring_the_same(grid, routing, sink, count)
+  links_bring_the_same(network, routing, sink, count)
 }
 
 proof fn a_full_flow_is_the_throughput(
-  grid: Grid,
+  network: SearchNetwork,
   flow: Flow,
   capacities: [Int],
   is_downstream: [Bool],
 ) {
-  spec amount = delivered(grid.network.links, flow.amounts)
+  spec amount = delivered(network.graph.links, flow.amounts)
 
-  require grid.holds(flow, capacities)
-  require is_bottleneck(grid.network.links, flow.capacities, flow.amounts, is_downstream)
+  require network.holds(flow, capacities)
+  require is_bottleneck(network.graph.links, flow.capacities, flow.amounts, is_downstream)
 
-  claim is_throughput(grid.field, capacities, amount)
+  claim is_throughput(network.field, capacities, amount)
 
-  spec split = Routing { carried: shares(flow.amounts, capacities, grid.link_of), served: [] }
-  a_flow_can_be_shared_out(grid, flow, capacities, split)
+  spec split = Routing { carried: shares(flow.amounts, capacities, network.link_of), served: [] }
+  a_flow_can_be_shared_out(network, flow, capacities, split)
   prove every routing: Routing {
-    if can_carry(grid.field, capacities, routing) { routing.sold(grid.field) <= amount }
+    if can_carry(network.field, capacities, routing) { routing.sold(network.field) <= amount }
   } by {
-    no_routing_beats_a_full_flow(grid, flow, capacities, is_downstream, routing)
+    no_routing_beats_a_full_flow(network, flow, capacities, is_downstream, routing)
   }
 }
 
