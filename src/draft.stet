@@ -143,6 +143,8 @@ pub fn Draft.changed_jobs(self) -> List<JobId> { @field.job_ids().filter(id => n
 
 pub fn Draft.run(self, id: JobId) -> Days? { @field.jobs[id].run_from(try @starts[id]) }
 
+pub fn Draft.placed_run(self, id: JobId) -> Days { @run(id) else panic("the job is placed") }
+
 // `start` has to be one of the job's open starts.
 pub fn Draft.place(edit self, id: JobId, start: Int) {
   require @starts[id] is none
@@ -174,6 +176,28 @@ pub fn Draft.lift(edit self, id: JobId) {
 
   prove old @starts == @starts.with_item_at(id, run.start)
   proof a_job_takes_one_hand(@field, @starts, id, run.start)
+}
+
+// No job outside the group has another start.
+pub spec fn moves_only(group: [JobId], before: [Int?], after: [Int?]) -> Bool {
+  before.size == after.size and every job, start in after { group.has(job) or start == before[job] }
+}
+
+// Gives a group of jobs, placed or not, their starts in a calendar that keeps the rules, and that
+// has the other jobs where they are.
+pub fn Draft.put_back(edit self, group: [JobId], starts: [Int?]) {
+  proved require moves_only(group, starts, @starts)
+  claim @field == old @field and @starts == starts
+
+  for job in group {
+    if @starts[job] is not none { @lift(job) }
+  }
+
+  for at, job in group {
+    invariant @field == old @field and moves_only(group[at..], starts, @starts)
+
+    @place(job, starts[job] else panic("the calendar has every job"))
+  }
 }
 
 pub fn Draft.finish(self) -> Calendar {

@@ -1,10 +1,10 @@
 // The whole search: first for any calendar, and then for a better one.
 import ./calendar { can_keep_published }
-import ./costs { Costs }
 import ./draft { Draft }
 import ./field { Field }
 import ./fitting
-import ./losses { is_no_worse, loss_before, marked, plan_loss, running_on }
+import ./losses { is_no_worse }
+import ./prices { shortfall }
 import ./rearranging { is_least_short }
 import ./shifting
 
@@ -52,19 +52,4 @@ fn starts_afresh(field: Field, effort: Int) -> List<Int>? {
   for edit job in unpublished.jobs { job.published = none }
   draft = fit_and_shift(unpublished, effort) catch _ { return none }
   draft.finish().starts
-}
-
-// The promised gas that the draft's jobs keep from being delivered.
-fn shortfall(draft: Draft) -> Int {
-  claim result == plan_loss(draft.field, draft.starts, :promised)
-
-  var costs = Costs(draft.field), total = 0
-  for day, jobs in draft.running {
-    invariant costs.field == draft.field
-      and total == loss_before(draft.field, draft.starts, day, :promised)
-
-    total += costs.of_day(day, jobs).shortfall
-  }
-
-  total
 }

@@ -2,11 +2,10 @@
 // that leave their crew no day to spare may have to move all at once, which shifting seldom finds.
 import ./calendar { keeps_rules }
 import ./costs { Cost, Costs }
-import ./draft { Draft }
+import ./draft { Draft, moves_only }
 import ./field { Field, JobId }
 import ./losses { is_part_of, more_jobs_lose_no_less, plan_loss }
-import ./prices { Price }
-import ./shifting { cost_in_place, days_add_up, moves_only, placed_run }
+import ./prices { Price, days_add_up, lift_group }
 
 // The largest field whose shortfall has to be the least possible. No group has more jobs either.
 const max_jobs = 5
@@ -73,8 +72,8 @@ fn groups_on_short_days(draft: Draft, edit costs: Costs, limit: Int) -> List<Lis
 fn group_around(draft: Draft, leader: JobId, limit: Int) -> List<JobId> {
   jobs = draft.field.jobs
   others = draft.field.job_ids().filter(id => {
-    run = placed_run(draft, id)
-    is_beside = run.overlaps(placed_run(draft, leader))
+    run = draft.placed_run(id)
+    is_beside = run.overlaps(draft.placed_run(leader))
     is_in_way = draft.can_obstruct(id, leader) and run.overlaps(jobs[leader].window)
     id != leader and jobs[id].start_count() > 1 and (is_beside or is_in_way)
   })
@@ -106,26 +105,12 @@ fn rearrange(edit draft: Draft, edit costs: Costs, group: [JobId]) {
   }
 
   before = copy draft.starts
-  var to_beat = 0
-  for at, job in group {
-    invariant every id in group[..at] { draft.starts.get(id) == some(none) }
-    invariant costs.field == draft.field == old draft.field
-      and moves_only(group, before, draft.starts)
-      and to_beat == shortfall(draft.field, before) - shortfall(draft.field, draft.starts)
-
-    to_beat += cost_in_place(edit costs, draft, job).shortfall
-    draft.lift(job)
-  }
+  to_beat = lift_group(edit costs, edit draft, group).shortfall
 
   // With no lost gas or moves in this price, a tie for shortfall is dropped too.
   var best = Arrangement { starts: before, price: Price { shortfall: to_beat } }
   try_all(edit draft, edit costs, group, Price {}, edit best)
-  starts = if best.price.shortfall < to_beat { best.starts } else { before }
-  for at, job in group {
-    invariant draft.field == old draft.field and moves_only(group[at..], starts, draft.starts)
-
-    draft.place(job, starts[job] else panic("an arrangement has every job"))
-  }
+  draft.put_back(group, if best.price.shortfall < to_beat { best.starts } else { before })
 }
 
 // The calendar keeps the rules, and differs from the draft just by placing these jobs.

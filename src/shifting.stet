@@ -3,15 +3,11 @@
 // Moving one job at a time isn't enough: once wells shelter behind a compressor's outage, none of
 // those jobs can leave alone. So each round lifts a group of jobs and puts them back afresh.
 import random
-import ./costs { Cost, Costs }
-import ./draft { Draft }
+import ./costs { Costs }
+import ./draft { Draft, moves_only }
 import ./field { Days, Field, JobId }
-import ./losses {
-  Gas, added_loss, is_no_harm, is_no_worse, loss_before, marked, moved_jobs, plan_loss, running_on,
-}
-import ./prices { Price }
-
-part proofs/shifting
+import ./losses { is_no_harm, is_no_worse, moved_jobs, plan_loss }
+import ./prices { Price, cheapest_starts, is_gap, lift_group, price_in_place }
 
 // A job that's sent to a random start is lifted with up to this many that aren't in its way.
 const max_companions = 10
@@ -63,11 +59,11 @@ fn Search.settle(edit self, edit draft: Draft) {
 
     before = copy draft.starts
     for job in draft.field.job_ids().sorted_by(id => draft.is_kept(id)) {
-      was = placed_run(draft, job).start
+      was = draft.placed_run(job).start
       draft.lift(job)
       open = draft.open_starts(job)
       if not open.has(was) { panic("a job can go back where it was") }
-      draft.place(job, @cheapest_starts(draft, job, open)[0])
+      draft.place(job, cheapest_starts(edit @costs, draft, job, open)[0])
     }
 
     if draft.starts == before { return }
@@ -84,7 +80,7 @@ fn Search.play_round(edit self, edit draft: Draft) {
   target =
     @rng.between(draft.field.jobs[leader].window.start, draft.field.jobs[leader].last_start())
   at_target = jobs_during(draft, draft.field.jobs[leader].run_from(target))
-  nearby = at_target.union(jobs_during(draft, placed_run(draft, leader))).keys()
+  nearby = at_target.union(jobs_during(draft, draft.placed_run(leader))).keys()
   @regroup(edit draft, @choose_group(draft, leader, target, nearby), target)
 
   // These odds keep a round's average work the same, however large the crowd is.
@@ -108,9 +104,9 @@ fn Search.revisit(edit self, edit draft: Draft) {
     @rng.between(job.window.start, job.last_start())
   }
 
-  run = placed_run(draft, leader)
+  run = draft.placed_run(leader)
   related = changed.filter(
-    other => draft.can_obstruct(other, leader) or placed_run(draft, other).overlaps(run)
+    other => draft.can_obstruct(other, leader) or draft.placed_run(other).overlaps(run)
   )
   @regroup(edit draft, @choose_group(draft, leader, target, related), target)
 
@@ -124,28 +120,9 @@ fn Search.regroup(edit self, edit draft: Draft, group: [JobId], target: Int?) {
   proved require @costs.field == draft.field
   claim @has_improved(draft, old draft)
 
-  old_starts = group.map(job => placed_run(draft, job).start)
-
-  var budget = Price {}
-  for job in group {
-    invariant is_gap(budget, draft.field, old draft.starts, draft.starts)
-
-    budget = budget.plus(cost_in_place(edit @costs, draft, job))
-    draft.lift(job)
-  }
-
-  if @refit(edit draft, group, target, budget) { return }
-
-  for job in group {
-    if draft.starts[job] is not none { draft.lift(job) }
-  }
-
-  for at, job in group {
-    invariant draft.field == old draft.field
-      and moves_only(group[at..], old draft.starts, draft.starts)
-
-    draft.place(job, old_starts[at])
-  }
+  before = copy draft.starts
+  budget = lift_group(edit @costs, edit draft, group)
+  if not @refit(edit draft, group, target, budget) { draft.put_back(group, before) }
 }
 
 // The leader, and then in random order all that may block its target and some of the `others`.
@@ -170,10 +147,10 @@ fn Search.choose_group(
 // Every job that shares the leader's days, and perhaps those that overlap them in turn, since a
 // shutdown may outlast any one of its jobs. The longest come first, so they can shelter the rest.
 fn Search.choose_crowd(edit self, draft: Draft, leader: JobId) -> List<JobId> {
-  var days = placed_run(draft, leader)
+  var days = draft.placed_run(leader)
   for _ in 0..@rng.below(3) {
     for job in jobs_during(draft, days) {
-      run = placed_run(draft, job)
+      run = draft.placed_run(job)
       days = Days { start: min(days.start, run.start), end: max(days.end, run.end) }
     }
   }
@@ -195,11 +172,19 @@ fn Search.choose_exchange(edit self, draft: Draft, moved: JobId, changed: [JobId
 
   var group = changed.filter(
     id => draft.field.jobs[id].published_run() is some(run)
-      and few.any(other => placed_run(draft, other).overlaps(run))
+      and few.any(other => draft.placed_run(other).overlaps(run))
   )
   @rng.shuffle(edit group)
   for id in few { group.push_unique(id) }
   group
+}
+
+// The first plan costs no more than the second and the budget together.
+spec fn is_affordable(budget: Price, field: Field, more: [Int?], less: [Int?]) -> Bool {
+  shortfall = plan_loss(field, more, :promised) - plan_loss(field, less, :promised)
+  lost = plan_loss(field, more, :all) - plan_loss(field, less, :all)
+  moves = moved_jobs(field, more) - moved_jobs(field, less)
+  is_no_harm(field, shortfall - budget.shortfall, lost - budget.lost, moves - budget.moves)
 }
 
 // Places each job where it's cheapest, except that the first goes nearest to any target. Returns
@@ -220,11 +205,11 @@ fn Search.refit(edit self, edit draft: Draft, group: [JobId], target: Int?, budg
     start = if at == 0 and target is some(wanted) {
       open.min_by(day => (day - wanted).abs())
     } else {
-      @break_tie(@cheapest_starts(draft, job, open))
+      @break_tie(cheapest_starts(edit @costs, draft, job, open))
     }
 
     draft.place(job, start else return false)
-    spent = spent.plus(cost_in_place(edit @costs, draft, job))
+    spent = spent.plus(price_in_place(edit @costs, draft, job))
     if spent.rank(draft.field.move_cost) > budget.rank(draft.field.move_cost) { return false }
   }
 
@@ -238,77 +223,6 @@ fn Search.break_tie(edit self, starts: [Int]) -> Int? {
     1 => starts.last()
     else => @rng.choice(starts)
   }
-}
-
-// The open starts at which a lifted job would add the least cost, in order.
-fn Search.cheapest_starts(edit self, draft: Draft, id: JobId, open: [Int]) -> List<Int> {
-  proved require @costs.field == draft.field and id < draft.field.jobs.size
-  proved require every start in open { start >= draft.field.jobs[id].window.start }
-  proved require every at in 1..open.size { open[at - 1] < open[at] }
-  claim @costs.field == draft.field
-  claim every start in result {
-    open.has(start) and every other in open { is_as_cheap(draft, id, start, other) }
-  }
-
-  job = draft.field.jobs[id]
-  move_cost = draft.field.move_cost
-  var daily = List<Cost>(), priced_until = job.window.start
-  var cheapest = List<Int>(), least = Price {}
-  for at, start in open {
-    invariant @costs.field == draft.field and cheapest.is_empty() == (at == 0)
-    invariant if at == 0 {
-      priced_until == job.window.start
-    } else {
-      priced_until == open[at - 1] + job.duration
-        and ends_with_days(daily, draft, id, open[at - 1], priced_until)
-    }
-
-    invariant every best in cheapest { open.has(best) and is_price(least, draft, id, best) }
-    invariant every best in cheapest {
-      every other in open[..at] { is_as_cheap(draft, id, best, other) }
-    }
-
-    // Runs overlap, so only the days that the one before didn't reach are priced.
-    end = start + job.duration
-    fresh = Days { start: max(start, priced_until), end }
-    daily.append(@costs.added_by(id, fresh, draft.running))
-    priced_until = end
-
-    price = Price.of(job, start, Cost.total(daily.last_items(job.duration)))
-    proof days_add_up(draft, id, start, daily[daily.size - job.duration..])
-    proof a_job_adds_its_own_move(draft, id, start)
-    prove is_price(price, draft, id, start)
-    prove every best in cheapest { ranks_agree(draft, id, start, price, best, least) } by {
-      ranks_order_starts(draft, id, start, price, best, least)
-    }
-
-    if cheapest.is_empty() or price.rank(move_cost) < least.rank(move_cost) {
-      cheapest.clear()
-      least = price
-    }
-
-    if price == least { cheapest.push(start) }
-  }
-
-  cheapest
-}
-
-pub fn cost_in_place(edit costs: Costs, draft: Draft, job: JobId) -> Price {
-  proved require costs.field == draft.field
-  claim costs.field == draft.field
-  claim is_gap(result, draft.field, draft.starts, draft.starts.with_item_at(job, none))
-
-  run = placed_run(draft, job)
-  cost = costs.of_run(job, run, draft.running)
-  proof a_job_adds_its_own_days(draft, job, run.start, :promised, draft.field.day_count)
-  proof a_job_adds_its_own_days(draft, job, run.start, :all, draft.field.day_count)
-  proof a_job_adds_its_own_move(draft, job, run.start)
-  prove draft.starts.with_item_at(job, run.start) == draft.starts
-  Price.of(draft.field.jobs[job], run.start, cost)
-}
-
-pub fn placed_run(draft: Draft, job: JobId) -> Days {
-  draft.run(job) else panic("the job is placed")
 }
 
 fn jobs_during(draft: Draft, days: Days) -> Set<JobId> {

@@ -1,5 +1,5 @@
 // The search only prices a job's own days. That's exactly what the job adds to the whole plan.
-part of shifting
+part of prices
 
 // What the plan would lose if a job had this start.
 spec fn loss_at(draft: Draft, job: JobId, start: Int?, gas: Gas) -> Int {
@@ -18,7 +18,7 @@ spec fn is_price(price: Price, draft: Draft, job: JobId, start: Int) -> Bool {
     )
 }
 
-spec fn is_as_cheap(draft: Draft, job: JobId, start: Int, other: Int) -> Bool {
+pub spec fn is_as_cheap(draft: Draft, job: JobId, start: Int, other: Int) -> Bool {
   job < draft.starts.size
     and is_no_worse(
       draft.field,
@@ -28,21 +28,10 @@ spec fn is_as_cheap(draft: Draft, job: JobId, start: Int, other: Int) -> Bool {
 }
 
 // The price is how much more the first plan loses and moves than the second.
-spec fn is_gap(price: Price, field: Field, more: [Int?], less: [Int?]) -> Bool {
+pub spec fn is_gap(price: Price, field: Field, more: [Int?], less: [Int?]) -> Bool {
   price.shortfall == plan_loss(field, more, :promised) - plan_loss(field, less, :promised)
     and price.lost == plan_loss(field, more, :all) - plan_loss(field, less, :all)
     and price.moves == moved_jobs(field, more) - moved_jobs(field, less)
-}
-
-spec fn is_affordable(budget: Price, field: Field, more: [Int?], less: [Int?]) -> Bool {
-  shortfall = plan_loss(field, more, :promised) - plan_loss(field, less, :promised)
-  lost = plan_loss(field, more, :all) - plan_loss(field, less, :all)
-  moves = moved_jobs(field, more) - moved_jobs(field, less)
-  is_no_harm(field, shortfall - budget.shortfall, lost - budget.lost, moves - budget.moves)
-}
-
-pub spec fn moves_only(group: [JobId], before: [Int?], after: [Int?]) -> Bool {
-  before.size == after.size and every job, start in after { group.has(job) or start == before[job] }
 }
 
 spec fn added_on(draft: Draft, job: JobId, day: Int, gas: Gas) -> Int {
