@@ -4,10 +4,9 @@ import ./field { Days, Field, JobId }
 import ./losses { Gas, added_loss, limits_on, loss, marked }
 import ./throughput { Capacities, SearchNetwork, Totals }
 
-// Costs compare by shortfall first, so no amount of lost gas outweighs a broken promise.
+// The promised gas that jobs keep from being delivered, and all the gas that they do. Costs have no
+// order, since calendars are compared by Price.rank.
 pub data Cost { shortfall: Int = 0, lost: Int = 0 }
-
-pub Cost is Ordered
 
 pub spec fn Cost.of(self, gas: Gas) -> Int {
   match gas {
@@ -19,10 +18,6 @@ pub spec fn Cost.of(self, gas: Gas) -> Int {
 spec fn Cost.is_loss(self, field: Field, day: Int, jobs: [JobId]) -> Bool {
   @shortfall == loss(field, day, marked(field, jobs), :promised)
     and @lost == loss(field, day, marked(field, jobs), :all)
-}
-
-pub fn Cost.plus(self, other: Cost) -> Cost {
-  Cost { shortfall: @shortfall + other.shortfall, lost: @lost + other.lost }
 }
 
 pub fn Cost.minus(self, other: Cost) -> Cost {

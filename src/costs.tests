@@ -1,23 +1,22 @@
 import ./model
 import ./samples { add_job, field_of, random_workload }
 
-expect Cost { shortfall: 0, lost: 1_000_000 } < Cost { shortfall: 1, lost: 1 }
-
 test "what each job adds comes to the model's cost, and is never a gain" (seed: Int) {
   field = random_workload(seed, 5)
   starts = field.jobs.map(job => job.last_start())
   var costs = Costs(field, each(default_max_words, 40))  // The second forgets its answers partway.
-  var running = List.filled(field.day_count, List<JobId>()), total = Cost {}
+  var running = List.filled(field.day_count, List<JobId>()), all_added = List<Cost>()
   for id, job in field.jobs {
     run = job.run_from(starts[id])
     added = costs.added_by(id, run, running)
     expect added.all(cost => cost.shortfall >= 0 and cost.lost >= 0)
-    total = total.plus(Cost.total(added))
+    all_added.extend(added)
 
     for day in run.start..run.end { running[day].push(id) }
     expect costs.added_by(id, run, running) == added
   }
 
+  total = Cost.total(all_added)
   expect (total.shortfall, total.lost) == model.cost(field, starts)
 }
 

@@ -31,7 +31,9 @@ pub fn Price.plus(self, other: Price) -> Price {
   }
 }
 
-// The lower rank is the better. Distance only chooses between calendars that are equally good.
+// This is the rule for comparing calendars, and the lower rank is the better. Shortfall comes
+// first, so nothing outweighs a broken promise. Distance only chooses between those that are
+// equally good.
 pub fn Price.rank(self, move_cost: MoveCost?) -> (Int, i128, Int, Int) {
   match move_cost {
     none => (@shortfall, i128(@moves), @lost, @distance)
