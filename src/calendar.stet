@@ -1,5 +1,6 @@
 // A calendar that keeps the rules. A search only proposes start days, and `Calendar.of` decides.
 import ./field { CrewId, Days, EquipmentId, Field, Job, JobId }
+import ./losses { marked }
 
 pub type Calendar { pub readonly field: read Field, pub readonly starts: List<Int> }
   claim keeps_rules(@field, @starts)
@@ -76,6 +77,15 @@ pub fn Calendar.run(self, job: JobId) -> Days { @field.jobs[job].run_from(@start
 // Whether each job is running that day.
 pub spec fn Calendar.running_on(self, day: Int) -> [Bool] {
   range_list(0, @field.jobs.size).map(id => is_running(@field, @starts, id, day))
+}
+
+// The jobs that are running on each day of the plan, in order of their ids.
+pub fn Calendar.jobs_by_day(self) -> List<List<JobId>> {
+  claim result.size == @field.day_count
+  claim every day, ids in result { marked(@field, ids) == @running_on(day) }
+
+  jobs = @field.job_ids()
+  List.filled_by(@field.day_count, day => jobs.filter(id => @run(id).has(day)))
 }
 
 pub fn Calendar.starting_order(self) -> List<JobId> {

@@ -34,12 +34,11 @@ pub fn moved_or_new(calendar: Calendar) -> List<Change> {
   }
 
   field = calendar.field
-  jobs = field.job_ids()
-  running = List.filled_by(field.day_count, day => jobs.filter(id => calendar.run(id).has(day)))
+  running = calendar.jobs_by_day()
   var costs = Costs(field), changes = List<Change>()
   order = calendar.starting_order()
   prove every id: JobId {
-    jobs.count(job => job == id) == if id < jobs.size { 1 } else { 0 }
+    field.job_ids().count(job => job == id) == if id < field.jobs.size { 1 } else { 0 }
   }
 
   for at, job in order {

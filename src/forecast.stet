@@ -107,12 +107,9 @@ pub fn each_job(calendar: Calendar) -> List<JobLoss> {
   claim every id, job in result { job.is_right_for(calendar, id) }
 
   field = calendar.field
-  jobs = field.job_ids()
-  running = List.filled_by(field.day_count, day => jobs.filter(id => calendar.run(id).has(day)))
-  prove every day, ids in running { marked(field, ids) == calendar.running_on(day) }
-
+  running = calendar.jobs_by_day()
   var costs = Costs(field), priced = List<JobLoss>()
-  for id in 0..jobs.size {
+  for id in 0..field.jobs.size {
     invariant costs.field == field and priced.size == id
 
     priced.push(one_job(calendar, edit costs, running, id))
