@@ -1,6 +1,6 @@
 // A search that tries every arrangement of some jobs, and so can show that there's none.
 import ./draft { Draft }
-import ./field { JobId }
+import ./field { Field, JobId }
 
 // `impossible` holds jobs that can't all be placed, even without the rest. `gave_up` holds those
 // that the last attempt was stuck on, which never got as far as the rest.
@@ -29,6 +29,19 @@ pub fn place_all(edit draft: Draft, jobs: [JobId], max_dead_ends: Int) -> Outcom
   }
 
   :gave_up(search.involved.keys().sorted())
+}
+
+// Leaves out each job without which the others can be shown to clash still.
+pub fn narrow_clash(field: Field, jobs: [JobId], max_dead_ends: Int) -> List<JobId> {
+  empty = Draft(field)
+  var clash = copy jobs
+  for job in jobs {
+    var draft = copy empty
+    others = clash.filter(other => other != job)
+    if place_all(edit draft, others, max_dead_ends / jobs.size) is :impossible(_) { clash = others }
+  }
+
+  clash
 }
 
 type Search {

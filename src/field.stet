@@ -10,6 +10,9 @@ pub type JobId = Size
 pub type Positive = Size where it >= 1
 pub type MoveCost = Int where 0 <= it <= 1_000_000_000_000
 
+// What a refusal holds, so that it always has a job to name.
+pub type SomeJobs = List<JobId> where not it.is_empty()
+
 // Days are numbered from the first of the plan, which is day 0. `end` is the first day left out.
 pub data Days { start: Int, end: Int }
 

@@ -1,8 +1,8 @@
 // Finds a first calendar that keeps the rules, whatever it costs, or says why there's none.
-import ./backtracking { Outcome }
+import ./backtracking { Outcome, narrow_clash }
 import ./calendar { Calendar, can_keep_published }
 import ./draft { Draft }
-import ./field { CrewId, Days, Field, JobId }
+import ./field { CrewId, Days, Field, SomeJobs }
 import ./mending
 import ./packing
 
@@ -15,12 +15,6 @@ pub type NoCalendar =
   | overbooked(Overbooking)
   | clash(SomeJobs)    // These jobs can't all be done, even without the rest.
   | gave_up(SomeJobs)  // No way was found to fit these jobs, but there may still be one.
-  | too_late(JobId)    // Too little of its window is left.
-  | begun_outside_window(JobId)
-  | begun_clash(SomeJobs)  // These jobs have begun, and break a rule between them.
-
-// Every refusal names a job or a crew.
-pub type SomeJobs = List<JobId> where not it.is_empty()
 
 // The jobs whose windows lie within `days` need more days of work than their crew has then.
 pub data Overbooking { crew: CrewId, days: Days, needed: Int, available: Int }
@@ -107,26 +101,4 @@ fn find_overbooking(field: Field, crew: CrewId) -> Overbooking? {
   }
 
   none
-}
-
-// Some of these jobs that can't all be done, if it finds any.
-pub fn find_clash(field: Field, jobs: [JobId]) -> List<JobId>? {
-  var draft = Draft(field)
-  :impossible(involved) = backtracking.place_all(edit draft, jobs, dead_ends) else return none
-  narrow_clash(field, involved, dead_ends)
-}
-
-// Leaves out each job without which the others can be shown to clash still.
-fn narrow_clash(field: Field, jobs: [JobId], max_dead_ends: Int) -> List<JobId> {
-  empty = Draft(field)
-  var clash = copy jobs
-  for job in jobs {
-    var draft = copy empty
-    others = clash.filter(other => other != job)
-    if backtracking.place_all(edit draft, others, max_dead_ends / jobs.size) is :impossible(_) {
-      clash = others
-    }
-  }
-
-  clash
 }

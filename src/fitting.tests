@@ -1,3 +1,4 @@
+import ./field { JobId }
 import ./model
 import ./report
 import ./samples { add_job, field_of, random_revision, random_workload }

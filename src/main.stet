@@ -98,7 +98,7 @@ fn main() -> u8 {
 
   if options.today is some(date) {
     revision.advance_to(edit field, time.days_between(field.first_date, date)) catch reason {
-      return stop(:no_calendar, report.refusal(field, reason))
+      return stop(:no_calendar, report.refusal_for_today(field, reason))
     }
   }
 

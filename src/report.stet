@@ -8,6 +8,7 @@ import ./chart
 import ./field { Days, EquipmentId, Field, JobId }
 import ./fitting { NoCalendar, Overbooking }
 import ./forecast { Forecast }
+import ./revision { Overtaken }
 import ./shortages { Holdup, Shortage }
 
 // For each of `flow_days`, the report also shows what every piece of equipment carries.
@@ -48,6 +49,11 @@ pub fn refusal(field: Field, reason: NoCalendar) -> Text {
       advice = "widen their windows, or raise --effort"
       "found no calendar, though one may exist: couldn't fit all of {job_names(field, jobs)}: {advice}"
     }
+  }
+}
+
+pub fn refusal_for_today(field: Field, reason: Overtaken) -> Text {
+  match reason {
     :too_late(job) => "no calendar exists: {job_names(field, [job])} has too little window left"
     :begun_outside_window(job) => {
       "no calendar exists: {job_names(field, [job])} has begun, and runs outside its window"

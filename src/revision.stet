@@ -1,9 +1,19 @@
 // What a published calendar means for a field's jobs.
 import time
+import ./backtracking
 import ./calendar { can_keep_published, keeps_rules }
 import ./calendar_file { Published }
-import ./field { Days, Field, Job }
-import ./fitting { NoCalendar }
+import ./draft { Draft }
+import ./field { Days, Field, Job, JobId, SomeJobs }
+
+// Why no calendar is left on the `--today` date.
+pub type Overtaken =
+  | too_late(JobId)  // Too little of its window is left.
+  | begun_outside_window(JobId)
+  | begun_clash(SomeJobs)  // These jobs have begun, and break a rule between them.
+
+// A job that has begun has just one start, so the search for a clash never comes near this.
+const max_dead_ends = 1_000_000
 
 // Gives each job the day that was published under its name, if any.
 pub fn recall(edit field: Field, published: Published) {
@@ -56,17 +66,24 @@ pub fn advance_to(edit field: Field, today: Int) {
     window = window_left(job, today)
     if window.count() < job.duration {
       fail if has_begun(job, today) {
-        NoCalendar.begun_outside_window(id)
+        Overtaken.begun_outside_window(id)
       } else {
-        NoCalendar.too_late(id)
+        Overtaken.too_late(id)
       }
     }
 
     field.jobs[id].window = window
   }
 
+  if find_begun_clash(field, today) is some(jobs) { fail Overtaken.begun_clash(jobs) }
+}
+
+// Some jobs that have begun and can't all be done, in a field whose windows have been narrowed.
+fn find_begun_clash(field: Field, today: Int) -> List<JobId>? {
   begun = field.job_ids().filter(id => has_begun(field.jobs[id], today))
-  if fitting.find_clash(field, begun) is some(jobs) { fail NoCalendar.begun_clash(jobs) }
+  var draft = Draft(field)
+  :impossible(involved) = backtracking.place_all(edit draft, begun, max_dead_ends) else return none
+  backtracking.narrow_clash(field, involved, max_dead_ends)
 }
 
 fn has_begun(job: Job, today: Int) -> Bool { job.published is some(day) and day < today }

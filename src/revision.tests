@@ -1,5 +1,4 @@
 import ./calendar { Calendar }
-import ./field { JobId }
 import ./model
 import ./samples { add_job, field_of, random_revision }
 
@@ -34,7 +33,6 @@ test "just the calendars that respect today are left, and a job that's named is 
         expect not can_stay(field, jobs)
         for job in jobs { expect can_stay(field, jobs.filter(other => other != job)) }
       }
-      else => panic("no job is named")
     }
 
     return
