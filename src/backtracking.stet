@@ -8,27 +8,27 @@ pub type Outcome = placed | impossible(List<JobId>) | gave_up(List<JobId>)
 
 // Places the jobs, or else leaves the draft as it was. It gives up after about `max_dead_ends`.
 pub fn place_all(edit draft: Draft, jobs: [JobId], max_dead_ends: Int) -> Outcome {
-  var search = Search {
+  var backtracker = Backtracker {
     choices: List.filled(draft.starts.size, 0),
     blame: List.filled(draft.starts.size, 1),
     involved: Set.of(jobs),
   }
 
-  for job in jobs { search.choices[job] = draft.open_starts(job).size }
+  for job in jobs { backtracker.choices[job] = draft.open_starts(job).size }
 
   // Each restart begins with the jobs that caused dead ends. Otherwise a few jobs that clash would
   // be tried again for every arrangement of the unrelated ones that were placed before them.
   var allowance = 10, spent = 0
   while spent < max_dead_ends {
-    search.dead_ends_left = allowance
-    search.involved.clear()
-    if search.extend(edit draft, jobs) { return :placed }
-    if search.dead_ends_left > 0 { return :impossible(search.involved.keys().sorted()) }
+    backtracker.dead_ends_left = allowance
+    backtracker.involved.clear()
+    if backtracker.extend(edit draft, jobs) { return :placed }
+    if backtracker.dead_ends_left > 0 { return :impossible(backtracker.involved.keys().sorted()) }
     spent += allowance
     allowance += allowance / 4
   }
 
-  :gave_up(search.involved.keys().sorted())
+  :gave_up(backtracker.involved.keys().sorted())
 }
 
 // Leaves out each job without which the others can be shown to clash still.
@@ -44,7 +44,7 @@ pub fn narrow_clash(field: Field, jobs: [JobId], max_dead_ends: Int) -> List<Job
   clash
 }
 
-type Search {
+type Backtracker {
   choices: List<Int>,  // How many open starts each unplaced job has.
   blame: List<Int>,    // One more than the dead ends that each job has caused.
   involved: Set<JobId>,
@@ -52,7 +52,7 @@ type Search {
 }
 
 // Places the rest of the jobs, or returns false with the draft as it was.
-fn Search.extend(edit self, edit draft: Draft, jobs: [JobId]) -> Bool {
+fn Backtracker.extend(edit self, edit draft: Draft, jobs: [JobId]) -> Bool {
   claim draft.field == old draft.field
 
   job = @hardest(draft, jobs) else return true
@@ -81,6 +81,6 @@ fn Search.extend(edit self, edit draft: Draft, jobs: [JobId]) -> Bool {
 }
 
 // The unplaced job with the fewest choices for the trouble that it has caused.
-fn Search.hardest(self, draft: Draft, jobs: [JobId]) -> JobId? {
+fn Backtracker.hardest(self, draft: Draft, jobs: [JobId]) -> JobId? {
   jobs.filter(job => draft.starts[job] is none).min_by(job => F64(@choices[job]) / F64(@blame[job]))
 }

@@ -1,4 +1,5 @@
 // Finds a first calendar that keeps the rules, whatever it costs, or says why there's none.
+// planning.stet says why it tries these searches, in this order.
 import ./backtracking { Outcome, narrow_clash }
 import ./calendar { Calendar, can_keep_published }
 import ./draft { Draft }
@@ -10,6 +11,9 @@ import ./packing
 const mending_turns_per_job = 100
 const packing_tries = 1_000
 const dead_ends = 1_000_000
+
+// Backtracking begins with three short searches, which get these fractions of its dead ends.
+const short_search_divisors = [1_000, 100, 10]
 
 pub type NoCalendar =
   | overbooked(Overbooking)
@@ -28,7 +32,7 @@ pub fn first_draft(field: Field, effort: Int = 1) -> Draft {
 
   if as_published(field) is some(draft) { return draft }
   mending_turns = effort * mending_turns_per_job * field.jobs.size
-  search(field, effort * packing_tries, effort * dead_ends, mending_turns)
+  search(field, mending_turns, effort * packing_tries, effort * dead_ends)
 }
 
 // The published calendar, if it has every job and still keeps the rules.
@@ -46,13 +50,20 @@ fn as_published(field: Field) -> Draft? {
   Draft.of(field, calendar.starts)
 }
 
-fn search(field: Field, max_packing_tries: Int, max_dead_ends: Int, max_turns: Int = 0) -> Draft {
-  // Backtracking would have to try every order of an overbooked crew's jobs.
+fn search(
+  field: Field,
+  max_mending_turns: Int,
+  max_packing_tries: Int,
+  max_dead_ends: Int,
+) -> Draft {
   for crew in 0..field.crews.size {
     if find_overbooking(field, crew) is some(found) { fail NoCalendar.overbooked(found) }
   }
 
-  if field.is_revision() and mending.mend(field, max_turns) is some(mended) { return mended }
+  if field.is_revision() and mending.mend(field, max_mending_turns) is some(mended) {
+    return mended
+  }
+
   if packing.pack(field, max_packing_tries) is some(packed) { return packed }
 
   var draft = Draft(field)
@@ -67,8 +78,8 @@ fn search(field: Field, max_packing_tries: Int, max_dead_ends: Int, max_turns: I
 // they get a full one to themselves, and the search for all only goes on if they fit.
 fn backtrack(edit draft: Draft, max_dead_ends: Int) -> Outcome {
   jobs = draft.field.job_ids()
-  for share in [1_000, 100, 10] {
-    outcome = backtracking.place_all(edit draft, jobs, max_dead_ends / share)
+  for divisor in short_search_divisors {
+    outcome = backtracking.place_all(edit draft, jobs, max_dead_ends / divisor)
     :gave_up(stuck) = outcome else return outcome
     if stuck.size == jobs.size { continue }
 

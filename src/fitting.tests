@@ -36,12 +36,16 @@ test "an overbooked crew is found by counting its days" {
   })
 }
 
+fn backtrack_only(field: Field, max_dead_ends: Int) -> Draft {
+  search(field, max_mending_turns: 0, max_packing_tries: 0, max_dead_ends)
+}
+
 test "backtracking takes over from packing, and says so if it gives up too" {
   var field = field_of([(:well(0), 5)])
   add_job(edit field, 0, days: 6, crew: 0)
   add_job(edit field, 0, days: 4, crew: 0, end: 9)
-  expect search(field, max_packing_tries: 0, max_dead_ends: 100).finish().starts == [4, 0]
-  expect search(field, max_packing_tries: 0, max_dead_ends: 0) fails :gave_up([0, 1])
+  expect backtrack_only(field, max_dead_ends: 100).finish().starts == [4, 0]
+  expect backtrack_only(field, max_dead_ends: 0) fails :gave_up([0, 1])
 }
 
 type Budget = Int where 0 <= it <= 20
@@ -51,7 +55,7 @@ test "every refusal names a job or a crew, however soon the search gives up" (
   max_dead_ends: Budget,
 ) {
   field = random_revision(seed, 8)
-  _ = search(field, max_packing_tries: 0, max_dead_ends) catch reason {
+  _ = backtrack_only(field, max_dead_ends) catch reason {
     message = report.refusal(field, reason)
     expect field.jobs.any(job => message.contains(job.name))
       or field.crews.any(crew => message.contains(crew.name))

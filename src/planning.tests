@@ -20,7 +20,7 @@ test "a published calendar that keeps the rules is never made worse" (seed: Int)
 // With no rounds of shifting, nothing is left to luck.
 fn settled(field: Field) -> List<Int> {
   var draft = fitting.first_draft(field)
-  shifting.improve(edit draft, rounds: 0)
+  shifting.settle(edit draft)
   draft.finish().starts
 }
 

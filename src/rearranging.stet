@@ -1,5 +1,4 @@
-// Tries every arrangement of a few jobs at a time, to keep promises that shifting has broken. Jobs
-// that leave their crew no day to spare may have to move all at once, which shifting seldom finds.
+// Tries every arrangement of a few jobs at a time, to keep promises that shifting has broken.
 import ./calendar { keeps_rules }
 import ./costs { Cost, Costs }
 import ./draft { Draft, moves_only }

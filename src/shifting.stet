@@ -25,32 +25,42 @@ pub fn improve(edit draft: Draft, rounds: Int) {
 
   if draft.starts.is_empty() { return }
 
-  var search = Search { costs: Costs(draft.field), rng: random.new(1) }
-  search.settle(edit draft)
+  var shifter = Shifter(draft.field)
+  shifter.settle(edit draft)
   is_revision = draft.field.is_revision()
   for round in 0..rounds {
-    invariant search.has_improved(draft, old draft)
+    invariant shifter.has_improved(draft, old draft)
 
     if is_revision and round % 2 == 0 {
-      search.revisit(edit draft)
+      shifter.revisit(edit draft)
     } else {
-      search.play_round(edit draft)
+      shifter.play_round(edit draft)
     }
   }
 
-  search.settle(edit draft)
+  shifter.settle(edit draft)
 }
 
-type Search { costs: Costs, rng: random.Rng }
+// Moves only single jobs, until no job would be cheaper on other days.
+pub fn settle(edit draft: Draft) {
+  claim draft.field == old draft.field and is_no_worse(draft.field, draft.starts, old draft.starts)
 
-spec fn Search.has_improved(self, draft: Draft, before: Draft) -> Bool {
+  var shifter = Shifter(draft.field)
+  shifter.settle(edit draft)
+}
+
+type Shifter { costs: Costs, rng: random.Rng }
+
+fn Shifter.new(field: Field) -> Shifter { Shifter { costs: Costs(field), rng: random.new(1) } }
+
+spec fn Shifter.has_improved(self, draft: Draft, before: Draft) -> Bool {
   @costs.field == draft.field == before.field
     and is_no_worse(draft.field, draft.starts, before.starts)
 }
 
 // Moves jobs one at a time until each has the earliest of its cheapest starts. Jobs on their
 // published days go last, so that none makes way for a new job which has somewhere better to go.
-fn Search.settle(edit self, edit draft: Draft) {
+fn Shifter.settle(edit self, edit draft: Draft) {
   proved require @costs.field == draft.field
   claim @has_improved(draft, old draft)
 
@@ -72,7 +82,7 @@ fn Search.settle(edit self, edit draft: Draft) {
 
 // Sends a random job to a random start, and refits a few jobs around its old and new days. Now and
 // then its whole crowd is refitted, as a shutdown frees no gas until the last of its jobs has left.
-fn Search.play_round(edit self, edit draft: Draft) {
+fn Shifter.play_round(edit self, edit draft: Draft) {
   proved require @costs.field == draft.field
   claim @has_improved(draft, old draft)
 
@@ -90,7 +100,7 @@ fn Search.play_round(edit self, edit draft: Draft) {
 
 // Most of a revision stays put, so this round is just for the jobs that moved or are new. Half the
 // time a moved job is sent on or beside its published day, where there's often nearly room for it.
-fn Search.revisit(edit self, edit draft: Draft) {
+fn Shifter.revisit(edit self, edit draft: Draft) {
   proved require @costs.field == draft.field
   claim @has_improved(draft, old draft)
 
@@ -116,7 +126,7 @@ fn Search.revisit(edit self, edit draft: Draft) {
 
 // Lifts a group of jobs and refits them. That's undone if it costs more. A tie is kept, as it may
 // open the way to a later gain.
-fn Search.regroup(edit self, edit draft: Draft, group: [JobId], target: Int?) {
+fn Shifter.regroup(edit self, edit draft: Draft, group: [JobId], target: Int?) {
   proved require @costs.field == draft.field
   claim @has_improved(draft, old draft)
 
@@ -126,7 +136,7 @@ fn Search.regroup(edit self, edit draft: Draft, group: [JobId], target: Int?) {
 }
 
 // The leader, and then in random order all that may block its target and some of the `others`.
-fn Search.choose_group(
+fn Shifter.choose_group(
   edit self,
   draft: Draft,
   leader: JobId,
@@ -146,7 +156,7 @@ fn Search.choose_group(
 
 // Every job that shares the leader's days, and perhaps those that overlap them in turn, since a
 // shutdown may outlast any one of its jobs. The longest come first, so they can shelter the rest.
-fn Search.choose_crowd(edit self, draft: Draft, leader: JobId) -> List<JobId> {
+fn Shifter.choose_crowd(edit self, draft: Draft, leader: JobId) -> List<JobId> {
   var days = draft.placed_run(leader)
   for _ in 0..@rng.below(3) {
     for job in jobs_during(draft, days) {
@@ -163,7 +173,12 @@ fn Search.choose_crowd(edit self, draft: Draft, leader: JobId) -> List<JobId> {
 
 // A few jobs that run on a moved job's published days, after all those that moved off their days.
 // If the few make way, the many may go back, though none could alone.
-fn Search.choose_exchange(edit self, draft: Draft, moved: JobId, changed: [JobId]) -> List<JobId>? {
+fn Shifter.choose_exchange(
+  edit self,
+  draft: Draft,
+  moved: JobId,
+  changed: [JobId],
+) -> List<JobId>? {
   job = draft.field.jobs[moved]
   vacated = (try job.published_run()).shared_with(job.window)
   count = @rng.between(1, max_exchanged)
@@ -189,7 +204,13 @@ spec fn is_affordable(budget: Price, field: Field, more: [Int?], less: [Int?]) -
 
 // Places each job where it's cheapest, except that the first goes nearest to any target. Returns
 // false as soon as one has no room or the budget is overspent, since no job can lower the cost.
-fn Search.refit(edit self, edit draft: Draft, group: [JobId], target: Int?, budget: Price) -> Bool {
+fn Shifter.refit(
+  edit self,
+  edit draft: Draft,
+  group: [JobId],
+  target: Int?,
+  budget: Price,
+) -> Bool {
   proved require @costs.field == draft.field
   claim @costs.field == draft.field == old draft.field
   claim moves_only(group, old draft.starts, draft.starts)
@@ -217,7 +238,7 @@ fn Search.refit(edit self, edit draft: Draft, group: [JobId], target: Int?, budg
 }
 
 // The first and last starts are favored, because they leave a crew's other days in one piece.
-fn Search.break_tie(edit self, starts: [Int]) -> Int? {
+fn Shifter.break_tie(edit self, starts: [Int]) -> Int? {
   match @rng.below(3) {
     0 => starts.first()
     1 => starts.last()
