@@ -1,7 +1,7 @@
 // These tests run the real main on a simulated machine. This file has the helpers that do so, and
 // the command's basics. Each larger subject has a file in end_to_end/.
 import server/scenarios { CommandResult, run_command, start_command, write_file }
-import ./end_to_end/fields { small }
+import ./end_to_end/fields { field_on, no_room, paired_wells, small }
 
 pub fn with_tool(scene: fn()) {
   scenarios.run(main, autostart: false, files: [("small.json", small)], scene)
@@ -68,7 +68,7 @@ test "--flows takes any day of the plan, and no other" with scenarios {
 
 test "exits with 1 if there's no calendar" with scenarios {
   with_tool(() => {
-    expect run_command("-", input: small.replace("05-02", "05-01")) == CommandResult {
+    expect run_command("-", input: no_room) == CommandResult {
       exit_code: 1,
       stderr: "outages: no calendar exists: their windows, crews and backups leave no room "
         + "for all of \"Survey\", \"Choke\"\n",
@@ -77,10 +77,16 @@ test "exits with 1 if there's no calendar" with scenarios {
 }
 
 test "exits with 2 for bad input" with scenarios {
+  repeated_name = field_on(paired_wells, `
+    "from": "2027-05-01", "to": "2027-05-03",
+    "crews": [{"name": "Rig", "jobs_at_once": 2}],
+    "jobs": [{"name": "Survey", "equipment": ["W2"], "days": 1, "crew": "Rig"},
+             {"name": "Survey", "equipment": ["W1"], "days": 1, "crew": "Rig"}]
+    `)
   with_tool(() => {
     expect run_command("x")
       == CommandResult { exit_code: 2, stderr: "outages: \"x\": no such file or folder\n" }
-    expect run_command("-", input: small.replace("Choke", "Survey"))
+    expect run_command("-", input: repeated_name)
       == CommandResult { exit_code: 2, stderr: "outages: job \"Survey\": the name is used twice\n" }
     expect run_command("").exit_code == 2
   })

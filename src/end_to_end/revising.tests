@@ -1,31 +1,32 @@
 // Revising a calendar, with --published, --today and --move-cost.
 import server/scenarios { CommandResult, run_command }
 import /src/main { replan, with_tool }
-import ./fields { overhaul, small, two_wells }
+import ./fields { field_on, overhaul, small, two_wells }
 
-fn mechanics_away(field: Str, from: Str, to: Str) -> Text {
-  field.replace(
-    `"name": "Mechanics"`,
-    "\"name\": \"Mechanics\", \"away\": [\{\"from\": \"{from}\", \"to\": \"{to}\"}]",
-  )
-}
+// The mechanics' day away falls inside the job, unless it starts after that.
+const interrupted = field_on(two_wells, `
+  "from": "2027-06-01", "to": "2027-06-08",
+  "crews": [{"name": "Mechanics", "away": [{"from": "2027-06-04", "to": "2027-06-04"}]},
+            {"name": "Wireline"}, {"name": "Vendor"}],
+  "jobs": [{"name": "Overhaul", "equipment": ["K1"], "days": 4, "crew": "Mechanics"}]
+  `)
 
-const interrupted = mechanics_away(
-  two_wells(`"jobs": [{"name": "Overhaul", "equipment": ["K1"], "days": 4, "crew": "Mechanics"}]`),
-  "2027-06-04",
-  "2027-06-04",
-)
-
-const later = two_wells("""
-  "jobs": [\{"name": "K1 overhaul", "equipment": ["K1"], "days": 3, "crew": "Mechanics"},
-           \{"name": "W1 tubing", "equipment": ["W1"], "days": 2, "crew": "Wireline",
+const later = field_on(two_wells, `
+  "from": "2027-06-01", "to": "2027-06-08",
+  "crews": [{"name": "Mechanics"}, {"name": "Wireline"}, {"name": "Vendor"}],
+  "jobs": [{"name": "K1 overhaul", "equipment": ["K1"], "days": 3, "crew": "Mechanics"},
+           {"name": "W1 tubing", "equipment": ["W1"], "days": 2, "crew": "Wireline",
             "from": "2027-06-02", "to": "2027-06-08"},
-           \{"name": "Meter swap", "equipment": ["Gate"], "days": 1, "crew": "Vendor",
+           {"name": "Meter swap", "equipment": ["Gate"], "days": 1, "crew": "Vendor",
             "from": "2027-06-06", "to": "2027-06-08"}]
-  """)
+  `)
 
 test "a job stays on its published day, or as near as it can" with scenarios {
-  field = two_wells(`"jobs": [{"name": "A", "equipment": ["K1"], "days": 1, "crew": "Vendor"}]`)
+  field = field_on(two_wells, `
+    "from": "2027-06-01", "to": "2027-06-08",
+    "crews": [{"name": "Mechanics"}, {"name": "Wireline"}, {"name": "Vendor"}],
+    "jobs": [{"name": "A", "equipment": ["K1"], "days": 1, "crew": "Vendor"}]
+    `)
   with_tool(() => {
     expect replan(field, `{"A": "2027-06-05"}`).stdout.contains("A    2027-06-05  2027-06-05")
     expect replan(field, `{"A": "9999-12-31"}`).stdout.contains("A    2027-06-08  2027-06-08")
@@ -102,12 +103,14 @@ test "a calendar is saved and revised in one file, and then has nothing to chang
 }
 
 test "with a move cost of 40, a job moves to save 60 but not 40" with scenarios {
-  jobs = """
-    "jobs": [\{"name": "K1 overhaul", "equipment": ["K1"], "days": 2, "crew": "Mechanics"},
-             \{"name": "W1 tubing", "equipment": ["W1"], "days": 1, "crew": "Wireline"},
-             \{"name": "W2 survey", "equipment": ["W2"], "days": 1, "crew": "Wireline"}]
-    """
-  field = mechanics_away(two_wells(jobs).replace("06-08", "06-06"), "2027-06-01", "2027-06-04")
+  field = field_on(two_wells, `
+    "from": "2027-06-01", "to": "2027-06-06",
+    "crews": [{"name": "Mechanics", "away": [{"from": "2027-06-01", "to": "2027-06-04"}]},
+              {"name": "Wireline"}, {"name": "Vendor"}],
+    "jobs": [{"name": "K1 overhaul", "equipment": ["K1"], "days": 2, "crew": "Mechanics"},
+             {"name": "W1 tubing", "equipment": ["W1"], "days": 1, "crew": "Wireline"},
+             {"name": "W2 survey", "equipment": ["W2"], "days": 1, "crew": "Wireline"}]
+    `)
   published = `{"K1 overhaul": "2027-06-01", "W1 tubing": "2027-06-01", "W2 survey": "2027-06-02"}`
   stdout = """
     CALENDAR
@@ -148,20 +151,26 @@ test "with a move cost of 40, a job moves to save 60 but not 40" with scenarios 
 }
 
 test "an overrun keeps its first day, and moves the jobs in its way" with scenarios {
-  backup = `{"name": "K2", "kind": "compressor", "from": "pad", "to": "hub", "capacity": 50, `
-    + `"backup": "K1"}, `
-  field = two_wells("""
-    "jobs": [\{"name": "K1 overhaul", "equipment": ["K1"], "days": 4, "crew": "Mechanics"},
-             \{"name": "K2 service", "equipment": ["K2"], "days": 1, "crew": "Vendor"},
-             \{"name": "W2 choke", "equipment": ["W2"], "days": 1, "crew": "Mechanics"},
-             \{"name": "W1 tubing", "equipment": ["W1"], "days": 2, "crew": "Wireline",
-              "from": "2027-06-07", "to": "2027-06-08"}]
-    """)
-    .replace(`{"name": "Gate"`, backup + `{"name": "Gate"`)
-  published = """
-    \{"K1 overhaul": "2027-06-01", "K2 service": "2027-06-03", "W2 choke": "2027-06-04",
+  field = `
+    {"from": "2027-06-01", "to": "2027-06-08", "junctions": ["pad", "hub"],
+     "equipment": [{"name": "W1", "kind": "well", "to": "pad", "capacity": 60},
+                   {"name": "W2", "kind": "well", "to": "pad", "capacity": 40},
+                   {"name": "K1", "kind": "compressor", "from": "pad", "to": "hub",
+                    "capacity": 100},
+                   {"name": "K2", "kind": "compressor", "from": "pad", "to": "hub",
+                    "capacity": 50, "backup": "K1"},
+                   {"name": "Gate", "kind": "outlet", "from": "hub", "capacity": 100}],
+     "crews": [{"name": "Mechanics"}, {"name": "Wireline"}, {"name": "Vendor"}],
+     "jobs": [{"name": "K1 overhaul", "equipment": ["K1"], "days": 4, "crew": "Mechanics"},
+              {"name": "K2 service", "equipment": ["K2"], "days": 1, "crew": "Vendor"},
+              {"name": "W2 choke", "equipment": ["W2"], "days": 1, "crew": "Mechanics"},
+              {"name": "W1 tubing", "equipment": ["W1"], "days": 2, "crew": "Wireline",
+               "from": "2027-06-07", "to": "2027-06-08"}]}
+    `
+  published = `
+    {"K1 overhaul": "2027-06-01", "K2 service": "2027-06-03", "W2 choke": "2027-06-04",
      "W1 tubing": "2027-06-06"}
-    """
+    `
   stdout = """
     CALENDAR
     Job          First day   Last day    Crew       Loss alone  Extra loss  Out
@@ -206,13 +215,15 @@ test "an overrun keeps its first day, and moves the jobs in its way" with scenar
 }
 
 test "a job moves to keep a promise whatever a move costs, unless it has begun" with scenarios {
-  field = two_wells("""
-    "commitments": [\{"name": "Town", "outlet": "Gate", "volume": 50,
+  field = field_on(two_wells, `
+    "from": "2027-06-01", "to": "2027-06-08",
+    "commitments": [{"name": "Town", "outlet": "Gate", "volume": 50,
                      "from": "2027-06-03", "to": "2027-06-05"}],
-    "jobs": [\{"name": "K1 overhaul", "equipment": ["K1"], "days": 2, "crew": "Mechanics"},
-             \{"name": "W1 tubing", "equipment": ["W1"], "days": 2, "crew": "Wireline"},
-             \{"name": "W2 survey", "equipment": ["W2"], "days": 2, "crew": "Vendor"}]
-    """)
+    "crews": [{"name": "Mechanics"}, {"name": "Wireline"}, {"name": "Vendor"}],
+    "jobs": [{"name": "K1 overhaul", "equipment": ["K1"], "days": 2, "crew": "Mechanics"},
+             {"name": "W1 tubing", "equipment": ["W1"], "days": 2, "crew": "Wireline"},
+             {"name": "W2 survey", "equipment": ["W2"], "days": 2, "crew": "Vendor"}]
+    `)
   published = `{"K1 overhaul": "2027-06-02", "W1 tubing": "2027-06-03"}`
   stdout = """
     CALENDAR
@@ -258,15 +269,17 @@ test "a job moves to keep a promise whatever a move costs, unless it has begun" 
 }
 
 test "a job takes the earlier of two nearest days, and dropped jobs stay in order" with scenarios {
-  jobs = """
-    "jobs": [\{"name": "W1 tubing", "equipment": ["W1"], "days": 1, "crew": "Mechanics"},
-             \{"name": "W2 survey", "equipment": ["W2"], "days": 1, "crew": "Wireline"}]
-    """
-  field = mechanics_away(two_wells(jobs), "2027-06-04", "2027-06-06")
-  published = """
-    \{"Trunk tie-in": "2027-06-08", "W1 tubing": "2027-06-05", "Pigging": "2027-05-20",
+  field = field_on(two_wells, `
+    "from": "2027-06-01", "to": "2027-06-08",
+    "crews": [{"name": "Mechanics", "away": [{"from": "2027-06-04", "to": "2027-06-06"}]},
+              {"name": "Wireline"}, {"name": "Vendor"}],
+    "jobs": [{"name": "W1 tubing", "equipment": ["W1"], "days": 1, "crew": "Mechanics"},
+             {"name": "W2 survey", "equipment": ["W2"], "days": 1, "crew": "Wireline"}]
+    `)
+  published = `
+    {"Trunk tie-in": "2027-06-08", "W1 tubing": "2027-06-05", "Pigging": "2027-05-20",
      "W2 survey": "2027-06-07"}
-    """
+    `
   stdout = """
     CALENDAR
     Job        First day   Last day    Crew       Loss alone  Extra loss  Out

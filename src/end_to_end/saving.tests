@@ -4,7 +4,7 @@ import server/scenarios {
   CommandResult, check_all_or_nothing, read_file, run_command, start_command, write_file,
 }
 import /src/main { with_tool }
-import ./fields { overhaul, small }
+import ./fields { no_room, overhaul, small }
 
 const old_calendar = `{"Last year's overhaul": "2026-06-01"}`
 
@@ -81,7 +81,6 @@ test "--save writes every job's first day, and prints the same report" with scen
 test "--save leaves its file alone with exit 1 or 2, and never replaces the field" with scenarios {
   with_tool(() => {
     write_file("calendar.json", old_calendar)
-    no_room = small.replace("05-02", "05-01")
     expect run_command("- --save calendar.json", input: no_room).exit_code == 1
     expect run_command("small.json --save calendar.json --flows 2020-01-01").exit_code == 2
     expect read_file("calendar.json") == old_calendar
@@ -98,7 +97,8 @@ test "--save replaces last year's calendar, but not a field or a note" with scen
     expect run_command("- --save small.json", input: small) == not_replaced("small.json")
     expect run_command("small.json --save other.json") == not_replaced("other.json")
     expect run_command("small.json --save notes.txt") == not_replaced("notes.txt")
-    no_room = small.replace("05-02", "05-01")  // Planning this would end with 1.
+
+    // Planning this field would end with 1.
     expect run_command("- --save notes.txt", input: no_room) == not_replaced("notes.txt")
     expect read_file("small.json") == small and read_file("other.json") == overhaul
     expect read_file("notes.txt") == "Ring the pipeline crew.\n"

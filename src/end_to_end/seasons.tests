@@ -1,18 +1,32 @@
 // Seasons around the end of February.
 import server/scenarios { CommandResult, run_command }
 import /src/main { expect_report, with_tool }
-import ./fields { one_pipe }
+import ./fields { field_on, one_pipe }
 
-const winter_tie_in = one_pipe("""
-  "from": "2028-02-27", "to": "2028-03-02",
-  "seasons": [\{"name": "winter", "from": "11-01", "to": "02-28"}],
-  "commitments": [\{"name": "Town", "outlet": "Gate", "volume": 0, "seasonal": \{"winter": 90}}],
-  "crews": [\{"name": "Pipeline"}],
-  "jobs": [\{"name": "Tie-in", "equipment": ["Trunk"], "days": 1, "crew": "Pipeline"}]
-  """)
+// A well that has one capacity in winter and another in spring.
+fn seasonal_well(year: Int, spring_from: Str) -> Text {
+  """
+    \{"from": "{year}-02-28", "to": "{year}-03-01",
+     "seasons": [\{"name": "winter", "from": "11-01", "to": "02-28"},
+                 \{"name": "spring", "from": "{spring_from}", "to": "05-31"}],
+     "junctions": ["pad", "city"],
+     "equipment": [\{"name": "W1", "kind": "well", "to": "pad", "capacity": 100,
+                    "seasonal": \{"winter": 80, "spring": 95}},
+                   \{"name": "Trunk", "kind": "pipe", "from": "pad", "to": "city", "capacity": 120},
+                   \{"name": "Gate", "kind": "outlet", "from": "city", "capacity": 150}],
+     "commitments": [\{"name": "Town", "outlet": "Gate", "volume": 0, "seasonal": \{"winter": 90}}]}
+    """
+}
 
 test "a winter that ends on 02-28 keeps a shutdown off the leap day" with scenarios {
-  expect_report("-", winter_tie_in, """
+  input = field_on(one_pipe, `
+    "from": "2028-02-27", "to": "2028-03-02",
+    "seasons": [{"name": "winter", "from": "11-01", "to": "02-28"}],
+    "commitments": [{"name": "Town", "outlet": "Gate", "volume": 0, "seasonal": {"winter": 90}}],
+    "crews": [{"name": "Pipeline"}],
+    "jobs": [{"name": "Tie-in", "equipment": ["Trunk"], "days": 1, "crew": "Pipeline"}]
+    `)
+  expect_report("-", input, """
     CALENDAR
     Job     First day   Last day    Crew      Loss alone  Extra loss  Out
     Tie-in  2028-03-01  2028-03-01  Pipeline         100         100  Trunk
@@ -37,7 +51,14 @@ test "a winter that ends on 02-28 keeps a shutdown off the leap day" with scenar
 }
 
 test "a shutdown that's pinned to the leap day breaks winter's promise" with scenarios {
-  input = winter_tie_in.replace(`"days": 1`, `"days": 1, "from": "2028-02-29", "to": "2028-02-29"`)
+  input = field_on(one_pipe, `
+    "from": "2028-02-27", "to": "2028-03-02",
+    "seasons": [{"name": "winter", "from": "11-01", "to": "02-28"}],
+    "commitments": [{"name": "Town", "outlet": "Gate", "volume": 0, "seasonal": {"winter": 90}}],
+    "crews": [{"name": "Pipeline"}],
+    "jobs": [{"name": "Tie-in", "equipment": ["Trunk"], "days": 1, "crew": "Pipeline",
+              "from": "2028-02-29", "to": "2028-02-29"}]
+    `)
   expect_report("-", input, """
     CALENDAR
     Job     First day   Last day    Crew      Loss alone  Extra loss  Out
@@ -64,16 +85,8 @@ test "a shutdown that's pinned to the leap day breaks winter's promise" with sce
     """)
 }
 
-const winter_well = one_pipe("""
-  "from": "2028-02-28", "to": "2028-03-01",
-  "seasons": [\{"name": "winter", "from": "11-01", "to": "02-28"},
-              \{"name": "spring", "from": "03-01", "to": "05-31"}],
-  "commitments": [\{"name": "Town", "outlet": "Gate", "volume": 0, "seasonal": \{"winter": 90}}]
-  """)
-  .replace(`"capacity": 100`, `"capacity": 100, "seasonal": {"winter": 80, "spring": 95}`)
-
 test "the leap day has winter's capacities in every part of the report" with scenarios {
-  expect_report("- --flows 2028-02-29", winter_well, """
+  expect_report("- --flows 2028-02-29", seasonal_well(year: 2028, spring_from: "03-01"), """
     CALENDAR
     There are no jobs.
 
@@ -99,7 +112,7 @@ test "the leap day has winter's capacities in every part of the report" with sce
 }
 
 test "a spring from 02-29 overlaps a winter to 02-28, whatever the plan's dates" with scenarios {
-  input = winter_well.replace(`"03-01"`, `"02-29"`).replace("2028", each("2028", "2027"))
+  input = seasonal_well(year: each(2028, 2027), spring_from: "02-29")
   with_tool(() => {
     expect run_command("-", input: input) == CommandResult {
       exit_code: 2,
@@ -110,19 +123,19 @@ test "a spring from 02-29 overlaps a winter to 02-28, whatever the plan's dates"
 
 // Each volume is a power of two, so Promised shows which seasons a day is in.
 test "a season that ends on 02-28 loses no day, and no other season gains one" with scenarios {
-  input = one_pipe("""
+  input = field_on(one_pipe, `
     "from": "2028-02-27", "to": "2028-03-02",
-    "seasons": [\{"name": "a", "from": "02-29", "to": "02-28"},
-                \{"name": "b", "from": "03-01", "to": "02-28"},
-                \{"name": "c", "from": "02-28", "to": "02-28"},
-                \{"name": "d", "from": "01-01", "to": "02-27"},
-                \{"name": "e", "from": "02-29", "to": "03-01"}],
-    "commitments": [\{"name": "A", "outlet": "Gate", "volume": 0, "seasonal": \{"a": 1}},
-                    \{"name": "B", "outlet": "Gate", "volume": 0, "seasonal": \{"b": 2}},
-                    \{"name": "C", "outlet": "Gate", "volume": 0, "seasonal": \{"c": 4}},
-                    \{"name": "D", "outlet": "Gate", "volume": 0, "seasonal": \{"d": 8}},
-                    \{"name": "E", "outlet": "Gate", "volume": 0, "seasonal": \{"e": 16}}]
-    """)
+    "seasons": [{"name": "a", "from": "02-29", "to": "02-28"},
+                {"name": "b", "from": "03-01", "to": "02-28"},
+                {"name": "c", "from": "02-28", "to": "02-28"},
+                {"name": "d", "from": "01-01", "to": "02-27"},
+                {"name": "e", "from": "02-29", "to": "03-01"}],
+    "commitments": [{"name": "A", "outlet": "Gate", "volume": 0, "seasonal": {"a": 1}},
+                    {"name": "B", "outlet": "Gate", "volume": 0, "seasonal": {"b": 2}},
+                    {"name": "C", "outlet": "Gate", "volume": 0, "seasonal": {"c": 4}},
+                    {"name": "D", "outlet": "Gate", "volume": 0, "seasonal": {"d": 8}},
+                    {"name": "E", "outlet": "Gate", "volume": 0, "seasonal": {"e": 16}}]
+    `)
   expect_report("-", input, """
     CALENDAR
     There are no jobs.
@@ -143,12 +156,14 @@ test "a season that ends on 02-28 loses no day, and no other season gains one" w
 }
 
 test "a commitment or an absence that ends on 2028-02-28 stops there" with scenarios {
-  input = winter_tie_in
-    .replace(`{"winter": 90}`, `{"winter": 90}, "to": "2028-02-28"`)
-    .replace(
-      `"name": "Pipeline"`,
-      `"name": "Pipeline", "away": [{"from": "2028-02-20", "to": "2028-02-28"}]`,
-    )
+  input = field_on(one_pipe, `
+    "from": "2028-02-27", "to": "2028-03-02",
+    "seasons": [{"name": "winter", "from": "11-01", "to": "02-28"}],
+    "commitments": [{"name": "Town", "outlet": "Gate", "volume": 0, "seasonal": {"winter": 90},
+                     "to": "2028-02-28"}],
+    "crews": [{"name": "Pipeline", "away": [{"from": "2028-02-20", "to": "2028-02-28"}]}],
+    "jobs": [{"name": "Tie-in", "equipment": ["Trunk"], "days": 1, "crew": "Pipeline"}]
+    `)
   expect_report("-", input, """
     CALENDAR
     Job     First day   Last day    Crew      Loss alone  Extra loss  Out
@@ -174,7 +189,14 @@ test "a commitment or an absence that ends on 2028-02-28 stops there" with scena
 }
 
 test "a winter that ends on 02-28 gains no day in a common year" with scenarios {
-  expect_report("-", winter_tie_in.replace("2028", "2027"), """
+  input = field_on(one_pipe, `
+    "from": "2027-02-27", "to": "2027-03-02",
+    "seasons": [{"name": "winter", "from": "11-01", "to": "02-28"}],
+    "commitments": [{"name": "Town", "outlet": "Gate", "volume": 0, "seasonal": {"winter": 90}}],
+    "crews": [{"name": "Pipeline"}],
+    "jobs": [{"name": "Tie-in", "equipment": ["Trunk"], "days": 1, "crew": "Pipeline"}]
+    `)
+  expect_report("-", input, """
     CALENDAR
     Job     First day   Last day    Crew      Loss alone  Extra loss  Out
     Tie-in  2027-03-01  2027-03-01  Pipeline         100         100  Trunk

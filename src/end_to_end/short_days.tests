@@ -1,18 +1,18 @@
 // The entries under SHORT DAYS, and where a run of such days ends.
 import server/scenarios { CommandResult }
 import /src/main { expect_report, replan, with_tool }
-import ./fields { looped }
+import ./fields { field_on, looped }
 
 test "a job that starts or ends doesn't end a run of short days" with scenarios {
-  field = looped("""
+  field = field_on(looped, `
     "from": "2027-06-01", "to": "2027-06-05",
-    "commitments": [\{"name": "Town", "outlet": "Gate", "volume": 200}],
-    "crews": [\{"name": "Pipeline"}, \{"name": "Wireline"}],
-    "jobs": [\{"name": "Trunk tie-in", "equipment": ["Trunk"], "days": 3, "crew": "Pipeline",
+    "commitments": [{"name": "Town", "outlet": "Gate", "volume": 200}],
+    "crews": [{"name": "Pipeline"}, {"name": "Wireline"}],
+    "jobs": [{"name": "Trunk tie-in", "equipment": ["Trunk"], "days": 3, "crew": "Pipeline",
                "from": "2027-06-02", "to": "2027-06-04"},
-             \{"name": "W2 survey", "equipment": ["W2"], "days": 1, "crew": "Wireline",
+             {"name": "W2 survey", "equipment": ["W2"], "days": 1, "crew": "Wireline",
                "from": "2027-06-03", "to": "2027-06-03"}]
-    """)
+    `)
   expect_report("-", field, """
     CALENDAR
     Job           First day   Last day    Crew      Loss alone  Extra loss  Out
@@ -42,24 +42,24 @@ test "a job that starts or ends doesn't end a run of short days" with scenarios 
 }
 
 test "a run goes on into a new year and season, and totals each commitment" with scenarios {
-  field = """
-    \{"from": "2027-12-29", "to": "2028-01-03",
-     "seasons": [\{"name": "cold", "from": "01-01", "to": "02-28"}],
+  field = `
+    {"from": "2027-12-29", "to": "2028-01-03",
+     "seasons": [{"name": "cold", "from": "01-01", "to": "02-28"}],
      "junctions": ["inlet", "sales"],
-     "equipment": [\{"name": "W1", "kind": "well", "to": "inlet", "capacity": 9000,
-                     "seasonal": \{"cold": 8000}},
-                   \{"name": "TrainA", "kind": "compressor", "from": "inlet", "to": "sales",
+     "equipment": [{"name": "W1", "kind": "well", "to": "inlet", "capacity": 9000,
+                     "seasonal": {"cold": 8000}},
+                   {"name": "TrainA", "kind": "compressor", "from": "inlet", "to": "sales",
                      "capacity": 5000, "backup": "TrainB"},
-                   \{"name": "TrainB", "kind": "compressor", "from": "inlet", "to": "sales",
+                   {"name": "TrainB", "kind": "compressor", "from": "inlet", "to": "sales",
                      "capacity": 5000},
-                   \{"name": "Gate", "kind": "outlet", "from": "sales", "capacity": 9000}],
-     "commitments": [\{"name": "Town", "outlet": "Gate", "volume": 4000},
-                     \{"name": "Station", "outlet": "Gate", "volume": 1500},
-                     \{"name": "Trader", "outlet": "Gate", "volume": 1200}],
-     "crews": [\{"name": "Mechanics"}],
-     "jobs": [\{"name": "A turnaround", "equipment": ["TrainA"], "days": 4, "crew": "Mechanics",
+                   {"name": "Gate", "kind": "outlet", "from": "sales", "capacity": 9000}],
+     "commitments": [{"name": "Town", "outlet": "Gate", "volume": 4000},
+                     {"name": "Station", "outlet": "Gate", "volume": 1500},
+                     {"name": "Trader", "outlet": "Gate", "volume": 1200}],
+     "crews": [{"name": "Mechanics"}],
+     "jobs": [{"name": "A turnaround", "equipment": ["TrainA"], "days": 4, "crew": "Mechanics",
                 "from": "2027-12-30", "to": "2028-01-02"}]}
-    """
+    `
   expect_report("-", field, """
     CALENDAR
     Job           First day   Last day    Crew       Loss alone  Extra loss  Out
@@ -93,15 +93,15 @@ test "a run goes on into a new year and season, and totals each commitment" with
 }
 
 test "a day that isn't short ends a run, and a single day keeps its form" with scenarios {
-  field = looped("""
+  field = field_on(looped, `
     "from": "2027-06-01", "to": "2027-06-04",
-    "commitments": [\{"name": "Town", "outlet": "Gate", "volume": 200}],
-    "crews": [\{"name": "Pipeline"}],
-    "jobs": [\{"name": "Trunk pigging", "equipment": ["Trunk"], "days": 2, "crew": "Pipeline",
+    "commitments": [{"name": "Town", "outlet": "Gate", "volume": 200}],
+    "crews": [{"name": "Pipeline"}],
+    "jobs": [{"name": "Trunk pigging", "equipment": ["Trunk"], "days": 2, "crew": "Pipeline",
                "from": "2027-06-01", "to": "2027-06-02"},
-             \{"name": "Trunk valve", "equipment": ["Trunk"], "days": 1, "crew": "Pipeline",
+             {"name": "Trunk valve", "equipment": ["Trunk"], "days": 1, "crew": "Pipeline",
                "from": "2027-06-04", "to": "2027-06-04"}]
-    """)
+    `)
   expect_report("-", field, """
     CALENDAR
     Job            First day   Last day    Crew      Loss alone  Extra loss  Out
@@ -133,18 +133,18 @@ test "a day that isn't short ends a run, and a single day keeps its form" with s
 }
 
 test "a run ends when another commitment or promise goes short, by the same amount" with scenarios {
-  field = looped("""
+  field = field_on(looped, `
     "from": "2027-06-01", "to": "2027-06-06",
-    "seasons": [\{"name": "firing", "from": "06-05", "to": "06-30"}],
-    "commitments": [\{"name": "Town", "outlet": "Gate", "volume": 100, "to": "2027-06-04"},
-                    \{"name": "Bakery", "outlet": "Gate", "volume": 80, "from": "2027-06-05"},
-                    \{"name": "Mill", "outlet": "Gate", "volume": 100, "to": "2027-06-02"},
-                    \{"name": "Kiln", "outlet": "Gate", "volume": 100, "from": "2027-06-03",
-                      "seasonal": \{"firing": 120}}],
-    "crews": [\{"name": "Pipeline"}],
-    "jobs": [\{"name": "Trunk relay", "equipment": ["Trunk"], "days": 6, "crew": "Pipeline",
+    "seasons": [{"name": "firing", "from": "06-05", "to": "06-30"}],
+    "commitments": [{"name": "Town", "outlet": "Gate", "volume": 100, "to": "2027-06-04"},
+                    {"name": "Bakery", "outlet": "Gate", "volume": 80, "from": "2027-06-05"},
+                    {"name": "Mill", "outlet": "Gate", "volume": 100, "to": "2027-06-02"},
+                    {"name": "Kiln", "outlet": "Gate", "volume": 100, "from": "2027-06-03",
+                      "seasonal": {"firing": 120}}],
+    "crews": [{"name": "Pipeline"}],
+    "jobs": [{"name": "Trunk relay", "equipment": ["Trunk"], "days": 6, "crew": "Pipeline",
                "from": "2027-06-01", "to": "2027-06-06"}]
-    """)
+    `)
   expect_report("-", field, """
     CALENDAR
     Job          First day   Last day    Crew      Loss alone  Extra loss  Out
@@ -179,21 +179,21 @@ test "a run ends when another commitment or promise goes short, by the same amou
 }
 
 test "a run ends when the shortfall with nothing out changes" with scenarios {
-  field = """
-    \{"from": "2027-05-30", "to": "2027-06-03",
-     "seasons": [\{"name": "summer", "from": "06-01", "to": "08-31"}],
+  field = `
+    {"from": "2027-05-30", "to": "2027-06-03",
+     "seasons": [{"name": "summer", "from": "06-01", "to": "08-31"}],
      "junctions": ["pad", "city"],
-     "equipment": [\{"name": "W1", "kind": "well", "to": "pad", "capacity": 300},
-                   \{"name": "Trunk", "kind": "pipe", "from": "pad", "to": "city", "capacity": 400,
-                     "seasonal": \{"summer": 30}},
-                   \{"name": "Loop", "kind": "pipe", "from": "pad", "to": "city",
+     "equipment": [{"name": "W1", "kind": "well", "to": "pad", "capacity": 300},
+                   {"name": "Trunk", "kind": "pipe", "from": "pad", "to": "city", "capacity": 400,
+                     "seasonal": {"summer": 30}},
+                   {"name": "Loop", "kind": "pipe", "from": "pad", "to": "city",
                      "capacity": 160},
-                   \{"name": "Gate", "kind": "outlet", "from": "city", "capacity": 400}],
-     "commitments": [\{"name": "Town", "outlet": "Gate", "volume": 200}],
-     "crews": [\{"name": "Pipeline"}],
-     "jobs": [\{"name": "Trunk relay", "equipment": ["Trunk"], "days": 4, "crew": "Pipeline",
+                   {"name": "Gate", "kind": "outlet", "from": "city", "capacity": 400}],
+     "commitments": [{"name": "Town", "outlet": "Gate", "volume": 200}],
+     "crews": [{"name": "Pipeline"}],
+     "jobs": [{"name": "Trunk relay", "equipment": ["Trunk"], "days": 4, "crew": "Pipeline",
                 "from": "2027-05-30", "to": "2027-06-02"}]}
-    """
+    `
   expect_report("-", field, """
     CALENDAR
     Job          First day   Last day    Crew      Loss alone  Extra loss  Out
@@ -231,15 +231,15 @@ test "a run ends when the shortfall with nothing out changes" with scenarios {
 }
 
 test "a revision's run goes on past --today" with scenarios {
-  field = looped("""
+  field = field_on(looped, `
     "from": "2027-06-01", "to": "2027-06-06",
-    "commitments": [\{"name": "Town", "outlet": "Gate", "volume": 200}],
-    "crews": [\{"name": "Pipeline"}],
-    "jobs": [\{"name": "Trunk tie-in", "equipment": ["Trunk"], "days": 4, "crew": "Pipeline",
+    "commitments": [{"name": "Town", "outlet": "Gate", "volume": 200}],
+    "crews": [{"name": "Pipeline"}],
+    "jobs": [{"name": "Trunk tie-in", "equipment": ["Trunk"], "days": 4, "crew": "Pipeline",
                "from": "2027-06-01", "to": "2027-06-06"},
-             \{"name": "Loop pigging", "equipment": ["Loop"], "days": 1, "crew": "Pipeline",
+             {"name": "Loop pigging", "equipment": ["Loop"], "days": 1, "crew": "Pipeline",
                "from": "2027-06-01", "to": "2027-06-06"}]
-    """)
+    `)
   published = `{"Trunk tie-in": "2027-06-01", "Loop pigging": "2027-06-04"}`
   stdout = """
     CALENDAR
@@ -288,19 +288,19 @@ test "a revision's run goes on past --today" with scenarios {
 }
 
 test "a change in a promise that's kept doesn't end a run" with scenarios {
-  field = """
-    \{"from": "2027-06-01", "to": "2027-06-04",
+  field = `
+    {"from": "2027-06-01", "to": "2027-06-04",
      "junctions": ["pad", "city", "mill"],
-     "equipment": [\{"name": "W1", "kind": "well", "to": "pad", "capacity": 300},
-                   \{"name": "Trunk", "kind": "pipe", "from": "pad", "to": "city",
+     "equipment": [{"name": "W1", "kind": "well", "to": "pad", "capacity": 300},
+                   {"name": "Trunk", "kind": "pipe", "from": "pad", "to": "city",
                      "capacity": 400},
-                   \{"name": "Gate", "kind": "outlet", "from": "city", "capacity": 400},
-                   \{"name": "Mill tap", "kind": "outlet", "from": "mill", "capacity": 50}],
-     "commitments": [\{"name": "Town", "outlet": "Gate", "volume": 200, "from": "2027-06-03"},
-                     \{"name": "Mill", "outlet": "Mill tap", "volume": 30}],
+                   {"name": "Gate", "kind": "outlet", "from": "city", "capacity": 400},
+                   {"name": "Mill tap", "kind": "outlet", "from": "mill", "capacity": 50}],
+     "commitments": [{"name": "Town", "outlet": "Gate", "volume": 200, "from": "2027-06-03"},
+                     {"name": "Mill", "outlet": "Mill tap", "volume": 30}],
      "crews": [],
      "jobs": []}
-    """
+    `
   expect_report("-", field, """
     CALENDAR
     There are no jobs.
@@ -322,17 +322,17 @@ test "a change in a promise that's kept doesn't end a run" with scenarios {
 }
 
 test "a run ends where its bottleneck changes, even for a job that costs nothing" with scenarios {
-  field = """
-    \{"from": "2027-06-01", "to": "2027-06-10", "junctions": ["a", "b"],
-     "equipment": [\{"name": "W", "kind": "well", "to": "a", "capacity": 100},
-                   \{"name": "K", "kind": "compressor", "from": "a", "to": "b", "capacity": 100},
-                   \{"name": "Gate", "kind": "outlet", "from": "b", "capacity": 100}],
-     "commitments": [\{"name": "Town", "outlet": "Gate", "volume": 50}],
-     "crews": [\{"name": "M"}, \{"name": "I"}],
-     "jobs": [\{"name": "K overhaul", "equipment": ["K"], "days": 10, "crew": "M"},
-              \{"name": "Gate meter", "equipment": ["Gate"], "days": 1, "crew": "I",
+  field = `
+    {"from": "2027-06-01", "to": "2027-06-10", "junctions": ["a", "b"],
+     "equipment": [{"name": "W", "kind": "well", "to": "a", "capacity": 100},
+                   {"name": "K", "kind": "compressor", "from": "a", "to": "b", "capacity": 100},
+                   {"name": "Gate", "kind": "outlet", "from": "b", "capacity": 100}],
+     "commitments": [{"name": "Town", "outlet": "Gate", "volume": 50}],
+     "crews": [{"name": "M"}, {"name": "I"}],
+     "jobs": [{"name": "K overhaul", "equipment": ["K"], "days": 10, "crew": "M"},
+              {"name": "Gate meter", "equipment": ["Gate"], "days": 1, "crew": "I",
                "from": "2027-06-05", "to": "2027-06-05"}]}
-    """
+    `
   stdout = """
     CALENDAR
     Job         First day   Last day    Crew  Loss alone  Extra loss  Out
