@@ -153,3 +153,66 @@ test "a crash or a failing disk leaves the old calendar or the new one" with sce
     check_all_or_nothing("small.json --save calendar.json")
   })
 }
+
+test "--save fills an empty file, which is kept as it is once the plan is over" with scenarios {
+  // K1 may be out with K3, which is only its backup's backup.
+  field = `
+    {"from": "2027-06-01", "to": "2027-06-03", "junctions": ["pad", "hub"],
+     "equipment": [{"name": "W1", "kind": "well", "to": "pad", "capacity": 100},
+                   {"name": "K1", "kind": "compressor", "from": "pad", "to": "hub",
+                    "capacity": 100, "backup": "K2"},
+                   {"name": "K2", "kind": "compressor", "from": "pad", "to": "hub",
+                    "capacity": 100, "backup": "K3"},
+                   {"name": "K3", "kind": "compressor", "from": "pad", "to": "hub",
+                    "capacity": 100},
+                   {"name": "Gate", "kind": "outlet", "from": "hub", "capacity": 100}],
+     "crews": [{"name": "Mechanics", "jobs_at_once": 3}],
+     "jobs": [{"name": "K1 overhaul", "equipment": ["K1"], "days": 2, "crew": "Mechanics"},
+              {"name": "K2 valves", "equipment": ["K2"], "days": 1, "crew": "Mechanics",
+               "to": "2027-06-01"},
+              {"name": "K3 service", "equipment": ["K3"], "days": 2, "crew": "Mechanics"}]}
+    `
+  calendar = """
+    CALENDAR
+    Job          First day   Last day    Crew       Loss alone  Extra loss  Out
+    K2 valves    2027-06-01  2027-06-01  Mechanics           0           0  K2
+    K1 overhaul  2027-06-02  2027-06-03  Mechanics           0           0  K1
+    K3 service   2027-06-02  2027-06-03  Mechanics           0           0  K3
+
+    2027-06      01 02 03
+    K2 valves    ##  .  .
+    K1 overhaul   . ## ##
+    K3 service    . ## ##
+    Short days    .  .  .
+
+    """
+  volumes = """
+    DAILY VOLUMES
+    Date        Normal  Deliverable  Lost  Promised  Short  Out
+    2027-06-01     100          100     0         0      0  K2
+    2027-06-02     100          100     0         0      0  K1, K3
+    2027-06-03     100          100     0         0      0  K1, K3
+    Total          300          300     0         0      0
+
+    SHORT DAYS
+    None. Every promise is kept.
+
+    """
+  with_tool(() => {
+    write_file("calendar.json", "")
+    expect run_command("- --save calendar.json", input: field)
+      == CommandResult { stdout: "{calendar}\n{volumes}" }
+    expect read_file("calendar.json") == `
+      {
+        "K1 overhaul": "2027-06-02",
+        "K2 valves": "2027-06-01",
+        "K3 service": "2027-06-02"
+      }
+
+      `
+
+    changes = "CHANGES\nKept 3, moved 0, new 0, dropped 0.\n"
+    expect run_command("- --published calendar.json --today 2027-07-01", input: field)
+      == CommandResult { stdout: "{calendar}\n{changes}\n{volumes}" }
+  })
+}

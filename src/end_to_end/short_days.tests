@@ -372,3 +372,85 @@ test "a run ends where its bottleneck changes, even for a job that costs nothing
     """
   expect_report("-", field, stdout)
 }
+
+test "a two-way pipe that's full backward is part of the bottleneck" with scenarios {
+  field = `
+    {"from": "2027-06-01", "to": "2027-06-02", "junctions": ["east", "west"],
+     "equipment": [{"name": "E1", "kind": "well", "to": "east", "capacity": 100},
+                   {"name": "W1", "kind": "well", "to": "west", "capacity": 80},
+                   {"name": "Tie", "kind": "pipe", "from": "east", "to": "west", "capacity": 30,
+                    "two_way": true},
+                   {"name": "East gate", "kind": "outlet", "from": "east", "capacity": 100},
+                   {"name": "West gate", "kind": "outlet", "from": "west", "capacity": 50}],
+     "commitments": [{"name": "Town", "outlet": "East gate", "volume": 40}],
+     "crews": [{"name": "Wireline"}],
+     "jobs": [{"name": "E1 tubing", "equipment": ["E1"], "days": 1, "crew": "Wireline",
+               "from": "2027-06-02"}]}
+    `
+  expect_report("- --flows 2027-06-02", field, """
+    CALENDAR
+    Job        First day   Last day    Crew      Loss alone  Extra loss  Out
+    E1 tubing  2027-06-02  2027-06-02  Wireline          70          70  E1
+
+    2027-06     01 02
+    E1 tubing    . ##
+    Short days   . !!
+
+    DAILY VOLUMES
+    Date        Normal  Deliverable  Lost  Promised  Short  Out
+    2027-06-01     150          150     0        40      0
+    2027-06-02     150           80    70        40     10  E1
+    Total          300          230    70        80     10
+
+    SHORT DAYS
+    2027-06-02 is short by 10
+      Town gets 30 of 40
+      Bottleneck: E1 (out), Tie (full at 30)
+
+    FLOWS ON 2027-06-02
+    Equipment  From  To    Flow  Capacity
+    E1               east     0       out
+    W1               west    80        80
+    Tie        west  east    30        30
+    East gate  east          30       100
+    West gate  west          50        50
+
+    """)
+}
+
+test "a dead end that's out isn't in the bottleneck, and doesn't end a run" with scenarios {
+  field = `
+    {"from": "2027-06-01", "to": "2027-06-03", "junctions": ["pad", "city", "stub"],
+     "equipment": [{"name": "W1", "kind": "well", "to": "pad", "capacity": 500},
+                   {"name": "Trunk", "kind": "pipe", "from": "pad", "to": "city", "capacity": 160},
+                   {"name": "Spur", "kind": "pipe", "from": "city", "to": "stub", "capacity": 50,
+                    "two_way": true},
+                   {"name": "Gate", "kind": "outlet", "from": "city", "capacity": 500}],
+     "commitments": [{"name": "Town", "outlet": "Gate", "volume": 200}],
+     "crews": [{"name": "Pipeline"}],
+     "jobs": [{"name": "Spur pigging", "equipment": ["Spur"], "days": 1, "crew": "Pipeline",
+               "from": "2027-06-02", "to": "2027-06-02"}]}
+    `
+  expect_report("-", field, """
+    CALENDAR
+    Job           First day   Last day    Crew      Loss alone  Extra loss  Out
+    Spur pigging  2027-06-02  2027-06-02  Pipeline           0           0  Spur
+
+    2027-06       01 02 03
+    Spur pigging   . ##  .
+    Short days    !! !! !!
+
+    DAILY VOLUMES
+    Date        Normal  Deliverable  Lost  Promised  Short  Out
+    2027-06-01     160          160     0       200     40
+    2027-06-02     160          160     0       200     40  Spur
+    2027-06-03     160          160     0       200     40
+    Total          480          480     0       600    120
+
+    SHORT DAYS
+    2027-06-01 to 2027-06-03 is short by 40 a day (40 even with nothing out), 120 in all
+      Town gets 160 of 200 a day, 120 short in all
+      Bottleneck: Trunk (full at 160)
+
+    """)
+}
