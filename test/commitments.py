@@ -2,21 +2,27 @@
 """Checks that a year takes about as long with its customers' commitments as with their sums."""
 import random
 
-from year import dates, field, lost, timed_plan
+from program import lost, plan
+from year import DATES, new_year
 
 
 def promise(name, volume, first, days):
     return {"name": name, "outlet": "Gate", "volume": volume,
-            "from": dates[first], "to": dates[min(first + days - 1, 364)]}
+            "from": DATES[first], "to": DATES[min(first + days - 1, 364)]}
 
 
-def expect_alike(split, summed, **members):
-    report, seconds = timed_plan(commitments=split, **members)
-    summed_report, summed_seconds = timed_plan(commitments=summed, **members)
-    print(f"{len(split)} took {seconds:.1f} s, and {len(summed)} took {summed_seconds:.1f} s")
-    assert report == summed_report
-    assert seconds < 2 * summed_seconds + 1
-    return report
+def plan_with(commitments, job_count):
+    field = new_year(job_count)
+    field["commitments"] = commitments
+    return plan(field)
+
+
+def expect_alike(split, summed, job_count=210):
+    apart, together = plan_with(split, job_count), plan_with(summed, job_count)
+    print(f"{len(split)} took {apart.seconds:.1f} s, and {len(summed)} took {together.seconds:.1f} s")
+    assert apart.report == together.report
+    assert apart.seconds < 2 * together.seconds + 1
+    return apart.report
 
 
 weeks = range(0, 365, 7)
@@ -33,4 +39,4 @@ for days in [30, 7, 3]:
         shares = [high - low for low, high in zip(cuts, cuts[1:])]
         split += [promise(f"{n} {day}", share, day, days) for n, share in enumerate(shares)]
     rng.shuffle(split)
-    expect_alike(split, [promise("All", 14_000, 0, 365)], jobs=field["jobs"][:70])
+    expect_alike(split, [promise("All", 14_000, 0, 365)], job_count=70)

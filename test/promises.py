@@ -1,11 +1,9 @@
 #!/usr/bin/env python3
 """Sets four jobs that fill two weeks among the year's 210, and checks that their promise is kept."""
-import json
-import os
-import subprocess
+from program import expect_promises_kept, plan
+from year import new_year
 
-from year import field
-
+field = new_year()
 field["junctions"].append("pad")
 field["equipment"] += [
     {"name": "Big", "kind": "well", "to": "pad", "capacity": 300},
@@ -19,5 +17,4 @@ for name, well, days in [("S1", "Small", 4), ("S2", "Small", 1), ("B1", "Big", 3
     field["jobs"].append({"name": name, "equipment": [well], "days": days, "crew": "C",
                           "from": "2027-01-11", "to": "2027-01-22"})
 
-report = subprocess.check_output([os.environ["PROGRAM"], "-"], input=json.dumps(field), text=True)
-assert "Every promise is kept" in report, report.split("SHORT DAYS")[1]
+expect_promises_kept(plan(field).report)

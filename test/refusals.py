@@ -1,37 +1,26 @@
 #!/usr/bin/env python3
 """Sets a few jobs that can't all fit among the year's 210. They're named in seconds, and no others."""
-import copy
-import json
-import os
 import random
 import re
-import resource
-import subprocess
 
-import year
-from year import dates
+from program import plan, run
+from year import DATES, new_year
 
-# Each run gets this many seconds of processor time, and takes one or two.
-resource.setrlimit(resource.RLIMIT_CPU, (20, 20))
-
-
-def run(field, *options):
-    command = [os.environ["PROGRAM"], "-", *options]
-    return subprocess.run(command, input=json.dumps(field), text=True, capture_output=True)
+MAX_SECONDS = 20  # Each run takes one or two.
 
 
 def expect_refusal(field, crowd, *options):
-    result = run(field, *options)
-    assert (result.returncode, result.stdout) == (1, ""), (result.returncode, result.stderr)
-    named = set(re.findall('"(.*?)"', result.stderr))
-    assert named and named <= {job["name"] for job in crowd}, result.stderr
+    result = run(field, *options, max_seconds=MAX_SECONDS)
+    assert (result.exit_code, result.report) == (1, ""), (result.exit_code, result.message)
+    named = set(re.findall('"(.*?)"', result.message))
+    assert named and named <= {job["name"] for job in crowd}, result.message
     return named
 
 
 def with_weekends_off(count, first, last):
     """One crew has all of the wells, and can do two of the first few in each week."""
-    field = copy.deepcopy(year.field)
-    weekends = [{"from": dates[day], "to": dates[day + 1]} for day in range(1, 364, 7)]
+    field = new_year()
+    weekends = [{"from": DATES[day], "to": DATES[day + 1]} for day in range(1, 364, 7)]
     field["crews"].append({"name": "wireline", "jobs_at_once": 2, "away": weekends})
     wells = [job for job in field["jobs"] if job["name"][0] == "W"]
     for job in wells:
@@ -42,7 +31,7 @@ def with_weekends_off(count, first, last):
 
 
 eight, _ = with_weekends_off(8, "2027-05-31", "2027-06-25")
-assert run(eight, "--save=eight.json").returncode == 0
+plan(eight, "--save=eight.json", max_seconds=MAX_SECONDS)
 
 nine = with_weekends_off(9, "2027-05-31", "2027-06-25")
 expect_refusal(*nine)
@@ -56,7 +45,7 @@ for is_over_backups in [False, True] * 3:
     weeks = rng.randint(3, 6)
     monday = 3 + 7 * rng.randrange(45)
     count = 7 * weeks // 3 + 1 if is_over_backups else 2 * weeks + 1
-    field, crowd = with_weekends_off(count, dates[monday], dates[monday + 7 * weeks - 1])
+    field, crowd = with_weekends_off(count, DATES[monday], DATES[monday + 7 * weeks - 1])
     if is_over_backups:
         for at, job in enumerate(crowd):
             job.update({"equipment": [f"K{at % 2}"], "crew": f"fitters{at % 2}"})
@@ -75,7 +64,7 @@ expect_refusal({
     "equipment": [{"name": well, "kind": "well", "to": "pad", "capacity": 100} for well in wells]
     + [{"name": "Gate", "kind": "outlet", "from": "pad", "capacity": 900}],
     "crews": [{"name": "workover rigs", "jobs_at_once": 2,
-               "away": [{"from": dates[day], "to": dates[day + 1]} for day in range(155, 184, 7)]}],
+               "away": [{"from": DATES[day], "to": DATES[day + 1]} for day in range(155, 184, 7)]}],
     "jobs": workovers
     + [{"name": "Gate meter", "equipment": ["Gate"], "days": 1, "crew": "workover rigs"}],
 }, workovers)
