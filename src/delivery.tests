@@ -92,28 +92,14 @@ test "what equipment carries balances at the field's own junctions" (seed: Int, 
   expect surplus.all(amount => amount == 0) and sold == delivery.total
 }
 
-test "enlarging everything but the bottleneck delivers no more promised gas" (
-  seed: Int,
-  out: AnyEquipment,
-) {
-  field = random_field(seed)
-  delivery = first_day(field, [out])
-  var enlarged = field.conditions(0)
-  enlarged.capacities[out] = 0
-  for id in 0..field.equipment.size {
-    if not delivery.bottleneck.has(id) { enlarged.capacities[id] = 1_000 }
-  }
-
-  expect model.most_promised_gas(field, enlarged, [], field.commitments.size)
-    == delivery.served.sum()
-}
-
 test "the bottleneck holds the gas back, and wouldn't if any piece were left off it" (
   seed: Int,
+  one: AnyEquipment,
   is_out: [Bool; 11],
 ) {
   field = random_field(seed)
-  out = List.filled_by(is_out.size, id => EquipmentId(id)).filter(id => is_out[id])
+  many = List.filled_by(is_out.size, id => EquipmentId(id)).filter(id => is_out[id])
+  out: List<EquipmentId> = each([one], many)  // With many out, often no gas flows at all.
   delivery = first_day(field, out)
   expect promised_gas_past(field, out, delivery.bottleneck) == delivery.served.sum()
   for piece in delivery.bottleneck {

@@ -117,14 +117,19 @@ test "a run goes on when a season changes the capacity of a piece that's out" {
   ]
 }
 
+// None if a random field has no calendar, and so no report to test.
+fn any_calendar(field: Field) -> Calendar? {
+  draft = fitting.first_draft(field) catch _ { return none }
+  Calendar.of(field, draft.finish().starts)
+}
+
 fn modeled_gas(field: Field, starts: [Int], day: Int) -> Int {
   model.deliverable(field, field.conditions(day), model.out_on(field, starts, day))
 }
 
 test "the printed volumes are the model's, day by day and in total" (seed: Int) {
   field = random_workload(seed, 4)
-  draft = fitting.first_draft(field) catch _ { return }
-  calendar = draft.finish()
+  calendar = any_calendar(field) else return
   var expected = List<Text>(), totals = [0; 5]
   for day in 0..field.day_count {
     conditions = field.conditions(day)
@@ -145,8 +150,7 @@ test "the printed volumes are the model's, day by day and in total" (seed: Int) 
 
 test "each job's printed days and losses are the model's" (seed: Int) {
   field = random_workload(seed, 4)
-  draft = fitting.first_draft(field) catch _ { return }
-  calendar = draft.finish()
+  calendar = any_calendar(field) else return
   rows = section(render(calendar), "CALENDAR")[1..]
   expect rows.size == field.jobs.size
   for row, id in field.job_ids().sorted_by(id => calendar.starts[id]) {
@@ -235,8 +239,7 @@ fn modeled_short_days(calendar: Calendar) -> List<Text> {
 
 test "each run names just those who go short, and a bottleneck that's full or out" (seed: Int) {
   field = random_workload(seed, 4)
-  draft = fitting.first_draft(field) catch _ { return }
-  calendar = draft.finish()
+  calendar = any_calendar(field) else return
   expect section(render(calendar), "SHORT DAYS") == modeled_short_days(calendar)
 }
 
@@ -268,8 +271,7 @@ test "the printed entries agree with DAILY VOLUMES, and explain each of their da
     }
   }
 
-  draft = fitting.first_draft(field) catch _ { return }
-  calendar = draft.finish()
+  calendar = any_calendar(field) else return
   report = render(calendar)
   lines = section(report, "SHORT DAYS")
   expect lines == modeled_short_days(calendar)
@@ -313,8 +315,7 @@ test "the printed flows balance, and keep to each piece's capacity and direction
   day: PlanDay,
 ) {
   field = random_workload(seed, 4)
-  draft = fitting.first_draft(field) catch _ { return }
-  calendar = draft.finish()
+  calendar = any_calendar(field) else return
   out = model.out_on(field, calendar.starts, day)
   rows = section(render(calendar, [day]), "FLOWS ON {field.date(day)}")[1..]
   expect rows.size == field.equipment.size

@@ -6,8 +6,7 @@ import ./model
 import ./samples { add_job, field_of, random_revision, random_workload }
 
 fn shifted(field: Field, starts: [Int], rounds: Int = 300) -> List<Int> {
-  var draft = Draft(field)
-  for job, start in starts { draft.place(job, start) }
+  var draft = Draft.of(field, starts)
   improve(edit draft, rounds)
   draft.finish().starts
 }
