@@ -22,7 +22,7 @@ examples=$(dirname "$0")/../examples
 expect_exit 0 "$PROGRAM" "$examples/ridge.json"
 expect_text out 'Bottleneck: Trunk (out), Loop (full at 160)'
 
-# This is the run that README.md shows.
+# A longer tie-in makes a run of short days.
 sed '/Trunk tie-in/s/"days": 1/"days": 3/' "$examples/ridge.json" > longer.json
 expect_exit 0 "$PROGRAM" longer.json
 expect_text out '2027-06-01 to 2027-06-03 is short by 40 a day, 120 in all'
