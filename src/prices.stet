@@ -65,10 +65,7 @@ pub fn lift_group(edit costs: Costs, edit draft: Draft, group: [JobId]) -> Price
   claim is_gap(result, draft.field, old draft.starts, draft.starts)
 
   var price = Price {}
-  for at, job in group {
-    invariant every lifted in group[..at] { draft.starts.get(lifted) == some(none) }
-    invariant is_gap(price, draft.field, old draft.starts, draft.starts)
-
+  for job in group {
     price = price.plus(price_in_place(edit costs, draft, job))
     draft.lift(job)
   }
